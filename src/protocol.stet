@@ -1,0 +1,39 @@
+// Parses the lines that clients send. README.md lists the commands.
+import codec
+import ./refusal { Refusal }
+import ./units { Name, Revision, RowCount, Width }
+
+pub data Upload { design: Name, revision: Revision, width: Width, rows: RowCount }
+
+pub type OfficeRequest = upload(Upload) | show_design(design: Name)
+
+pub fn office_request(line: [u8]) -> OfficeRequest {
+  match words(line)[..] {
+    ["UPLOAD", design, revision, width, rows] => :upload(upload(design, revision, width, rows))
+    ["DESIGN", design] => :show_design(name(design))
+    else => fail Refusal.bad
+  }
+}
+
+// Parses one of the lines that follow UPLOAD.
+pub fn row(line: [u8], width: Width) -> List<u8> {
+  threads = codec.from_hex(line) else fail Refusal.bad
+  if threads.size != width { fail Refusal.bad }
+  threads
+}
+
+fn upload(design: Str, revision: Str, width: Str, rows: Str) -> Upload {
+  parsed = Upload {
+    design: name(design),
+    revision: Revision.of(number(revision)) else fail Refusal.bad,
+    width: Width.of(number(width)) else fail Refusal.bad,
+    rows: RowCount.of(number(rows)) else fail Refusal.bad,
+  }
+
+  if parsed.rows * parsed.width > units.max_pattern_size { fail Refusal.bad }
+  parsed
+}
+
+fn words(line: [u8]) -> List<Str> { (line.utf8() else fail Refusal.bad).words().list() }
+fn name(word: Str) -> Name { Name.of(word) else fail Refusal.bad }
+fn number(word: Str) -> Int { word.parse_digits(10) else fail Refusal.bad }

@@ -1,0 +1,15 @@
+// Names and numbers. Each one's range is part of its type, so it's checked once, where it's read
+// from a request or from the disk.
+
+pub const max_width = 4_096  // That's 32,768 threads, at one bit each.
+pub const max_rows = 65_535
+pub const max_pattern_size = 32 << 20
+
+pub type Name = Text where is_name(it)
+pub type Width = Int where 1 <= it <= max_width  // The bytes in one row.
+pub type RowCount = Int where 1 <= it <= max_rows
+pub type Revision = Int where 1 <= it <= 10_000
+
+fn is_name(text: Str) -> Bool {
+  1 <= text.size <= 64 and text.bytes.all(c => c is 'a'..='z' | '0'..='9' | '-')
+}
