@@ -1,10 +1,12 @@
 // loom-feed --listen HOST:PORT [--data DIR]
 //
 // Feeds weaving patterns to towel looms, and counts their towels. README.md has the protocol.
+// OFFICE_TOKENS lists who may sign in, as in `ann:TOKEN,bo:TOKEN`.
 import cli
 import net
 import system
 import tasks
+import server/config
 import server/listener
 import server/saved_state
 import ./state { database }
@@ -20,19 +22,20 @@ data Options is cli.Cli {
 fn main() {
   system.private_file_modes()  // so that this machine's other users can't read the designs
   options = cli.read<Options>("loom-feed")
+  tokens = talk.Tokens { office: config.tokens_from_env("OFFICE_TOKENS") }
   folder: Path = options.data?.path() else "data"
   with saved_state.Store = database.open_in(folder, saved_state.Options {}) {
-    database.upkeep().run(() => listen(options.listen))
+    database.upkeep().run(() => listen(options.listen, tokens))
   }
 }
 
-fn listen(address: net.Address) {
+fn listen(address: net.Address, tokens: talk.Tokens) {
   has_listened = listener.serve(
     address.host,
     address.port,
     talk.options,
     port => Console.line("listening on {address.line_with_port(port)}"),
-    connection => talk.handle_connection(edit connection),
+    connection => talk.handle_connection(edit connection, tokens),
     talk.send_goodbye,
   )
   if not has_listened { tasks.quit(1) }

@@ -3,9 +3,19 @@ import codec
 import ./refusal { Refusal }
 import ./units { Name, Revision, RowCount, Width }
 
+// The first line of a connection.
+pub type Greeting = office(token: Text)
+
 pub data Upload { design: Name, revision: Revision, width: Width, rows: RowCount }
 
 pub type OfficeRequest = upload(Upload) | show_design(design: Name)
+
+pub fn greeting(line: [u8]) -> Greeting {
+  match words(line)[..] {
+    ["OFFICE", token] => :office(token)
+    else => fail Refusal.bad
+  }
+}
 
 pub fn office_request(line: [u8]) -> OfficeRequest {
   match words(line)[..] {

@@ -1,23 +1,35 @@
 // Handles one connection. A request that changes something gets its reply once that's on disk.
 import error
 import net
+import server/auth_throttle
+import server/config
 import server/listener
 import ./office
+import ./protocol
 import ./refusal { Refusal }
 
 const max_line_size = 512
 
 pub const options: listener.Options = listener.Options { shutdown_timeout: 4s }
 
-pub fn handle_connection(edit connection: listener.Connection) {
+pub data Tokens { office: config.Tokens }
+
+type Caller = stranger | office
+
+pub fn handle_connection(edit connection: listener.Connection, tokens: Tokens) {
+  var caller = Caller.stranger
   loop {
     connection.mark_idle()  // A shutdown doesn't wait for a connection that is between requests.
     line = connection.read_line(max_line_size)
-    reply = office.respond(edit connection, line) catch e {
+    reply = respond(edit connection, edit caller, tokens, line) catch e {
       match e {
-        // After a malformed line, there's no telling where the next request begins.
-        Refusal(:bad) => return connection.send("ERR bad\n")
-        Refusal(reason) => "ERR {reason.name}\n"
+        Refusal(reason) => {
+          connection.send("ERR {reason.name}\n")
+
+          // After a malformed line, there's no telling where the next request begins.
+          if reason is :bad or caller is :stranger { return }
+          continue
+        }
         error.Error(failure) => {
           Log.line("can't save a change: {failure}")
           return connection.send("ERR down\n")
@@ -27,6 +39,41 @@ pub fn handle_connection(edit connection: listener.Connection) {
     }
 
     connection.send(reply)
+  }
+}
+
+fn respond(
+  edit connection: listener.Connection,
+  edit caller: Caller,
+  tokens: Tokens,
+  line: [u8],
+) -> Text {
+  match caller {
+    :stranger => sign_in(edit connection, edit caller, tokens, line)
+    :office => office.respond(edit connection, line)
+  }
+}
+
+fn sign_in(
+  edit connection: listener.Connection,
+  edit caller: Caller,
+  tokens: Tokens,
+  line: [u8],
+) -> Text {
+  match protocol.greeting(line) {
+    :office(token) => {
+      _ = owner_of(connection, token, tokens.office)
+      caller = :office
+      "OK\n"
+    }
+  }
+}
+
+fn owner_of(connection: listener.Connection, token: Str, tokens: config.Tokens) -> Text {
+  match auth_throttle.verify_token_text(connection.socket, token, tokens) {
+    :valid(owner) => owner
+    :invalid => fail Refusal.denied
+    :try_later => fail Refusal.busy
   }
 }
 
