@@ -8,6 +8,7 @@ pub const max_pattern_size = 32 << 20
 pub type Name = Text where is_name(it)
 pub type Width = Int where 1 <= it <= max_width  // The bytes in one row.
 pub type RowCount = Int where 1 <= it <= max_rows
+pub type RowIndex = Int where 0 <= it < max_rows
 pub type Revision = Int where 1 <= it <= 10_000
 
 fn is_name(text: Str) -> Bool {
