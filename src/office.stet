@@ -1,4 +1,5 @@
 // Carries out the requests of the mill's office.
+import cores
 import server/listener
 import server/rules
 import ./pattern { Pattern }
@@ -31,5 +32,6 @@ fn read_pattern(edit connection: listener.Connection, upload: Upload) -> Pattern
     threads.extend(protocol.row(connection.read_line(2 * units.max_width), upload.width))
   }
 
-  Pattern(upload.width, upload.rows, threads)
+  // The looms are still served while the repeats are found.
+  cores.compute(() => Pattern(upload.width, upload.rows, threads)) else fail Refusal.busy
 }

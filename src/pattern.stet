@@ -1,17 +1,25 @@
 // The rows of one towel, in the order that they're woven.
 import server/store
+import ./repeats { Run }
 import ./units { RowCount, Width }
 
 pub type Pattern {
   pub readonly width: Width,
   pub readonly rows: RowCount,
   pub readonly threads: List<u8>,  // Every row's bytes, end to end.
+  pub readonly runs: List<Run>,
 } where threads.size == rows * width
 
 pub Pattern is store.Row, Equal
 
+// This can take a second for the longest patterns.
 pub fn Pattern.new(width: Width, rows: RowCount, take threads: List<u8>) -> Pattern {
   require threads.size == rows * width
 
-  Pattern { width, rows, threads }
+  runs = repeats.find_runs(threads, width)
+  Pattern { width, rows, threads, runs }
+}
+
+pub fn Pattern.has_same_rows(self, other: Pattern) -> Bool {
+  @width == other.width and @threads == other.threads
 }

@@ -7,3 +7,4 @@ pub type Refusal =
   | conflict  // That name or number is taken by something different.
   | gap       // The revision before this one hasn't been uploaded.
   | width     // The revision isn't as wide as the design's earlier ones.
+  | memory    // The loom's free memory can't hold a block of one row.

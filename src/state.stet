@@ -36,7 +36,7 @@ pub fn State.design(self, name: Name) -> Design? {
 
 // Adding the same revision again changes nothing, so an upload is safe to repeat.
 pub fn State.add_revision(edit self, name: Name, revision: Revision, pattern: Pattern) {
-  if @patterns.read((name, revision), saved => saved == pattern) is some(is_same) {
+  if @patterns.read((name, revision), saved => saved.has_same_rows(pattern)) is some(is_same) {
     if not is_same { fail Refusal.conflict }
     return
   }

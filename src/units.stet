@@ -4,12 +4,17 @@
 pub const max_width = 4_096  // That's 32,768 threads, at one bit each.
 pub const max_rows = 65_535
 pub const max_pattern_size = 32 << 20
+pub const max_towels = 1_000_000
 
 pub type Name = Text where is_name(it)
 pub type Width = Int where 1 <= it <= max_width  // The bytes in one row.
 pub type RowCount = Int where 1 <= it <= max_rows
 pub type RowIndex = Int where 0 <= it < max_rows
 pub type Revision = Int where 1 <= it <= 10_000
+
+// A pick is one pass across the cloth, which weaves one row. A loom counts its picks from 0, and
+// its count runs on from one towel to the next.
+pub type Pick = Int where 0 <= it <= max_towels * max_rows
 
 fn is_name(text: Str) -> Bool {
   1 <= text.size <= 64 and text.bytes.all(c => c is 'a'..='z' | '0'..='9' | '-')
