@@ -23,3 +23,7 @@ pub fn Pattern.new(width: Width, rows: RowCount, take threads: List<u8>) -> Patt
 pub fn Pattern.has_same_rows(self, other: Pattern) -> Bool {
   @width == other.width and @threads == other.threads
 }
+
+pub spec fn Pattern.rows_between(self, first: Int, end: Int) -> [u8] {
+  if 0 <= first <= end <= @rows { @threads[first * @width..end * @width] } else { [] }
+}
