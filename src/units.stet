@@ -11,6 +11,8 @@ pub type Width = Int where 1 <= it <= max_width  // The bytes in one row.
 pub type RowCount = Int where 1 <= it <= max_rows
 pub type RowIndex = Int where 0 <= it < max_rows
 pub type Revision = Int where 1 <= it <= 10_000
+pub type Quantity = Int where 1 <= it <= max_towels
+pub type TowelCount = Int where 0 <= it <= max_towels
 
 // A pick is one pass across the cloth, which weaves one row. A loom counts its picks from 0, and
 // its count runs on from one towel to the next.

@@ -1,0 +1,71 @@
+// The towels that one loom has been given, in the order that they lie on its cloth. A towel keeps
+// its revision for as long as it's here, so a pick always stands for the same row.
+import server/store
+import ./units { Pick, Quantity, Revision, RowCount, RowIndex, TowelCount }
+
+pub data Towel { revision: Revision, rows: RowCount }
+
+// Towels in a row that are alike. There's a batch for each revision, however large the order is.
+data Batch { towel: Towel, count: Quantity }
+
+// Where a pick falls. `index` is the number of towels that come before this one.
+pub data Place { index: TowelCount, towel: Towel, row: RowIndex }
+
+pub type Plan {
+  batches: List<Batch> = [],
+  pub readonly towels: TowelCount = 0,
+  pub readonly picks: Pick = 0,
+}
+  claim @towels == @batches.sum(batch => batch.count)
+  claim @picks == @batches.sum(batch => batch.count * batch.towel.rows)
+
+pub Plan is store.Row, Equal
+
+pub fn Plan.new() -> Plan { Plan {} }
+
+pub fn Plan.place_of(self, pick: Pick) -> Place {
+  require pick < @picks
+
+  var index: Int = @towels, start: Int = @picks
+  for batch in reverse @batches {
+    index -= batch.count
+    start -= batch.count * batch.towel.rows
+    if pick >= start {
+      (towel, offset) = (batch.towel, pick - start)
+      return Place { index: index + offset / towel.rows, towel, row: offset % towel.rows }
+    }
+  }
+
+  panic("the first batch starts at pick 0")
+}
+
+// Counts the towels that are complete once this many picks are woven.
+pub fn Plan.whole_towels(self, picks: Pick) -> TowelCount {
+  require picks <= @picks
+
+  if picks == @picks { @towels } else { @place_of(picks).index }
+}
+
+pub fn Plan.add(edit self, towel: Towel) {
+  if edit @batches.last() is some(batch) and batch.towel == towel {
+    batch.count += 1
+  } else {
+    @batches.push(Batch { towel, count: 1 })
+  }
+
+  @towels += 1
+  @picks += towel.rows
+}
+
+// Drops every towel whose first row is at `pick` or later.
+pub fn Plan.drop_from(edit self, pick: Pick) {
+  while @batches.last() is some(batch) and @picks - batch.towel.rows >= pick {
+    dropped = min(batch.count, (@picks - pick) / batch.towel.rows)
+    @towels -= dropped
+    @picks -= dropped * batch.towel.rows
+    _ = @batches.pop()
+    if dropped < batch.count {
+      @batches.push(Batch { ..batch, count: batch.count - dropped })
+    }
+  }
+}
