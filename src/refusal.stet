@@ -8,3 +8,7 @@ pub type Refusal =
   | gap       // The revision before this one hasn't been uploaded.
   | width     // The revision isn't as wide as the design's earlier ones.
   | memory    // The loom's free memory can't hold a block of one row.
+  | ahead     // The pick is past the rows that the loom has been sent.
+  | behind    // The pick is before the loom's last report, and it hasn't backed up.
+  | early     // The loom has to finish a towel before it starts another.
+  | done      // Every towel in the order has been started.
