@@ -70,6 +70,8 @@ test "a malformed request closes the connection, and the lines after it aren't r
   with_server(() => {
     for index, request in [
       "HELLO",
+      "ORDER hotel bath 0",
+      "ORDER hotel bath 1000001",
       "UPLOAD Bath 1 1 1\nff",
       "UPLOAD bath 0 1 1\nff",
       "UPLOAD bath 1 0 1\n",
@@ -105,5 +107,20 @@ test "when two designers upload the same revision at once, one is told" {
     replies =
       simulate(only: [], () => tasks.map(["ab", "cd"], rows => send(rows, upload("bath", 1, rows))))
     expect replies.sorted() == ["ERR conflict", "OK"]
+  })
+}
+
+// ## Orders
+
+test "an order needs a design, and can be sent twice but not altered" {
+  with_server(() => {
+    open_office("office")
+    expect send("office", "ORDER hotel bath 3") == "ERR missing"
+    expect send("office", "STATUS hotel") == "ERR missing"
+    for design in ["bath", "hand"] { expect send("office", upload(design, 1, "ab")) == "OK" }
+    for _ in 0..2 { expect send("office", "ORDER hotel bath 3") == "OK" }
+    expect send("office", "ORDER hotel bath 4") == "ERR conflict"
+    expect send("office", "ORDER hotel hand 3") == "ERR conflict"
+    expect send("office", "STATUS hotel") == "OK 0 3 3 bath 0"
   })
 }

@@ -1,11 +1,11 @@
 // Carries out the requests of the mill's office.
 import cores
 import server/listener
-import server/rules
+import ./order { Order }
 import ./pattern { Pattern }
 import ./protocol { Upload }
 import ./refusal { Refusal }
-import ./state { database }
+import ./state { change, database }
 import ./units
 
 // Returns the reply. For an upload, it first reads the rows from the connection.
@@ -13,16 +13,18 @@ pub fn respond(edit connection: listener.Connection, line: [u8]) -> Text {
   match protocol.office_request(line) {
     :upload(upload) => {
       pattern = read_pattern(edit connection, upload)
-      database.change(
-        rules.no_caller(),
-        (state, _) => state.add_revision(upload.design, upload.revision, pattern),
-      )
+      change(state => state.add_revision(upload.design, upload.revision, pattern))
       "OK\n"
     }
     :show_design(name) => {
       design = database.state().design(name) else fail Refusal.missing
       "OK {design.revision} {design.width} {design.rows}\n"
     }
+    :add_order(name, design, quantity) => {
+      change(state => state.add_order(name, design, quantity))
+      "OK\n"
+    }
+    :show_order(name) => describe(database.state().order(name))
   }
 }
 
@@ -34,4 +36,14 @@ fn read_pattern(edit connection: listener.Connection, upload: Upload) -> Pattern
 
   // The looms are still served while the repeats are found.
   cores.compute(() => Pattern(upload.width, upload.rows, threads)) else fail Refusal.busy
+}
+
+fn describe(order: Order) -> Text {
+  counts = "{order.finished()} {order.quantity} {order.unstarted}"
+  var reply = "OK {counts} {order.design} {order.cloths.size}\n"
+  for loom, cloth in order.cloths {
+    reply.add("{loom} {cloth.finished()} {cloth.woven} {cloth.fed}\n")
+  }
+
+  reply
 }

@@ -1,14 +1,18 @@
 // Parses the lines that clients send. README.md lists the commands.
 import codec
 import ./refusal { Refusal }
-import ./units { Name, Revision, RowCount, Width }
+import ./units { Name, Quantity, Revision, RowCount, Width }
 
 // The first line of a connection.
 pub type Greeting = office(token: Text)
 
 pub data Upload { design: Name, revision: Revision, width: Width, rows: RowCount }
 
-pub type OfficeRequest = upload(Upload) | show_design(design: Name)
+pub type OfficeRequest =
+  | upload(Upload)
+  | show_design(design: Name)
+  | add_order(order: Name, design: Name, quantity: Quantity)
+  | show_order(order: Name)
 
 pub fn greeting(line: [u8]) -> Greeting {
   match words(line)[..] {
@@ -21,6 +25,8 @@ pub fn office_request(line: [u8]) -> OfficeRequest {
   match words(line)[..] {
     ["UPLOAD", design, revision, width, rows] => :upload(upload(design, revision, width, rows))
     ["DESIGN", design] => :show_design(name(design))
+    ["ORDER", order, design, towels] => :add_order(name(order), name(design), quantity(towels))
+    ["STATUS", order] => :show_order(name(order))
     else => fail Refusal.bad
   }
 }
@@ -47,3 +53,4 @@ fn upload(design: Str, revision: Str, width: Str, rows: Str) -> Upload {
 fn words(line: [u8]) -> List<Str> { (line.utf8() else fail Refusal.bad).words().list() }
 fn name(word: Str) -> Name { Name.of(word) else fail Refusal.bad }
 fn number(word: Str) -> Int { word.parse_digits(10) else fail Refusal.bad }
+fn quantity(word: Str) -> Quantity { Quantity.of(number(word)) else fail Refusal.bad }
