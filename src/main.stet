@@ -1,12 +1,11 @@
 // loom-feed --listen HOST:PORT [--data DIR]
 //
 // Feeds weaving patterns to towel looms, and counts their towels. README.md has the protocol.
-// OFFICE_TOKENS lists who may sign in, as in `ann:TOKEN,bo:TOKEN`.
+// OFFICE_TOKENS and LOOM_TOKENS list who may sign in, as in `ann:TOKEN,bo:TOKEN`.
 import cli
 import net
 import system
 import tasks
-import server/config
 import server/listener
 import server/saved_state
 import ./state { database }
@@ -22,7 +21,7 @@ data Options is cli.Cli {
 fn main() {
   system.private_file_modes()  // so that this machine's other users can't read the designs
   options = cli.read<Options>("loom-feed")
-  tokens = talk.Tokens { office: config.tokens_from_env("OFFICE_TOKENS") }
+  tokens = talk.Tokens.from_env()
   folder: Path = options.data?.path() else "data"
   with saved_state.Store = database.open_in(folder, saved_state.Options {}) {
     database.upkeep().run(() => listen(options.listen, tokens))

@@ -1,15 +1,23 @@
 // These tests run the real main on a simulated network, disk and clock.
 import tasks
-import server/scenarios { close, power_loss, start, write_bytes }
+import server/scenarios { close, power_loss, start, wait, write_bytes }
+import ./firmware
 
 with scenarios
 
 const office_token = "office-0123456789abcdef"
 
+fn loom_token(loom: Str) -> Text { "loom-{loom}-0123456789abcdef" }
+
 fn with_server(scenario: fn()) {
   scenarios.run(
     main,
-    settings: ["--listen", "127.0.0.1:8090", "OFFICE_TOKENS=ann:{office_token}"],
+    settings: [
+      "--listen",
+      "127.0.0.1:8090",
+      "OFFICE_TOKENS=ann:{office_token}",
+      "LOOM_TOKENS=a:{loom_token("a")},b:{loom_token("b")}",
+    ],
     scenario,
   )
 }
@@ -29,12 +37,43 @@ fn upload(design: Str, revision: Int, rows: Str) -> Text {
   request
 }
 
+// Uploads the design "bath" and orders it for "hotel".
+fn place_order(rows: Str, quantity: Int) {
+  open_office("office")
+  expect send("office", upload("bath", 1, rows)) == "OK"
+  expect send("office", "ORDER hotel bath {quantity}") == "OK"
+}
+
+// A connection's first letter is the loom that it belongs to.
+fn open_loom(connection: Str) -> Text {
+  send(connection, "LOOM {loom_token(connection[..1])} hotel")
+}
+
+// Asks for a block, and returns the rows that it expands to, or else the reply.
+fn feed(connection: Str, pick: Int, free_memory: Int = 1_000) -> Text {
+  reply = write_bytes(connection, "FEED {pick} {free_memory}\n", 10s).bytes()
+  (line, rest) = reply.cut('\n')
+  ["OK", size, rows, _, _, _] = line.utf8_lossy().words().list()[..] else return line.utf8_lossy()
+
+  block = rest else panic("the line has no end")
+  unpacked = firmware.unpack(block)
+  expect size.to_int() == block.size and block.size <= free_memory
+  expect unpacked.first_pick == pick and rows.to_int() == unpacked.threads().size
+  unpacked.threads().utf8_lossy()
+}
+
 // ## Signing in
 
 test "nothing is done for a client that hasn't signed in" {
   with_server(() => {
-    for (greeting, refusal) in [("OFFICE wrong", "denied"), ("DESIGN bath", "bad")] {
-      reply = write_bytes(refusal, "{greeting}\n{upload("bath", 1, "a")}\n", 1s)
+    for (greeting, refusal) in [
+      ("OFFICE wrong", "denied"),
+      ("DESIGN bath", "bad"),
+      ("OFFICE {loom_token("a")}", "denied"),
+      ("LOOM {office_token} hotel", "denied"),
+      ("LOOM {loom_token("a")} hotel", "missing"),
+    ] {
+      reply = write_bytes(greeting, "{greeting}\n{upload("bath", 1, "a")}\n", 1s)
       expect reply.bytes() == "ERR {refusal}\n"
       expect reply.is_closed()
     }
@@ -122,5 +161,83 @@ test "an order needs a design, and can be sent twice but not altered" {
     expect send("office", "ORDER hotel bath 4") == "ERR conflict"
     expect send("office", "ORDER hotel hand 3") == "ERR conflict"
     expect send("office", "STATUS hotel") == "OK 0 3 3 bath 0"
+  })
+}
+
+// ## Looms
+
+test "a loom can't do the office's work" {
+  with_server(() => {
+    place_order("ab", 1)
+    expect open_loom("a") == "OK 0 0 1"
+    expect send("a", "ORDER spa bath 1") == "ERR bad"
+  })
+}
+
+test "a loom resumes inside a repeat after a broken thread and a power cut" {
+  with_server(() => {
+    place_order("h" + "abc".repeat(20) + "h", 1)
+    expect open_loom("a") == "OK 0 0 1"
+    expect feed("a", 0, 26) == "h" + "abc".repeat(20)
+    expect send("a", "WOVEN 32") == "OK 0 1"
+
+    power_loss()
+    start([])
+    expect open_loom("a-again") == "OK 32 61 1"
+    expect feed("a-again", 32) == "bc" + "abc".repeat(9) + "h"
+    wait(30m)
+    expect send("a-again", "WOVEN 62") == "OK 1 1"
+    expect feed("a-again", 62) == "ERR done"
+  })
+}
+
+test "a revision waits for the next towel, even if the loom backs up into the last one" {
+  with_server(() => {
+    place_order("abcd", 3)
+    _ = open_loom("a")
+    expect feed("a", 0, 20) == "ab"
+    expect send("office", upload("bath", 2, "xyz")) == "OK"
+    expect feed("a", 2) == "cd"
+    expect feed("a", 4) == "xyz"
+    expect send("a", "WOVEN 5") == "OK 1 3"
+    expect send("office", "STATUS hotel") == "OK 1 3 1 bath 1\na 1 5 7"
+
+    expect send("a", "BACK 3") == "OK 0 3"
+    expect feed("a", 3) == "d"
+    expect send("a", "WOVEN 4") == "OK 1 3"
+    expect write_bytes("a", "FEED 4 99\n", 1s).bytes().starts_with("OK 21 3 1 0 2\n")
+  })
+}
+
+test "a loom with too little memory doesn't start a towel" {
+  with_server(() => {
+    place_order("ab", 1)
+    _ = open_loom("a")
+    expect feed("a", 0, 18) == "ERR memory"
+    expect send("office", "STATUS hotel") == "OK 0 1 1 bath 1\na 0 0 0"
+  })
+}
+
+test "a late report on a loom's old connection doesn't count" {
+  with_server(() => {
+    place_order("abcd", 1)
+    _ = open_loom("a-old")
+    expect feed("a-old", 0) == "abcd"
+    expect open_loom("a-new") == "OK 0 4 1"
+    expect send("a-new", "BACK 2") == "OK 0 1"
+    expect feed("a-new", 2) == "cd"
+
+    reply = write_bytes("a-old", "WOVEN 4\n", 1s)
+    expect reply.bytes() == "ERR replaced\n" and reply.is_closed()
+    expect send("office", "STATUS hotel") == "OK 0 1 0 bath 1\na 0 2 4"
+  })
+}
+
+test "when two looms ask for the last towel at once, only one gets it" {
+  with_server(() => {
+    place_order("rows", 1)
+    for loom in ["a", "b"] { _ = open_loom(loom) }
+    replies = simulate(only: [], () => tasks.map(["a", "b"], loom => feed(loom, 0)))
+    expect replies.sorted() == ["ERR done", "rows"]
   })
 }

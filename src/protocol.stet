@@ -1,10 +1,10 @@
 // Parses the lines that clients send. README.md lists the commands.
 import codec
 import ./refusal { Refusal }
-import ./units { Name, Quantity, Revision, RowCount, Width }
+import ./units { Name, Pick, Quantity, Revision, RowCount, Width }
 
 // The first line of a connection.
-pub type Greeting = office(token: Text)
+pub type Greeting = office(token: Text) | loom(token: Text, order: Name)
 
 pub data Upload { design: Name, revision: Revision, width: Width, rows: RowCount }
 
@@ -14,9 +14,12 @@ pub type OfficeRequest =
   | add_order(order: Name, design: Name, quantity: Quantity)
   | show_order(order: Name)
 
+pub type LoomRequest = feed(pick: Pick, free_memory: Size) | woven(Pick) | back_up(Pick)
+
 pub fn greeting(line: [u8]) -> Greeting {
   match words(line)[..] {
     ["OFFICE", token] => :office(token)
+    ["LOOM", token, order] => :loom(token, name(order))
     else => fail Refusal.bad
   }
 }
@@ -27,6 +30,15 @@ pub fn office_request(line: [u8]) -> OfficeRequest {
     ["DESIGN", design] => :show_design(name(design))
     ["ORDER", order, design, towels] => :add_order(name(order), name(design), quantity(towels))
     ["STATUS", order] => :show_order(name(order))
+    else => fail Refusal.bad
+  }
+}
+
+pub fn loom_request(line: [u8]) -> LoomRequest {
+  match words(line)[..] {
+    ["FEED", first, free_memory] => :feed(pick(first), size(free_memory))
+    ["WOVEN", count] => :woven(pick(count))
+    ["BACK", count] => :back_up(pick(count))
     else => fail Refusal.bad
   }
 }
@@ -54,3 +66,5 @@ fn words(line: [u8]) -> List<Str> { (line.utf8() else fail Refusal.bad).words().
 fn name(word: Str) -> Name { Name.of(word) else fail Refusal.bad }
 fn number(word: Str) -> Int { word.parse_digits(10) else fail Refusal.bad }
 fn quantity(word: Str) -> Quantity { Quantity.of(number(word)) else fail Refusal.bad }
+fn pick(word: Str) -> Pick { Pick.of(number(word)) else fail Refusal.bad }
+fn size(word: Str) -> Size { Size.of(number(word)) else fail Refusal.bad }

@@ -12,3 +12,4 @@ pub type Refusal =
   | behind    // The pick is before the loom's last report, and it hasn't backed up.
   | early     // The loom has to finish a towel before it starts another.
   | done      // Every towel in the order has been started.
+  | replaced  // The loom has signed in again on another connection.

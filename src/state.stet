@@ -2,15 +2,18 @@
 import server/rules
 import server/saved_state
 import server/store
+import ./block { Block }
 import ./order { Order }
 import ./pattern { Pattern }
+import ./plan { Place, Towel }
 import ./refusal { Refusal }
-import ./units { Name, Quantity, Revision, RowCount, Width }
+import ./units { Name, Pick, Quantity, Revision, RowCount, Width }
 
 pub type State {
   // Old revisions are kept, since a loom may be weaving one, or may back up into one.
   patterns: store.Table<(Name, Revision), Pattern> = store.Table(),
   orders: store.Table<Name, Order> = store.Table(),
+  sessions: store.Table<Name, Session> = store.Table(),  // Each loom's latest.
 }
 
 pub State is store.Tables
@@ -62,6 +65,10 @@ pub fn State.add_revision(edit self, name: Name, revision: Revision, pattern: Pa
 
 pub fn State.order(self, name: Name) -> Order { @orders.get(name) else fail Refusal.missing }
 
+pub fn State.design_of(self, order: Order) -> Design {
+  @design(order.design) else panic("an order's design exists")
+}
+
 // Adding the same order again changes nothing, so this is safe to repeat.
 pub fn State.add_order(edit self, name: Name, design: Name, quantity: Quantity) {
   if @orders.get(name) is some(order) {
@@ -71,4 +78,38 @@ pub fn State.add_order(edit self, name: Name, design: Name, quantity: Quantity) 
 
   if @design(design) is none { fail Refusal.missing }
   @orders.insert(name, Order(design, quantity))
+}
+
+// ## Looms
+
+// One sign-in by a loom. Only its latest counts, so a report that's held up on an old connection
+// can't arrive after the loom has backed up on a new one.
+pub data Session { loom: Name, order: Name, number: Int }
+
+pub fn State.begin_session(edit self, loom: Name, order: Name) -> Session {
+  if not @orders.update(order, found => found.join(loom)) { fail Refusal.missing }
+  session = Session { loom, order, number: (@sessions.get(loom)?.number else 0) + 1 }
+  @sessions.put(loom, session)
+  session
+}
+
+// This is a loom's only way to change its order.
+pub fn State.order_to_edit(edit self, session: Session) -> edit Order fails Refusal {
+  if @sessions.get(session.loom) != session { fail Refusal.replaced }
+  edit order = @orders.get_to_edit(session.order) else fail Refusal.missing
+  order
+}
+
+// Returns the block that begins at this pick, and where that falls.
+pub fn State.feed(edit self, session: Session, pick: Pick, free_memory: Size) -> (Place, Block) {
+  order = @order(session.order)
+  design = @design_of(order)
+  latest = Towel { revision: design.revision, rows: design.rows }
+  place = @order_to_edit(session).begin_block(session.loom, pick, latest)
+  built = @patterns.read(
+    (order.design, place.towel.revision),
+    pattern => block.build(pattern, place.row, pick, free_memory),
+  ) else panic("a towel's revision is kept")
+  @order_to_edit(session).end_block(session.loom, pick + built.rows)
+  (place, built)
 }

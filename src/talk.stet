@@ -4,17 +4,37 @@ import net
 import server/auth_throttle
 import server/config
 import server/listener
+import ./loom
 import ./office
 import ./protocol
 import ./refusal { Refusal }
+import ./state { Session }
+import ./units { Name }
 
 const max_line_size = 512
 
-pub const options: listener.Options = listener.Options { shutdown_timeout: 4s }
+// A loom says nothing while it weaves, and one small block can hold a long stretch.
+const loom_idle_timeout = 1h
 
-pub data Tokens { office: config.Tokens }
+pub const options: listener.Options = listener.Options { read_timeout: 60s, shutdown_timeout: 4s }
 
-type Caller = stranger | office
+pub type Tokens { office: config.Tokens, looms: config.Tokens }
+
+pub fn Tokens.from_env() -> Tokens {
+  office = config.tokens_from_env("OFFICE_TOKENS")
+  looms = config.tokens_from_env("LOOM_TOKENS")
+  if looms.overlaps(office) {
+    fail config.exit_error(2, "a loom can't have an office token")
+  }
+
+  if looms.names().any(name => Name.of(name) is none) {
+    fail config.exit_error(2, "a loom's name must be 1 to 64 of a-z, 0-9 and -")
+  }
+
+  Tokens { office, looms }
+}
+
+type Caller = stranger | office | loom(Session)
 
 pub fn handle_connection(edit connection: listener.Connection, tokens: Tokens) {
   var caller = Caller.stranger
@@ -27,7 +47,7 @@ pub fn handle_connection(edit connection: listener.Connection, tokens: Tokens) {
           connection.send("ERR {reason.name}\n")
 
           // After a malformed line, there's no telling where the next request begins.
-          if reason is :bad or caller is :stranger { return }
+          if reason is :bad | :replaced or caller is :stranger { return }
           continue
         }
         error.Error(failure) => {
@@ -47,10 +67,11 @@ fn respond(
   edit caller: Caller,
   tokens: Tokens,
   line: [u8],
-) -> Text {
+) -> List<u8> {
   match caller {
-    :stranger => sign_in(edit connection, edit caller, tokens, line)
-    :office => office.respond(edit connection, line)
+    :stranger => sign_in(edit connection, edit caller, tokens, line).into_bytes()
+    :office => office.respond(edit connection, line).into_bytes()
+    :loom(session) => loom.respond(session, line)
   }
 }
 
@@ -65,6 +86,13 @@ fn sign_in(
       _ = owner_of(connection, token, tokens.office)
       caller = :office
       "OK\n"
+    }
+    :loom(token, order) => {
+      name = Name.of(owner_of(connection, token, tokens.looms)) else panic("checked at startup")
+      (session, reply) = loom.sign_in(name, order)
+      caller = :loom(session)
+      connection.idle_timeout = loom_idle_timeout
+      reply
     }
   }
 }
