@@ -241,3 +241,23 @@ test "when two looms ask for the last towel at once, only one gets it" {
     expect replies.sorted() == ["ERR done", "rows"]
   })
 }
+
+test "when a broken loom's cloth is cut off, another loom weaves the towel that it left" {
+  with_server(() => {
+    place_order("rows", 2)
+    for loom in ["a", "b"] { _ = open_loom(loom) }
+    for pick in [0, 4] { expect feed("a", pick) == "rows" }
+    expect send("a", "WOVEN 6") == "OK 1 2"
+    expect feed("b", 0) == "ERR done"
+
+    expect send("office", "CUT hotel a") == "OK"
+    expect send("office", "CUT hotel a") == "ERR missing"
+    expect send("a", "WOVEN 8") == "ERR missing"
+    expect feed("b", 0) == "rows"
+    expect send("b", "WOVEN 4") == "OK 2 2"
+
+    expect open_loom("a-mended") == "OK 0 0 1"
+    expect send("a-mended", "WOVEN 8") == "ERR ahead"
+    expect send("a-mended", "BACK 0") == "OK 2 2"
+  })
+}

@@ -25,6 +25,10 @@ pub fn respond(edit connection: listener.Connection, line: [u8]) -> Text {
       "OK\n"
     }
     :show_order(name) => describe(database.state().order(name))
+    :cut(order, loom) => {
+      change(state => state.cut(order, loom))
+      "OK\n"
+    }
   }
 }
 

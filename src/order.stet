@@ -9,10 +9,11 @@ pub type Order {
   pub readonly design: Name,
   pub readonly quantity: Quantity,
   pub readonly unstarted: TowelCount,
+  pub readonly cut_off: TowelCount = 0,           // Finished towels that have left their looms.
   pub readonly cloths: Map<Name, Cloth> = Map(),  // By loom.
 }
   // **Quantity.** Each towel that was ordered is in exactly one place, and there are no others.
-  claim @unstarted + @cloths.values().sum(cloth => cloth.plan.towels) == @quantity
+  claim @unstarted + @cut_off + @cloths.values().sum(cloth => cloth.plan.towels) == @quantity
 
 pub Order is store.Row, Equal
 
@@ -20,7 +21,7 @@ pub fn Order.new(design: Name, quantity: Quantity) -> Order {
   Order { design, quantity, unstarted: quantity }
 }
 
-pub fn Order.finished(self) -> Int { @cloths.values().sum(cloth => cloth.finished()) }
+pub fn Order.finished(self) -> Int { @cut_off + @cloths.values().sum(cloth => cloth.finished()) }
 
 pub fn Order.cloth(self, loom: Name) -> read Cloth { @cloths.get(loom) else fail Refusal.missing }
 
@@ -55,4 +56,12 @@ pub fn Order.back_up(edit self, loom: Name, pick: Pick) {
   towels_before = cloth.plan.towels
   cloth.back_up(pick)
   @unstarted += towels_before - cloth.plan.towels
+}
+
+// The loom's cloth is cut off. Its finished towels count for good, and the others have to be woven
+// again. If the loom joins again, it starts from pick 0.
+pub fn Order.cut(edit self, loom: Name) {
+  cloth = @cloths.swap_remove(loom) else fail Refusal.missing
+  @cut_off += cloth.finished()
+  @unstarted += cloth.plan.towels - cloth.finished()
 }

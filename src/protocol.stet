@@ -13,6 +13,7 @@ pub type OfficeRequest =
   | show_design(design: Name)
   | add_order(order: Name, design: Name, quantity: Quantity)
   | show_order(order: Name)
+  | cut(order: Name, loom: Name)
 
 pub type LoomRequest = feed(pick: Pick, free_memory: Size) | woven(Pick) | back_up(Pick)
 
@@ -30,6 +31,7 @@ pub fn office_request(line: [u8]) -> OfficeRequest {
     ["DESIGN", design] => :show_design(name(design))
     ["ORDER", order, design, towels] => :add_order(name(order), name(design), quantity(towels))
     ["STATUS", order] => :show_order(name(order))
+    ["CUT", order, loom] => :cut(name(order), name(loom))
     else => fail Refusal.bad
   }
 }

@@ -80,6 +80,10 @@ pub fn State.add_order(edit self, name: Name, design: Name, quantity: Quantity) 
   @orders.insert(name, Order(design, quantity))
 }
 
+pub fn State.cut(edit self, order: Name, loom: Name) {
+  if not @orders.update(order, found => found.cut(loom)) { fail Refusal.missing }
+}
+
 // ## Looms
 
 // One sign-in by a loom. Only its latest counts, so a report that's held up on an old connection
