@@ -261,3 +261,25 @@ test "when a broken loom's cloth is cut off, another loom weaves the towel that 
     expect send("a-mended", "BACK 0") == "OK 2 2"
   })
 }
+
+test "closing an order stops its looms, and lets its design be discarded" {
+  with_server(() => {
+    place_order("rows", 2)
+    expect send("office", upload("bath-mat", 1, "mat")) == "OK"
+    _ = open_loom("a")
+    expect feed("a", 0) == "rows"
+    expect send("a", "WOVEN 4") == "OK 1 2"
+    expect send("office", "DISCARD bath") == "ERR ordered"
+    expect send("office", "CLOSE hotel") == "OK 1 2 1 bath 1\na 1 4 4"
+    expect feed("a", 4) == "ERR missing"
+
+    expect send("office", "DISCARD bath") == "OK"
+    for request in ["DESIGN bath", "DISCARD bath", "CLOSE hotel"] {
+      expect send("office", request) == "ERR missing"
+    }
+
+    // A new order with the same name has nothing to do with the loom's old session.
+    expect send("office", "ORDER hotel bath-mat 1") == "OK"
+    expect feed("a", 0) == "ERR missing"
+  })
+}

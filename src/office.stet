@@ -29,6 +29,11 @@ pub fn respond(edit connection: listener.Connection, line: [u8]) -> Text {
       change(state => state.cut(order, loom))
       "OK\n"
     }
+    :close_order(name) => describe(change(state => state.close_order(name)))
+    :discard_design(name) => {
+      change(state => state.discard_design(name))
+      "OK\n"
+    }
   }
 }
 

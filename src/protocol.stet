@@ -14,6 +14,8 @@ pub type OfficeRequest =
   | add_order(order: Name, design: Name, quantity: Quantity)
   | show_order(order: Name)
   | cut(order: Name, loom: Name)
+  | close_order(order: Name)
+  | discard_design(design: Name)
 
 pub type LoomRequest = feed(pick: Pick, free_memory: Size) | woven(Pick) | back_up(Pick)
 
@@ -32,6 +34,8 @@ pub fn office_request(line: [u8]) -> OfficeRequest {
     ["ORDER", order, design, towels] => :add_order(name(order), name(design), quantity(towels))
     ["STATUS", order] => :show_order(name(order))
     ["CUT", order, loom] => :cut(name(order), name(loom))
+    ["CLOSE", order] => :close_order(name(order))
+    ["DISCARD", design] => :discard_design(name(design))
     else => fail Refusal.bad
   }
 }

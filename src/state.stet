@@ -29,8 +29,11 @@ pub fn change<T: Copy + Owned>(apply: pure fn(edit State) -> T fails Refusal use
 pub State is saved_state.Stored {
   // This runs after every change, and nothing is saved if a rule is broken.
   fn rules(before: State, after: State, edit tx: saved_state.Tx) {
-    patterns_are_fixed = after.patterns.all_old_rows(before.patterns, _ => false)
-    tx.guard_rule("a revision's rows never change", patterns_are_fixed)
+    patterns_are_fixed = after.patterns.all_changes(before.patterns, ((design, _), was, now) => {
+      was is none or (now is none and not after.is_ordered(design))
+    })
+
+    tx.guard_rule("a revision never changes, and is kept while it's on order", patterns_are_fixed)
   }
 }
 
@@ -61,6 +64,16 @@ pub fn State.add_revision(edit self, name: Name, revision: Revision, pattern: Pa
   @patterns.insert((name, revision), pattern)
 }
 
+pub fn State.discard_design(edit self, name: Name) {
+  if @design(name) is none { fail Refusal.missing }
+  if @is_ordered(name) { fail Refusal.ordered }
+  for key in @patterns.all().under(name).keys() { @patterns.remove(key) }
+}
+
+fn State.is_ordered(self, design: Name) -> Bool {
+  @orders.all().any(row => row.value().design == design)
+}
+
 // ## Orders
 
 pub fn State.order(self, name: Name) -> Order { @orders.get(name) else fail Refusal.missing }
@@ -82,6 +95,13 @@ pub fn State.add_order(edit self, name: Name, design: Name, quantity: Quantity) 
 
 pub fn State.cut(edit self, order: Name, loom: Name) {
   if not @orders.update(order, found => found.cut(loom)) { fail Refusal.missing }
+}
+
+// Removes the order, whether or not it's complete, and returns it as it stood.
+pub fn State.close_order(edit self, name: Name) -> Order {
+  order = @order(name)
+  @orders.remove(name)
+  order
 }
 
 // ## Looms
