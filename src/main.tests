@@ -283,3 +283,54 @@ test "closing an order stops its looms, and lets its design be discarded" {
     expect feed("a", 0) == "ERR missing"
   })
 }
+
+// ## Crashes and disk faults
+
+// Each of these runs many times, with a different crash, power cut or disk fault in `simulate`.
+
+test "whatever fails, a confirmed report is kept, and sending it again counts no second towel" {
+  with_server(() => {
+    place_order("rows", 2)
+    _ = open_loom("a")
+    expect feed("a", 0) == "rows"
+    reply = simulate(() => send("a", "WOVEN 4"))
+
+    position = open_loom("a-again")
+    expect position == "OK 4 4 1" or (position == "OK 0 4 1" and reply != "OK 1 2")
+    expect send("a-again", "WOVEN 4") == "OK 1 2"
+  })
+}
+
+test "whatever fails, a confirmed back-up is kept, and the towel is counted once" {
+  with_server(() => {
+    place_order("rows", 2)
+    _ = open_loom("a")
+    expect feed("a", 0) == "rows"
+    expect send("a", "WOVEN 4") == "OK 1 2"
+    reply = simulate(() => send("a", "BACK 2"))
+
+    position = open_loom("a-again")
+    expect position == "OK 2 2 1" or (position == "OK 4 4 1" and reply != "OK 0 2")
+    expect send("a-again", "BACK 2") == "OK 0 2"
+    expect feed("a-again", 2) == "ws"
+    expect send("a-again", "WOVEN 4") == "OK 1 2"
+  })
+}
+
+test "whatever fails, a towel whose first block arrived keeps its revision" {
+  with_server(() => {
+    place_order("abcd", 1)
+    _ = open_loom("a")
+    first_rows = simulate(() => feed("a", 0, 20))
+
+    open_office("office-again")
+    expect send("office-again", upload("bath", 2, "wxyz")) == "OK"
+    position = open_loom("a-again")
+    if position == "OK 0 2 1" {
+      expect feed("a-again", 2) == "cd"
+    } else {
+      expect position == "OK 0 0 1" and first_rows != "ab"
+      expect feed("a-again", 0) == "wxyz"
+    }
+  })
+}

@@ -1,3 +1,6 @@
+import sim
+import ./firmware
+
 fn pattern_of(rows: Str) -> Pattern { Pattern(1, rows.size, rows.bytes) }
 
 // Returns whether the rules allow this edit, starting from a State with "bath" on order.
@@ -17,4 +20,96 @@ test "a revision can't be changed, or be removed while it's on order" {
   expect is_allowed(state => state.patterns.remove(("hand", 1)))
   expect not is_allowed(state => state.patterns.put(("hand", 1), pattern_of("ba")))
   expect not is_allowed(state => state.patterns.remove(("bath", 1)))
+}
+
+// ## A plain model of the mill, which keeps every pick of every cloth
+
+type Thread { letter: u8, is_first: Bool, is_last: Bool }
+type ModelLoom { picks: List<Thread> = [], woven: Int = 0, fed: Int = 0 }
+type Mill { design: Text, quantity: Int, cut_off: Int = 0, looms: List<ModelLoom> }
+
+fn ModelLoom.started(self) -> Int { @picks.count(pick => pick.is_first) }
+fn ModelLoom.finished(self) -> Int { @picks[..@woven].count(pick => pick.is_last) }
+fn Mill.unstarted(self) -> Int { @quantity - @cut_off - @looms.sum(loom => loom.started()) }
+fn Mill.finished(self) -> Int { @cut_off + @looms.sum(loom => loom.finished()) }
+
+// Starts a towel if the loom needs one, or returns why it can't have it.
+fn Mill.supply(edit self, index: Int, pick: Int) -> Refusal? {
+  if pick < @looms[index].picks.size { return none }
+  if @unstarted() == 0 { return :done }
+  edit loom = @looms[index]
+  if loom.started() - loom.finished() == 2 { return :early }
+  for row, letter in @design.bytes {
+    loom.picks.push(Thread { letter, is_first: row == 0, is_last: row == @design.size - 1 })
+  }
+
+  none
+}
+
+fn between(low: Int, high: Int) -> Int {
+  if Sim.below(2) == 0 { high } else { low + Sim.below(high - low + 1) }
+}
+
+fn check_feed(edit state: State, edit mill: Mill, session: Session, index: Int) {
+  pick = between(mill.looms[index].woven, mill.looms[index].fed)
+  free_memory = 19 + Sim.below(12)
+  if mill.supply(index, pick) is some(refusal) {
+    var draft = copy state
+    _ = draft.feed(session, pick, free_memory) catch e {
+      expect e == refusal
+      return
+    }
+
+    panic("the loom should have been refused")
+  }
+
+  (_, sent) = state.feed(session, pick, free_memory)
+  letters = firmware.unpack(sent.bytes).threads()
+  edit loom = mill.looms[index]
+  expect sent.bytes.size <= free_memory
+  expect letters == loom.picks[pick..pick + letters.size].map(thread => thread.letter)
+  loom.fed = max(loom.fed, pick + letters.size)
+}
+
+test "two looms that weave, back up and are cut off while the design changes agree with the model" {
+  designs: List<Text> = ["a", "bcd", "efefefefefefefg", "hiiiiiiiiiiiij"]
+  simulate(only: [], () => {
+    var state = State {}, revision = 1
+    var mill = Mill { design: "klmn", quantity: 6, looms: [ModelLoom {}, ModelLoom {}] }
+    state.add_revision("bath", revision, pattern_of(mill.design))
+    state.add_order("hotel", "bath", mill.quantity)
+    for _ in 0..200 {
+      index = Sim.below(2)
+      session = state.begin_session(["a", "b"][index], "hotel")
+      match Sim.below(20) {
+        0 => {
+          state.cut("hotel", session.loom)
+          mill.cut_off += mill.looms[index].finished()
+          mill.looms[index] = ModelLoom {}
+        }
+        1..=2 => {
+          revision += 1
+          mill.design = designs[Sim.below(designs.size)]
+          state.add_revision("bath", revision, pattern_of(mill.design))
+        }
+        3..=5 => {
+          edit loom = mill.looms[index]
+          pick = Sim.below(loom.fed + 1)
+          state.order_to_edit(session).back_up(session.loom, pick)
+          (loom.woven, loom.fed) = (pick, pick)
+          undone = loom.picks[pick..].find_where(thread => thread.is_first)
+          if undone is some(distance) { loom.picks.truncate(pick + distance) }
+        }
+        6..=10 => {
+          edit loom = mill.looms[index]
+          loom.woven = between(loom.woven, loom.fed)
+          state.order_to_edit(session).report(session.loom, loom.woven)
+        }
+        else => check_feed(edit state, edit mill, session, index)
+      }
+
+      expect state.order("hotel").finished() == mill.finished()
+      expect state.order("hotel").unstarted == mill.unstarted()
+    }
+  })
 }
