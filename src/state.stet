@@ -44,9 +44,14 @@ pub data Design { revision: Revision, width: Width, rows: RowCount }
 // Describes the design's latest revision.
 pub fn State.design(self, name: Name) -> Design? {
   var newest_first = @patterns.all().under(name).reversed()
-  newest = try newest_first.next()
-  pattern = newest.value()
-  Design { revision: newest.key().1, width: pattern.width, rows: pattern.rows }
+  key = (try newest_first.next()).key()
+
+  // This runs for every block, so it reads the pattern in place. `value` would copy its rows.
+  @patterns.read(key, pattern => Design {
+    revision: key.1,
+    width: pattern.width,
+    rows: pattern.rows,
+  })
 }
 
 // Adding the same revision again changes nothing, so an upload is safe to repeat.

@@ -1,0 +1,166 @@
+#!/usr/bin/env python3
+"""Runs the built server over real sockets, with the largest designs and a shed full of looms.
+
+The loom here is written from README.md, and shares no code with the server.
+"""
+import os
+import random
+import socket
+import struct
+import subprocess
+import time
+import zlib
+from concurrent.futures import ThreadPoolExecutor
+
+PORT = int(os.environ["PORT"])
+LOOMS = [f"loom-{number}" for number in range(40)]
+
+
+def token(name):
+    return f"{name}-0123456789abcdef"
+
+
+def start_server():
+    env = dict(
+        os.environ,
+        OFFICE_TOKENS=f"ann:{token('ann')}",
+        LOOM_TOKENS=",".join(f"{loom}:{token(loom)}" for loom in LOOMS),
+    )
+    command = [os.environ["PROGRAM"], "--listen", f"127.0.0.1:{PORT}"]
+    server = subprocess.Popen(command, env=env, stdout=subprocess.PIPE)
+    assert server.stdout.readline().startswith(b"listening"), "the server didn't start"
+    return server
+
+
+class Client:
+    def __init__(self, greeting):
+        self.socket = socket.create_connection(("127.0.0.1", PORT), timeout=60)
+        self.input = self.socket.makefile("rb")
+        self.ok(greeting)
+
+    def ask(self, request):
+        self.socket.sendall(request.encode() + b"\n")
+        return self.input.readline().decode().split()
+
+    def ok(self, request):
+        reply = self.ask(request)
+        assert reply[:1] == ["OK"], (request[:80], reply)
+        return reply[1:]
+
+
+class Office(Client):
+    def __init__(self):
+        super().__init__(f"OFFICE {token('ann')}")
+
+    def upload(self, design, revision, rows):
+        header = f"UPLOAD {design} {revision} {len(rows[0])} {len(rows)}"
+        self.ok("\n".join([header] + [row.hex() for row in rows]))
+
+
+class Loom(Client):
+    def __init__(self, name, order):
+        super().__init__(f"LOOM {token(name)} {order}")
+        self.bytes_received = 0
+
+    def feed(self, pick, free_memory):
+        """Returns a block's rows, or none once the order has no more."""
+        reply = self.ask(f"FEED {pick} {free_memory}")
+        if reply == ["ERR", "done"]:
+            return None
+        assert reply[0] == "OK", reply
+        block = self.input.read(int(reply[1]))
+        self.bytes_received += len(block)
+        assert len(block) <= free_memory
+        assert block[-4:] == struct.pack(">I", zlib.crc32(block[:-4]))
+        first_pick, width = struct.unpack_from(">QH", block)
+        at, rows = 10, []
+        while at < len(block) - 4:
+            repeats, count = struct.unpack_from(">HH", block, at)
+            end = at + 4 + count * width
+            rows += [block[start : start + width] for start in range(at + 4, end, width)] * repeats
+            at = end
+        assert (at, first_pick, len(rows)) == (len(block) - 4, pick, int(reply[2]))
+        return rows
+
+    def weave(self, free_memory, faults=None):
+        """Weaves until the order is used up, and returns the cloth."""
+        cloth = []
+        while (rows := self.feed(len(cloth), free_memory)) is not None:
+            cloth += rows
+            if faults and faults.random() < 0.2:
+                del cloth[max(0, len(cloth) - faults.randrange(1, 200)) :]
+                self.ok(f"BACK {len(cloth)}")
+            else:
+                self.ok(f"WOVEN {len(cloth)}")
+        return cloth
+
+
+def towel(rng, width, terry_repeats):
+    hem, terry, border, name = ([rng.randbytes(width) for _ in range(n)] for n in (2, 3, 24, 60))
+    end = hem * 40 + terry * 50 + border * 6
+    return end + name + terry * terry_repeats + end[::-1]
+
+
+def check_largest_designs(rng):
+    a, b = rng.randbytes(512), rng.randbytes(512)
+    shorter, nested = [a], [a, b]
+    while len(nested) < 65_535:  # A Fibonacci word, which has repeats at every scale.
+        shorter, nested = nested, nested + shorter
+    office = Office()
+    for name, rows, free_memory in [
+        ("plain", [a] * 65_535, 18 + 512),
+        ("nested", nested[:65_535], 1 << 16),
+        ("widest", [rng.randbytes(4096) for _ in range(8192)], 1 << 40),
+        ("narrow", [rng.randbytes(1) for _ in range(65_535)], 1 << 20),
+        ("bath", towel(rng, 336, 1000), 16 << 10),
+    ]:
+        began = time.monotonic()
+        office.upload(name, 1, rows)
+        uploaded = time.monotonic()
+        office.ok(f"ORDER {name} {name} 1")
+        loom = Loom(LOOMS[0], name)
+        assert loom.weave(free_memory) == rows, name
+        assert office.ok(f"STATUS {name}")[0] == "1" and office.input.readline()
+        print(
+            f"{name}: {len(rows) * len(rows[0])} bytes uploaded in {uploaded - began:.2f} s,",
+            f"and fed as {loom.bytes_received} in {time.monotonic() - uploaded:.2f} s",
+        )
+
+
+def check_shared_order(rng):
+    revisions = [towel(rng, 48, terry_repeats) for terry_repeats in (100, 150, 80)]
+    office = Office()
+    office.upload("hand", 1, revisions[0])
+    office.ok("ORDER hotel hand 400")
+
+    def run_loom(name):
+        return Loom(name, "hotel").weave(2048, faults=random.Random(name))
+
+    with ThreadPoolExecutor(len(LOOMS)) as pool:
+        cloths = pool.map(run_loom, LOOMS)
+        for revision, rows in enumerate(revisions[1:], start=2):
+            time.sleep(0.1)
+            office.upload("hand", revision, rows)
+
+    towels = 0
+    for cloth in cloths:
+        while cloth:
+            matches = [rows for rows in revisions if cloth[: len(rows)] == rows]
+            assert matches, "a towel matches no revision"
+            del cloth[: len(matches[0])]
+            towels += 1
+    assert towels == 400
+
+
+server = start_server()
+try:
+    check_largest_designs(random.Random(1))
+    check_shared_order(random.Random(2))
+    server.kill()
+    server.wait()
+    server = start_server()
+    assert Office().ok("STATUS hotel")[:3] == ["400", "400", "0"]
+    server.terminate()
+    assert server.wait(30) == 0
+finally:
+    server.kill()
