@@ -1,5 +1,7 @@
 // The towels that one loom has been given, in the order that they lie on its cloth. A towel keeps
 // its revision for as long as it's here, so a pick always stands for the same row.
+part plan_proofs
+
 import server/store
 import ./units { Pick, Quantity, Revision, RowCount, RowIndex, TowelCount }
 
@@ -25,9 +27,13 @@ pub fn Plan.new() -> Plan { Plan {} }
 
 pub fn Plan.place_of(self, pick: Pick) -> Place {
   require pick < @picks
+  claim @is_at(pick, result)
 
   var index: Int = @towels, start: Int = @picks
-  for batch in reverse @batches {
+  for at, batch in reverse @batches {
+    invariant index == towels_in(@batches[..at]) and start == picks_in(@batches[..at])
+    invariant pick < start and @spot(pick) == spot_in(@batches[..at], pick)
+
     index -= batch.count
     start -= batch.count * batch.towel.rows
     if pick >= start {
@@ -42,11 +48,18 @@ pub fn Plan.place_of(self, pick: Pick) -> Place {
 // Counts the towels that are complete once this many picks are woven.
 pub fn Plan.whole_towels(self, picks: Pick) -> TowelCount {
   require picks <= @picks
+  claim result == @last_rows_before(picks)
+  claim result <= @towels
 
+  proof last_rows_count_towels(self, picks)
   if picks == @picks { @towels } else { @place_of(picks).index }
 }
 
 pub fn Plan.add(edit self, towel: Towel) {
+  claim @towels == old @towels + 1 and @picks == old @picks + towel.rows
+  claim @agrees_with(old self, old @picks)
+  claim @spot(old @picks) == Spot { index: old @towels, towel, row: 0 }
+
   if edit @batches.last() is some(batch) and batch.towel == towel {
     batch.count += 1
   } else {
@@ -59,6 +72,11 @@ pub fn Plan.add(edit self, towel: Towel) {
 
 // Drops every towel whose first row is at `pick` or later.
 pub fn Plan.drop_from(edit self, pick: Pick) {
+  require pick <= @picks
+  claim pick <= @picks <= old @picks and @towels <= old @towels
+  claim @agrees_with(old self, @picks)
+  claim every later in pick..@picks { @spot(later).row > 0 }
+
   while @batches.last() is some(batch) and @picks - batch.towel.rows >= pick {
     dropped = min(batch.count, (@picks - pick) / batch.towel.rows)
     @towels -= dropped
