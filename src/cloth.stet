@@ -14,17 +14,37 @@ pub type Cloth {
   pub readonly fed: Pick = 0,    // The picks that it has been sent.
 }
   claim @woven <= @fed <= @plan.picks
+  // **Revisions.** A row that has been sent and not undone never changes, whatever happens next.
+  claim every method { @plan.agrees_with(old @plan, min(old @fed, @fed)) }
 
 pub Cloth is store.Row, Equal
 
 pub fn Cloth.new() -> Cloth { Cloth {} }
 
 // This is worked out from the loom's position and never added up, so no report can count twice.
-pub fn Cloth.finished(self) -> TowelCount { @plan.whole_towels(@woven) }
+pub fn Cloth.finished(self) -> TowelCount {
+  // **Counting.** There's one towel for each last row that's in the cloth.
+  claim result == @plan.last_rows_before(@woven) and result <= @plan.towels
+
+  @plan.whole_towels(@woven)
+}
 
 // Returns where a block that begins at `pick` falls. If that's past the loom's last towel, it
 // begins `next_towel`, which is none once the order has no more to give.
 pub fn Cloth.begin_block(edit self, pick: Pick, next_towel: Towel?) -> Place {
+  spec is_new_towel = pick == old @plan.picks
+  spec may_start = next_towel is not none and old @plan.towels - old @finished() < 2
+  claim succeeds == (@woven <= pick <= @fed and (may_start or not is_new_towel))
+  claim @woven == old @woven and @fed == old @fed
+
+  // **Resuming.** The block begins at the row that this pick stands for.
+  claim if succeeds { @plan.is_at(pick, result) }
+  claim if succeeds and is_new_towel {
+    result.row == 0 and next_towel == some(result.towel) and @plan.towels == old @plan.towels + 1
+  }
+
+  claim if fails or not is_new_towel { identical(self, old self) }
+
   @check_position(pick)
   if pick == @plan.picks {
     towel = next_towel else fail Refusal.done
@@ -43,6 +63,9 @@ pub fn Cloth.end_block(edit self, end: Pick) {
 }
 
 pub fn Cloth.report(edit self, woven: Pick) {
+  claim succeeds == (old @woven <= woven <= @fed)
+  claim identical(self, if succeeds { Cloth { ..old self, woven } } else { old self })
+
   @check_position(woven)
   @woven = woven
 }
@@ -50,10 +73,17 @@ pub fn Cloth.report(edit self, woven: Pick) {
 // The loom has undone everything from `pick` on, and dropped its blocks. That can be past its last
 // report, if it wove further than it said.
 pub fn Cloth.back_up(edit self, pick: Pick) {
+  claim succeeds == (pick <= old @fed)
+  claim if succeeds { @woven == pick and @fed == pick } else { identical(self, old self) }
+
+  // **Backing up.** The count is what it was when the loom first reached this pick.
+  claim if succeeds { @finished() == (old @plan).last_rows_before(pick) }
+
   if pick > @fed { fail Refusal.ahead }
   @woven = pick
   @fed = pick
   @plan.drop_from(pick)
+  proof plan.same_rows_same_count(@plan, old @plan, pick)
 }
 
 fn Cloth.check_position(self, pick: Pick) {

@@ -21,7 +21,11 @@ pub fn Order.new(design: Name, quantity: Quantity) -> Order {
   Order { design, quantity, unstarted: quantity }
 }
 
-pub fn Order.finished(self) -> Int { @cut_off + @cloths.values().sum(cloth => cloth.finished()) }
+pub fn Order.finished(self) -> Int {
+  claim result <= @quantity
+
+  @cut_off + @cloths.values().sum(cloth => cloth.finished())
+}
 
 pub fn Order.cloth(self, loom: Name) -> read Cloth { @cloths.get(loom) else fail Refusal.missing }
 
@@ -32,6 +36,10 @@ pub fn Order.join(edit self, loom: Name) {
 
 // If the block begins a new towel, that towel is of the `latest` revision.
 pub fn Order.begin_block(edit self, loom: Name, pick: Pick, latest: Towel) -> Place {
+  claim if succeeds {
+    @cloths.get(loom) is some(after) and after.plan.is_at(pick, result)
+  }
+
   var cloth = copy @cloth(loom)
   towels_before = cloth.plan.towels
   place = cloth.begin_block(pick, if @unstarted > 0 { latest } else { none })
@@ -61,6 +69,8 @@ pub fn Order.back_up(edit self, loom: Name, pick: Pick) {
 // The loom's cloth is cut off. Its finished towels count for good, and the others have to be woven
 // again. If the loom joins again, it starts from pick 0.
 pub fn Order.cut(edit self, loom: Name) {
+  claim @finished() == old @finished()
+
   cloth = @cloths.swap_remove(loom) else fail Refusal.missing
   @cut_off += cloth.finished()
   @unstarted += cloth.plan.towels - cloth.finished()

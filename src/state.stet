@@ -131,6 +131,10 @@ pub fn State.order_to_edit(edit self, session: Session) -> edit Order fails Refu
 
 // Returns the block that begins at this pick, and where that falls.
 pub fn State.feed(edit self, session: Session, pick: Pick, free_memory: Size) -> (Place, Block) {
+  // **Feeding.** The block fits, and holds the stored rows that this pick stands for on this loom.
+  claim if succeeds { result.1.bytes.size <= free_memory }
+  claim if succeeds { @is_right_block(session, pick, result.0, result.1) }
+
   order = @order(session.order)
   design = @design_of(order)
   latest = Towel { revision: design.revision, rows: design.rows }
@@ -141,4 +145,17 @@ pub fn State.feed(edit self, session: Session, pick: Pick, free_memory: Size) ->
   ) else panic("a towel's revision is kept")
   @order_to_edit(session).end_block(session.loom, pick + built.rows)
   (place, built)
+}
+
+spec fn State.is_right_block(
+  self,
+  session: Session,
+  pick: Pick,
+  place: Place,
+  sent: Block,
+) -> Bool {
+  order = @orders.get(session.order) else return false
+  cloth = order.cloths.get(session.loom) else return false
+  pattern = @patterns.get((order.design, place.towel.revision)) else return false
+  cloth.plan.is_at(pick, place) and block.holds_rows(sent, pattern, place.row)
 }
