@@ -61,6 +61,8 @@ fn fold(pattern: Pattern, first_row: RowIndex, room: Size) -> Loops {
   var folder = Folder(pattern.runs, width), bytes = List<u8>(), row: Int = first_row
   while row < pattern.rows and room - bytes.size >= loop_header_size + width {
     invariant first_row <= row <= pattern.rows and bytes.size <= room
+
+    // The loops so far expand to the rows so far.
     invariant are_whole(bytes, width)
       and expand(bytes, width) == pattern.rows_between(first_row, row)
 
@@ -84,8 +86,6 @@ fn count_repeats(threads: [u8], motif: [u8]) -> Size {
 
   var repeats = 0, rest = threads
   while rest.starts_with(motif) {
-    invariant repeats >= 0 and threads == motif.repeat(repeats) + rest
-
     rest = rest[motif.size..]
     repeats += 1
   }

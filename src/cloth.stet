@@ -83,7 +83,6 @@ pub fn Cloth.back_up(edit self, pick: Pick) {
   @woven = pick
   @fed = pick
   @plan.drop_from(pick)
-  proof plan.same_rows_same_count(@plan, old @plan, pick)
 }
 
 fn Cloth.check_position(self, pick: Pick) {

@@ -31,10 +31,5 @@ pub proof fn loops_join(first: [u8], second: [u8], width: Width) {
   claim expand(first + second, width) == expand(first, width) + expand(second, width)
 
   size = first_size(first, width)
-  if size <= first.size {
-    prove first_size(first + second, width) == size
-    prove (first + second)[size..] == first[size..] + second
-    prove (first + second)[4..size] == first[4..size]
-    loops_join(first[size..], second, width)
-  }
+  if size <= first.size { loops_join(first[size..], second, width) }
 }

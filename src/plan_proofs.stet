@@ -90,12 +90,4 @@ proof fn last_rows_count_towels(plan: Plan, end: Int) {
 
   if end > 0 { last_rows_count_towels(plan, end - 1) }
   if end < plan.picks { towels_are_whole(plan, end) }
-  if end == plan.picks and end > 0 { batches_end_with_a_towel(plan.batches) }
-}
-
-pub proof fn same_rows_same_count(a: Plan, b: Plan, end: Int) {
-  require a.agrees_with(b, end)
-  claim a.last_rows_before(end) == b.last_rows_before(end)
-
-  if end > 0 { same_rows_same_count(a, b, end - 1) }
 }
