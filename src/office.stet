@@ -5,7 +5,7 @@ import ./order { Order }
 import ./pattern { Pattern }
 import ./protocol { Upload }
 import ./refusal { Refusal }
-import ./state { change, database }
+import ./state { change, change_if_room, database }
 import ./units
 
 // Returns the reply. For an upload, it first reads the rows from the connection.
@@ -13,7 +13,7 @@ pub fn respond(edit connection: listener.Connection, line: [u8]) -> Text {
   match protocol.office_request(line) {
     :upload(upload) => {
       pattern = read_pattern(edit connection, upload)
-      change(state => state.add_revision(upload.design, upload.revision, pattern))
+      change_if_room(state => state.add_revision(upload.design, upload.revision, pattern))
       "OK\n"
     }
     :show_design(name) => {
@@ -21,7 +21,7 @@ pub fn respond(edit connection: listener.Connection, line: [u8]) -> Text {
       "OK {design.revision} {design.width} {design.rows}\n"
     }
     :add_order(name, design, quantity) => {
-      change(state => state.add_order(name, design, quantity))
+      change_if_room(state => state.add_order(name, design, quantity))
       "OK\n"
     }
     :show_order(name) => describe(database.state().order(name))

@@ -2,7 +2,8 @@
 pub type Refusal =
   | bad       // The line is malformed, or a number in it is out of range.
   | denied    // The token is wrong.
-  | busy      // The server has no room, or has seen too many wrong tokens from that address.
+  | busy      // The server is overloaded, or has seen too many wrong tokens from that address.
+  | full      // The store has no room for another design or order.
   | missing   // There's nothing by that name.
   | conflict  // That name or number is taken by something different.
   | gap       // The revision before this one hasn't been uploaded.

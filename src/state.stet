@@ -1,4 +1,5 @@
 // The saved data, and the rules that every change to it has to follow.
+import error
 import server/rules
 import server/saved_state
 import server/store
@@ -21,9 +22,22 @@ pub State is store.Tables
 pub const database = saved_state.Database<State>.new()
 
 // Runs `apply` on a draft of the State, and waits until its edits are on disk. If it fails, they're
-// discarded.
+// discarded. It works even when the store is full, so that too many designs can't stop the looms.
 pub fn change<T: Copy + Owned>(apply: pure fn(edit State) -> T fails Refusal uses nothing) -> T {
-  database.change(rules.no_caller(), (state, _) => apply(edit state))
+  database.change(rules.no_caller(), (state, tx) => {
+    tx.allow_when_full()
+    apply(edit state)
+  })
+}
+
+// The same for a change that adds a design or an order, which is refused when the store is full.
+pub fn change_if_room(apply: pure fn(edit State) fails Refusal uses nothing) {
+  database.change(
+    rules.no_caller(),
+    (state, _) => apply(edit state),
+  ) catch error.Error { status: 507, .. } {
+    fail Refusal.full
+  }
 }
 
 pub State is saved_state.Stored {

@@ -20,11 +20,12 @@ def token(name):
     return f"{name}-0123456789abcdef"
 
 
-def start_server():
+def start_server(**settings):
     env = dict(
         os.environ,
         OFFICE_TOKENS=f"ann:{token('ann')}",
         LOOM_TOKENS=",".join(f"{loom}:{token(loom)}" for loom in LOOMS),
+        **settings,
     )
     command = [os.environ["PROGRAM"], "--listen", f"127.0.0.1:{PORT}"]
     server = subprocess.Popen(command, env=env, stdout=subprocess.PIPE)
@@ -152,6 +153,17 @@ def check_shared_order(rng):
     assert towels == 400
 
 
+def check_full_store(rng):
+    office, rows = Office(), towel(rng, 48, 100)
+    office.upload("face", 1, rows)
+    office.ok("ORDER spa face 20")
+    filler = "\n".join([rng.randbytes(4096).hex()] * 64)
+    replies = (office.ask(f"UPLOAD filler-{number} 1 4096 64\n{filler}") for number in range(1000))
+    assert next(reply for reply in replies if reply != ["OK"]) == ["ERR", "full"]
+    assert Loom(LOOMS[0], "spa").weave(2048) == rows * 20
+    office.ok("DISCARD filler-0")
+
+
 server = start_server()
 try:
     check_largest_designs(random.Random(1))
@@ -162,5 +174,9 @@ try:
     assert Office().ok("STATUS hotel")[:3] == ["400", "400", "0"]
     server.terminate()
     assert server.wait(30) == 0
+
+    os.rename("data", "first-data")
+    server = start_server(STET_MEMORY="128M")
+    check_full_store(random.Random(3))
 finally:
     server.kill()
