@@ -15,3 +15,15 @@ SPEC.md is a brief, so these were decided without the owner.
 5. A revised design takes effect only at the start of a towel, so no towel mixes two revisions.
 6. The looms are never given more towels than were ordered.
 7. What the server has confirmed survives a crash or a power cut.
+
+## Other rules
+- A loom can have two unfinished towels: the one it's weaving and the next. For a third it gets `ERR early`.
+- A towel that's undone to its first row goes back to the order. Any loom may start it, with the latest revision.
+- A loom may back up as far as pick 0. Only `CUT` or `CLOSE` makes its finished towels final.
+- A loom that disconnects keeps its unfinished towels until it returns or the office sends `CUT`. After a `CUT`, it gets `ERR missing` until it signs in again.
+- A loom's newest sign-in replaces its older ones. It keeps its place on each order that it has worked on.
+- Every revision of a design has the same width. The number of rows may change.
+- An order always follows its design's latest revision, and its quantity can't be changed.
+- A loom is disconnected after an hour of silence, and the office after a minute. Neither loses anything.
+- Designs are held in memory. When the store is full, `UPLOAD` and `ORDER` get `ERR full`, and the looms carry on while the store's reserve lasts. An upload that's too large for the memory that's left may be disconnected instead.
+- Saving a very large revision holds up the looms' replies for a fraction of a second.
