@@ -21,8 +21,27 @@ pub fn Order.new(design: Name, quantity: Quantity) -> Order {
   Order { design, quantity, unstarted: quantity }
 }
 
+// **The order's count.** It's the towels cut off, and one for each last row in a loom's cloth.
+pub spec fn Order.towels_woven(self) -> Int {
+  @cut_off + @cloths.values().sum(cloth => cloth.plan.last_rows_before(cloth.woven))
+}
+
+// Whether nothing but this loom's cloth, and the number of towels to start, has changed.
+pub spec fn Order.differs_only_for(self, before: Order, loom: Name) -> Bool {
+  @design == before.design
+    and @quantity == before.quantity
+    and @cut_off == before.cut_off
+    and @has_same_other_cloths(before, loom)
+}
+
+pub spec fn Order.has_same_other_cloths(self, before: Order, loom: Name) -> Bool {
+  every other: Name {
+    other == loom or identical(@cloths.get(other), before.cloths.get(other))
+  }
+}
+
 pub fn Order.finished(self) -> Int {
-  claim result <= @quantity
+  claim result == @towels_woven() and result <= @quantity
 
   @cut_off + @cloths.values().sum(cloth => cloth.finished())
 }
@@ -31,6 +50,9 @@ pub fn Order.cloth(self, loom: Name) -> read Cloth { @cloths.get(loom) else fail
 
 // A loom that has joined before keeps its place.
 pub fn Order.join(edit self, loom: Name) {
+  claim @cloths.get(loom) == ((old @cloths).get(loom) else Cloth())
+  claim @differs_only_for(old self, loom) and @towels_woven() == old @towels_woven()
+
   if not @cloths.has(loom) { @cloths[loom] = Cloth() }
 }
 
@@ -39,6 +61,8 @@ pub fn Order.begin_block(edit self, loom: Name, pick: Pick, latest: Towel) -> Pl
   claim if succeeds {
     @cloths.get(loom) is some(after) and after.plan.is_at(pick, result)
   }
+
+  claim @differs_only_for(old self, loom) and @towels_woven() == old @towels_woven()
 
   var cloth = copy @cloth(loom)
   towels_before = cloth.plan.towels
@@ -49,17 +73,49 @@ pub fn Order.begin_block(edit self, loom: Name, pick: Pick, latest: Towel) -> Pl
 }
 
 pub fn Order.end_block(edit self, loom: Name, end: Pick) {
+  claim @differs_only_for(old self, loom) and @towels_woven() == old @towels_woven()
+
   edit cloth = @cloths.get(loom) else fail Refusal.missing
   cloth.end_block(end)
 }
 
 pub fn Order.report(edit self, loom: Name, woven: Pick) {
+  spec was = (old @cloths).get(loom) else Cloth()
+  claim succeeds == ((old @cloths).has(loom) and was.woven <= woven <= was.fed)
+  claim if succeeds { @differs_only_for(old self, loom) } else { identical(self, old self) }
+  claim if succeeds {
+    @cloths.get(loom) is some(now)
+      and now.woven == woven
+      and now.fed == was.fed
+      and now.plan == was.plan
+  }
+
+  // **Reporting.** The count gains the towels whose last rows the loom has passed, and no others.
+  claim if succeeds {
+    @towels_woven() == old @towels_woven() + was.plan.last_rows_between(was.woven, woven)
+  }
+
   edit cloth = @cloths.get(loom) else fail Refusal.missing
   cloth.report(woven)
 }
 
 // A towel that's wholly undone goes back to the order, for any loom to start.
 pub fn Order.back_up(edit self, loom: Name, pick: Pick) {
+  spec was = (old @cloths).get(loom) else Cloth()
+  claim succeeds == ((old @cloths).has(loom) and pick <= was.fed)
+  claim if succeeds { @differs_only_for(old self, loom) } else { identical(self, old self) }
+  claim if succeeds {
+    @cloths.get(loom) is some(now) and now.woven == pick and now.fed == pick
+  }
+
+  // **Undoing.** The count loses the towels whose last rows were undone, and keeps the others.
+  claim if succeeds {
+    @towels_woven() == old @towels_woven() - was.plan.last_rows_between(pick, was.woven)
+  }
+
+  // Undoing work never earns the mill a towel.
+  claim if pick <= was.woven { @towels_woven() <= old @towels_woven() }
+
   edit cloth = @cloths.get(loom) else fail Refusal.missing
   towels_before = cloth.plan.towels
   cloth.back_up(pick)
@@ -69,6 +125,8 @@ pub fn Order.back_up(edit self, loom: Name, pick: Pick) {
 // The loom's cloth is cut off. Its finished towels count for good, and the others have to be woven
 // again. If the loom joins again, it starts from pick 0.
 pub fn Order.cut(edit self, loom: Name) {
+  claim succeeds == (old @cloths).has(loom)
+  claim not @cloths.has(loom) and @has_same_other_cloths(old self, loom)
   claim @finished() == old @finished()
 
   cloth = @cloths.swap_remove(loom) else fail Refusal.missing

@@ -73,3 +73,27 @@ test "a loom can't skip rows, or go back without saying so" {
   order.back_up("a", 6)
   expect order.report("a", 7) fails Refusal.ahead
 }
+
+test "one loom's report or back-up leaves the other's cloth, and the towels cut off, alone" {
+  var order = order_of(5)
+  _ = order.feed("b", 0)
+  order.report("b", 10)
+  order.cut("b")
+  order.join("b")
+  for loom in ["a", "b"] {
+    _ = order.feed(loom, 0)
+    order.report(loom, 10)
+  }
+
+  other = copy order.cloth("b")
+  expect order.finished() == 3
+  order.back_up("a", 0)
+  expect order.finished() == 2 and order.cut_off == 1 and order.cloth("b") == other
+}
+
+test "a loom that hasn't joined can't report or back up" {
+  var order = order_of(1)
+  expect order.report("c", 0) fails Refusal.missing
+  expect order.back_up("c", 0) fails Refusal.missing
+  expect order == order_of(1)
+}

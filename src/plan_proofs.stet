@@ -38,6 +38,13 @@ pub spec fn Plan.last_rows_before(self, end: Int) -> Int {
   @last_rows_before(end - 1) + if @spot(end - 1).is_last_row() { 1 } else { 0 }
 }
 
+// The same for the picks from `first` up to `end`. It's negative if `end` is the earlier one.
+pub spec fn Plan.last_rows_between(self, first: Int, end: Int) -> Int {
+  claim if first <= end { result >= 0 }
+
+  @last_rows_before(end) - @last_rows_before(first)
+}
+
 spec fn follows(previous: Spot, next: Spot) -> Bool {
   if previous.is_last_row() {
     next.index == previous.index + 1 and next.row == 0
