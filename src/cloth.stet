@@ -58,6 +58,7 @@ pub fn Cloth.begin_block(edit self, pick: Pick, next_towel: Towel?) -> Place {
 // A block that's sent again may be shorter than before, and the loom may still hold later ones.
 pub fn Cloth.end_block(edit self, end: Pick) {
   require end <= @plan.picks
+  claim identical(self, Cloth { ..old self, fed: max(old @fed, end) })
 
   @fed = max(@fed, end)
 }

@@ -209,6 +209,16 @@ test "a revision waits for the next towel, even if the loom backs up into the la
   })
 }
 
+test "a loom that asks again for a shorter block may still weave the rows that it holds" {
+  with_server(() => {
+    place_order("abcd", 1)
+    _ = open_loom("a")
+    expect feed("a", 0) == "abcd"
+    expect feed("a", 0, 19) == "a"
+    expect send("a", "WOVEN 4") == "OK 1 1"
+  })
+}
+
 test "a loom with too little memory doesn't start a towel" {
   with_server(() => {
     place_order("ab", 1)

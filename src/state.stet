@@ -4,6 +4,7 @@ import server/rules
 import server/saved_state
 import server/store
 import ./block { Block }
+import ./cloth { Cloth }
 import ./order { Order }
 import ./pattern { Pattern }
 import ./plan { Place, Towel }
@@ -149,6 +150,12 @@ pub fn State.feed(edit self, session: Session, pick: Pick, free_memory: Size) ->
   claim if succeeds { result.1.bytes.size <= free_memory }
   claim if succeeds { @is_right_block(session, pick, result.0, result.1) }
 
+  // **Sending.** `fed` reaches the end of the block, and no row that was sent before has changed.
+  spec was = (old self).cloth_of(session)
+  claim if succeeds { @cloth_of(session).fed == max(was.fed, pick + result.1.rows) }
+  claim if succeeds { @cloth_of(session).plan.agrees_with(was.plan, was.fed) }
+  claim if succeeds { @cloth_of(session).woven == was.woven }
+
   order = @order(session.order)
   design = @design_of(order)
   latest = Towel { revision: design.revision, rows: design.rows }
@@ -159,6 +166,12 @@ pub fn State.feed(edit self, session: Session, pick: Pick, free_memory: Size) ->
   ) else panic("a towel's revision is kept")
   @order_to_edit(session).end_block(session.loom, pick + built.rows)
   (place, built)
+}
+
+// The cloth of this session's loom, or an empty one if it has none.
+spec fn State.cloth_of(self, session: Session) -> Cloth {
+  order = @orders.row(session.order) else return Cloth()
+  order.cloths.get(session.loom) else Cloth()
 }
 
 spec fn State.is_right_block(

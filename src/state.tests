@@ -110,6 +110,10 @@ test "two looms that weave, back up and are cut off while the design changes agr
 
       expect state.order("hotel").finished() == mill.finished()
       expect state.order("hotel").unstarted == mill.unstarted()
+      for at, name in ["a", "b"] {
+        cloth = state.order("hotel").cloths.get(name) else Cloth()
+        expect cloth.woven == mill.looms[at].woven and cloth.fed == mill.looms[at].fed
+      }
     }
   })
 }
