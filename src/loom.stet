@@ -1,7 +1,6 @@
 // Carries out a loom's requests.
-import ./order { Order }
 import ./protocol
-import ./state { change, Session }
+import ./state { change, Progress, Session }
 import ./units { Name }
 
 // Returns the loom's new session, and the reply that tells it where it was.
@@ -22,17 +21,11 @@ pub fn respond(session: Session, line: [u8]) -> List<u8> {
       position = "{place.index} {place.row} {place.towel.revision}"
       concat(["OK {block.bytes.size} {block.rows} {position}\n", block.bytes])
     }
-    :woven(pick) => change(state => {
-      edit order = state.order_to_edit(session)
-      order.report(session.loom, pick)
-      progress(order)
-    })
-    :back_up(pick) => change(state => {
-      edit order = state.order_to_edit(session)
-      order.back_up(session.loom, pick)
-      progress(order)
-    })
+    :woven(pick) => describe(change(state => state.report(session, pick)))
+    :back_up(pick) => describe(change(state => state.back_up(session, pick)))
   }
 }
 
-fn progress(order: Order) -> List<u8> { "OK {order.finished()} {order.quantity}\n".into_bytes() }
+fn describe(progress: Progress) -> List<u8> {
+  "OK {progress.finished} {progress.quantity}\n".into_bytes()
+}

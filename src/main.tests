@@ -243,6 +243,16 @@ test "a late report on a loom's old connection doesn't count" {
   })
 }
 
+test "a loom's old connection is shut out of every request, even once its order is closed" {
+  with_server(() => {
+    place_order("abcd", 1)
+    for connection in ["a-old", "a-new"] { _ = open_loom(connection) }
+    if each(false, true) { expect send("office", "CLOSE hotel").starts_with("OK") }
+    reply = write_bytes("a-old", each("FEED 0 99\n", "WOVEN 0\n", "BACK 0\n"), 1s)
+    expect reply.bytes() == "ERR replaced\n" and reply.is_closed()
+  })
+}
+
 test "when two looms ask for the last towel at once, only one gets it" {
   with_server(() => {
     place_order("rows", 1)

@@ -1,4 +1,6 @@
 // The saved data, and the rules that every change to it has to follow.
+part state_proofs
+
 import error
 import server/rules
 import server/saved_state
@@ -137,11 +139,51 @@ pub fn State.begin_session(edit self, loom: Name, order: Name) -> Session {
   session
 }
 
-// This is a loom's only way to change its order.
-pub fn State.order_to_edit(edit self, session: Session) -> edit Order fails Refusal {
+// Each of a loom's requests begins here, and ends by putting the order back.
+fn State.order_for(self, session: Session) -> Order {
   if @sessions.get(session.loom) != session { fail Refusal.replaced }
-  edit order = @orders.get_to_edit(session.order) else fail Refusal.missing
-  order
+  @order(session.order)
+}
+
+// What a loom is told about its order.
+pub data Progress { finished: Int, quantity: Quantity }
+
+pub fn State.report(edit self, session: Session, woven: Pick) -> Progress {
+  spec was = (old self).cloth_of(session)
+  claim succeeds == ((old self).is_working(session) and was.woven <= woven <= was.fed)
+  claim if succeeds {
+    @cloth_of(session).woven == woven and @cloth_of(session).fed == was.fed
+  }
+
+  claim if succeeds { @cloth_of(session).plan == was.plan }
+  claim if succeeds { @is_progress_of(session, result) }
+  claim if succeeds { @differs_only_for(old self, session) } else { identical(self, old self) }
+
+  var order = @order_for(session)
+  order.report(session.loom, woven)
+  @save_progress(session, order)
+}
+
+pub fn State.back_up(edit self, session: Session, pick: Pick) -> Progress {
+  spec was = (old self).cloth_of(session)
+  claim succeeds == ((old self).is_working(session) and pick <= was.fed)
+  claim if succeeds {
+    @cloth_of(session).woven == pick and @cloth_of(session).fed == pick
+  }
+
+  claim if succeeds { @cloth_of(session).plan.agrees_with(was.plan, pick) }
+  claim if succeeds { @is_progress_of(session, result) }
+  claim if succeeds { @differs_only_for(old self, session) } else { identical(self, old self) }
+
+  var order = @order_for(session)
+  order.back_up(session.loom, pick)
+  @save_progress(session, order)
+}
+
+fn State.save_progress(edit self, session: Session, take order: Order) -> Progress {
+  progress = Progress { finished: order.finished(), quantity: order.quantity }
+  @orders.put(session.order, order)
+  progress
 }
 
 // Returns the block that begins at this pick, and where that falls.
@@ -155,34 +197,17 @@ pub fn State.feed(edit self, session: Session, pick: Pick, free_memory: Size) ->
   claim if succeeds { @cloth_of(session).fed == max(was.fed, pick + result.1.rows) }
   claim if succeeds { @cloth_of(session).plan.agrees_with(was.plan, was.fed) }
   claim if succeeds { @cloth_of(session).woven == was.woven }
+  claim if succeeds { @differs_only_for(old self, session) } else { identical(self, old self) }
 
-  order = @order(session.order)
+  var order = @order_for(session)
   design = @design_of(order)
   latest = Towel { revision: design.revision, rows: design.rows }
-  place = @order_to_edit(session).begin_block(session.loom, pick, latest)
+  place = order.begin_block(session.loom, pick, latest)
   built = @patterns.read(
     (order.design, place.towel.revision),
     pattern => block.build(pattern, place.row, pick, free_memory),
   ) else panic("a towel's revision is kept")
-  @order_to_edit(session).end_block(session.loom, pick + built.rows)
+  order.end_block(session.loom, pick + built.rows)
+  @orders.put(session.order, order)
   (place, built)
-}
-
-// The cloth of this session's loom, or an empty one if it has none.
-spec fn State.cloth_of(self, session: Session) -> Cloth {
-  order = @orders.row(session.order) else return Cloth()
-  order.cloths.get(session.loom) else Cloth()
-}
-
-spec fn State.is_right_block(
-  self,
-  session: Session,
-  pick: Pick,
-  place: Place,
-  sent: Block,
-) -> Bool {
-  order = @orders.get(session.order) else return false
-  cloth = order.cloths.get(session.loom) else return false
-  pattern = @patterns.get((order.design, place.towel.revision)) else return false
-  cloth.plan.is_at(pick, place) and block.holds_rows(sent, pattern, place.row)
 }

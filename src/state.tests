@@ -95,7 +95,7 @@ test "two looms that weave, back up and are cut off while the design changes agr
         3..=5 => {
           edit loom = mill.looms[index]
           pick = Sim.below(loom.fed + 1)
-          state.order_to_edit(session).back_up(session.loom, pick)
+          _ = state.back_up(session, pick)
           (loom.woven, loom.fed) = (pick, pick)
           undone = loom.picks[pick..].find_where(thread => thread.is_first)
           if undone is some(distance) { loom.picks.truncate(pick + distance) }
@@ -103,7 +103,7 @@ test "two looms that weave, back up and are cut off while the design changes agr
         6..=10 => {
           edit loom = mill.looms[index]
           loom.woven = between(loom.woven, loom.fed)
-          state.order_to_edit(session).report(session.loom, loom.woven)
+          _ = state.report(session, loom.woven)
         }
         else => check_feed(edit state, edit mill, session, index)
       }

@@ -1,0 +1,44 @@
+// The terms that the claims about the saved data use. This is only used by proofs.
+part of state
+
+// ## A loom's requests
+
+// Whether this is the loom's latest sign-in, its order is open, and its cloth hasn't been cut off.
+spec fn State.is_working(self, session: Session) -> Bool {
+  @sessions.row(session.loom) == session
+    and @orders.row(session.order) is some(order)
+    and order.cloths.has(session.loom)
+}
+
+// Whether nothing has changed but this loom's cloth, and its order's number of towels to start.
+spec fn State.differs_only_for(self, before: State, session: Session) -> Bool {
+  was = before.orders.row(session.order) else return false
+  now = @orders.row(session.order) else return false
+  identical(self, State { ..before, orders: @orders })
+    and @orders.differs_only_at(before.orders, session.order)
+    and now.differs_only_for(was, session.loom)
+}
+
+spec fn State.is_progress_of(self, session: Session, told: Progress) -> Bool {
+  order = @orders.row(session.order) else return false
+  told.finished == order.towels_woven() and told.quantity == order.quantity
+}
+
+// The cloth of this session's loom, or an empty one if it has none.
+spec fn State.cloth_of(self, session: Session) -> Cloth {
+  order = @orders.row(session.order) else return Cloth()
+  order.cloths.get(session.loom) else Cloth()
+}
+
+spec fn State.is_right_block(
+  self,
+  session: Session,
+  pick: Pick,
+  place: Place,
+  sent: Block,
+) -> Bool {
+  order = @orders.row(session.order) else return false
+  cloth = order.cloths.get(session.loom) else return false
+  pattern = @patterns.row((order.design, place.towel.revision)) else return false
+  cloth.plan.is_at(pick, place) and block.holds_rows(sent, pattern, place.row)
+}
