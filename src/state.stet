@@ -44,13 +44,28 @@ pub fn change_if_room(apply: pure fn(edit State) fails Refusal uses nothing) {
 }
 
 pub State is saved_state.Stored {
-  // This runs after every change, and nothing is saved if a rule is broken.
+  // These are proved for every change, including any that's added later. They also run after each
+  // one, and nothing is saved if a rule is broken.
   fn rules(before: State, after: State, edit tx: saved_state.Tx) {
     patterns_are_fixed = after.patterns.all_changes(before.patterns, ((design, _), was, now) => {
       was is none or (now is none and not after.is_ordered(design))
     })
 
-    tx.guard_rule("a revision never changes, and is kept while it's on order", patterns_are_fixed)
+    kept_patterns =
+      tx.keeps_rule("a revision never changes, and is kept while it's on order", patterns_are_fixed)
+    proved require kept_patterns
+
+    orders_are_fixed = after.orders.all_changes(before.orders, (_, old_order, new_order) => {
+      was = old_order else return true
+      now = new_order else return true
+      now.design == was.design and now.quantity == was.quantity and now.cut_off >= was.cut_off
+    })
+
+    kept_orders = tx.keeps_rule(
+      "an order keeps its design, its quantity and the towels cut off",
+      orders_are_fixed,
+    )
+    proved require kept_orders
   }
 }
 
@@ -87,12 +102,33 @@ pub fn State.add_revision(edit self, name: Name, revision: Revision, pattern: Pa
 }
 
 pub fn State.discard_design(edit self, name: Name) {
+  claim identical(self, State { ..old self, patterns: @patterns })
+  claim if succeeds { not @is_ordered(name) }
+  claim every revision: Revision { fails or @patterns.row((name, revision)) is none }
+  claim every key: (Name, Revision) {
+    (succeeds and key.0 == name and @patterns.row(key) is none)
+      or identical(@patterns.row(key), (old @patterns).row(key))
+  }
+
   if @design(name) is none { fail Refusal.missing }
   if @is_ordered(name) { fail Refusal.ordered }
-  for key in @patterns.all().under(name).keys() { @patterns.remove(key) }
+  keys = @patterns.all().under(name).keys()
+  prove every key in keys { key.0 == name }
+  for done, key in keys {
+    invariant every at in 0..done { @patterns.row(keys[at]) is none }
+    invariant every other: (Name, Revision) {
+      (other.0 == name and @patterns.row(other) is none)
+        or identical(@patterns.row(other), (old @patterns).row(other))
+    }
+
+    @patterns.remove(key)
+  }
 }
 
 fn State.is_ordered(self, design: Name) -> Bool {
+  // The rules and the code both call this, so only this claim would notice a mistake in it.
+  claim result == any name: Name { @orders.row(name)?.design == design }
+
   @orders.all().any(row => row.value().design == design)
 }
 

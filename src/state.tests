@@ -3,11 +3,21 @@ import ./firmware
 
 fn pattern_of(rows: Str) -> Pattern { Pattern(1, rows.size, rows.bytes) }
 
+fn order_with_a_towel_cut_off(design: Name, quantity: Quantity) -> Order {
+  var order = Order(design, quantity)
+  order.join("a")
+  _ = order.begin_block("a", 0, Towel { revision: 1, rows: 2 })
+  order.end_block("a", 2)
+  order.report("a", 2)
+  order.cut("a")
+  order
+}
+
 // Returns whether the rules allow this edit, starting from a State with "bath" on order.
 fn is_allowed(make_edit: fn(edit State)) -> Bool {
   var before = State {}
   for design in ["bath", "hand"] { before.add_revision(design, 1, pattern_of("ab")) }
-  before.add_order("hotel", "bath", 1)
+  before.orders.put("hotel", order_with_a_towel_cut_off("bath", 2))
 
   var after = copy before, tx = saved_state.fake_tx("", Moment.epoch())
   make_edit(edit after)
@@ -20,6 +30,20 @@ test "a revision can't be changed, or be removed while it's on order" {
   expect is_allowed(state => state.patterns.remove(("hand", 1)))
   expect not is_allowed(state => state.patterns.put(("hand", 1), pattern_of("ba")))
   expect not is_allowed(state => state.patterns.remove(("bath", 1)))
+}
+
+test "an order can be placed or closed, but keeps its design, its quantity and its towels cut off" {
+  expect is_allowed(state => state.add_order("spa", "hand", 1))
+  expect is_allowed(state => _ = state.begin_session("a", "hotel"))
+  expect is_allowed(state => state.orders.remove("hotel"))
+  for altered in [
+    order_with_a_towel_cut_off("hand", 2),
+    order_with_a_towel_cut_off("bath", 1),
+    order_with_a_towel_cut_off("bath", 3),
+    Order("bath", 2),
+  ] {
+    expect not is_allowed(state => state.orders.put("hotel", altered))
+  }
 }
 
 // ## A plain model of the mill, which keeps every pick of every cloth
