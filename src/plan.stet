@@ -58,7 +58,9 @@ pub fn Plan.whole_towels(self, picks: Pick) -> TowelCount {
 pub fn Plan.add(edit self, towel: Towel) {
   claim @towels == old @towels + 1 and @picks == old @picks + towel.rows
   claim @agrees_with(old self, old @picks)
-  claim @spot(old @picks) == Spot { index: old @towels, towel, row: 0 }
+  claim every pick in old @picks..@picks {
+    @spot(pick) == Spot { index: old @towels, towel, row: pick - old @picks }
+  }
 
   if edit @batches.last() is some(batch) and batch.towel == towel {
     batch.count += 1

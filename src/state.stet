@@ -75,6 +75,17 @@ pub data Design { revision: Revision, width: Width, rows: RowCount }
 
 // Describes the design's latest revision.
 pub fn State.design(self, name: Name) -> Design? {
+  claim if result is some(found) {
+    @patterns.row((name, found.revision)) is some(pattern)
+      and pattern.rows == found.rows
+      and pattern.width == found.width
+  }
+
+  claim every revision: Revision {
+    @patterns.row((name, revision)) is none
+      or (result is some(found) and revision <= found.revision)
+  }
+
   var newest_first = @patterns.all().under(name).reversed()
   key = (try newest_first.next()).key()
 
@@ -233,6 +244,15 @@ pub fn State.feed(edit self, session: Session, pick: Pick, free_memory: Size) ->
   claim if succeeds { @cloth_of(session).fed == max(was.fed, pick + result.1.rows) }
   claim if succeeds { @cloth_of(session).plan.agrees_with(was.plan, was.fed) }
   claim if succeeds { @cloth_of(session).woven == was.woven }
+
+  // **New towels.** One starts at the first row of the latest revision, and is as long as that is.
+  claim if succeeds and pick == was.plan.picks {
+    result.0.row == 0
+      and @is_latest(session, result.0.towel)
+      and @cloth_of(session).plan.picks == pick + result.0.towel.rows
+  }
+
+  claim if succeeds and pick != was.plan.picks { @cloth_of(session).plan == was.plan }
   claim if succeeds { @differs_only_for(old self, session) } else { identical(self, old self) }
 
   var order = @order_for(session)

@@ -1,7 +1,19 @@
 // The terms that the claims about the saved data use. This is only used by proofs.
 part of state
 
+// Whether this towel's revision is stored, and has exactly as many rows as the towel.
+spec fn State.has_towel(self, design: Name, towel: Towel) -> Bool {
+  @patterns.row((design, towel.revision)) is some(pattern) and pattern.rows == towel.rows
+}
+
 // ## A loom's requests
+
+spec fn State.is_latest(self, session: Session, towel: Towel) -> Bool {
+  order = @orders.row(session.order) else return false
+  @has_towel(order.design, towel) and every revision: Revision {
+    revision <= towel.revision or @patterns.row((order.design, revision)) is none
+  }
+}
 
 // Whether this is the loom's latest sign-in, its order is open, and its cloth hasn't been cut off.
 spec fn State.is_working(self, session: Session) -> Bool {
