@@ -43,6 +43,8 @@ pub fn Cloth.begin_block(edit self, pick: Pick, next_towel: Towel?) -> Place {
     result.row == 0 and next_towel == some(result.towel) and @plan.towels == old @plan.towels + 1
   }
 
+  claim @plan.agrees_with(old @plan, old @plan.picks)
+  claim every added in old @plan.picks..@plan.picks { next_towel == @plan.spot(added).towel }
   claim if fails or not is_new_towel { identical(self, old self) }
 
   @check_position(pick)
@@ -76,6 +78,7 @@ pub fn Cloth.report(edit self, woven: Pick) {
 pub fn Cloth.back_up(edit self, pick: Pick) {
   claim succeeds == (pick <= old @fed)
   claim if succeeds { @woven == pick and @fed == pick } else { identical(self, old self) }
+  claim @plan.picks <= old @plan.picks and @plan.agrees_with(old @plan, @plan.picks)
 
   // **Backing up.** The count is what it was when the loom first reached this pick.
   claim if succeeds { @finished() == (old @plan).last_rows_before(pick) }

@@ -66,6 +66,11 @@ pub State is saved_state.Stored {
       orders_are_fixed,
     )
     proved require kept_orders
+
+    // This one is only proved, since it reads every cloth. Only tests may skip a proof.
+    if not tx.skips_proof {
+      proved require if before.is_valid() { after.is_valid() }
+    }
   }
 }
 
@@ -205,6 +210,7 @@ pub fn State.report(edit self, session: Session, woven: Pick) -> Progress {
   claim if succeeds { @cloth_of(session).plan == was.plan }
   claim if succeeds { @is_progress_of(session, result) }
   claim if succeeds { @differs_only_for(old self, session) } else { identical(self, old self) }
+  claim if (old self).is_valid() { @is_valid() }
 
   var order = @order_for(session)
   order.report(session.loom, woven)
@@ -221,6 +227,7 @@ pub fn State.back_up(edit self, session: Session, pick: Pick) -> Progress {
   claim if succeeds { @cloth_of(session).plan.agrees_with(was.plan, pick) }
   claim if succeeds { @is_progress_of(session, result) }
   claim if succeeds { @differs_only_for(old self, session) } else { identical(self, old self) }
+  claim if (old self).is_valid() { @is_valid() }
 
   var order = @order_for(session)
   order.back_up(session.loom, pick)
@@ -254,6 +261,7 @@ pub fn State.feed(edit self, session: Session, pick: Pick, free_memory: Size) ->
 
   claim if succeeds and pick != was.plan.picks { @cloth_of(session).plan == was.plan }
   claim if succeeds { @differs_only_for(old self, session) } else { identical(self, old self) }
+  claim if (old self).is_valid() { @is_valid() }
 
   var order = @order_for(session)
   design = @design_of(order)

@@ -1,6 +1,27 @@
 // The terms that the claims about the saved data use. This is only used by proofs.
 part of state
 
+// ## Valid states
+
+// **Towels and revisions.** Each order's design is stored, and each towel on each loom is exactly
+// as long as its stored revision. So a towel's last row is the design's last row.
+spec fn State.is_valid(self) -> Bool {
+  every name: Name {
+    if @orders.row(name) is some(order) { @has_rows_for(order) }
+  }
+}
+
+pub proof fn new_state_is_valid() { claim State {}.is_valid() }
+
+spec fn State.has_rows_for(self, order: Order) -> Bool {
+  (any revision: Revision { @patterns.row((order.design, revision)) is not none })
+    and every loom: Name {
+      if order.cloths.get(loom) is some(cloth) {
+        every pick in 0..cloth.plan.picks { @has_towel(order.design, cloth.plan.spot(pick).towel) }
+      }
+    }
+}
+
 // Whether this towel's revision is stored, and has exactly as many rows as the towel.
 spec fn State.has_towel(self, design: Name, towel: Towel) -> Bool {
   @patterns.row((design, towel.revision)) is some(pattern) and pattern.rows == towel.rows
