@@ -29,12 +29,18 @@ pub fn Cloth.finished(self) -> TowelCount {
   @plan.whole_towels(@woven)
 }
 
+// Whether the loom is owed a block at this pick. It may resume anywhere from `woven` to `fed`, and
+// may begin another towel if there's one left and it has at most one that's unfinished.
+pub spec fn Cloth.may_ask_for(self, pick: Int, has_towels_left: Bool) -> Bool {
+  unfinished = @plan.towels - @plan.last_rows_before(@woven)
+  @woven <= pick <= @fed and (pick < @plan.picks or (has_towels_left and unfinished < 2))
+}
+
 // Returns where a block that begins at `pick` falls. If that's past the loom's last towel, it
 // begins `next_towel`, which is none once the order has no more to give.
 pub fn Cloth.begin_block(edit self, pick: Pick, next_towel: Towel?) -> Place {
   spec is_new_towel = pick == old @plan.picks
-  spec may_start = next_towel is not none and old @plan.towels - old @finished() < 2
-  claim succeeds == (@woven <= pick <= @fed and (may_start or not is_new_towel))
+  claim succeeds == (old self).may_ask_for(pick, next_towel is not none)
   claim @woven == old @woven and @fed == old @fed
 
   // **Resuming.** The block begins at the row that this pick stands for.

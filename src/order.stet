@@ -58,6 +58,8 @@ pub fn Order.join(edit self, loom: Name) {
 
 // If the block begins a new towel, that towel is of the `latest` revision.
 pub fn Order.begin_block(edit self, loom: Name, pick: Pick, latest: Towel) -> Place {
+  claim succeeds
+    == ((old @cloths).get(loom) is some(was) and was.may_ask_for(pick, old @unstarted > 0))
   claim if succeeds {
     @cloths.get(loom) is some(after) and after.plan.is_at(pick, result)
   }
@@ -73,6 +75,7 @@ pub fn Order.begin_block(edit self, loom: Name, pick: Pick, latest: Towel) -> Pl
 }
 
 pub fn Order.end_block(edit self, loom: Name, end: Pick) {
+  claim succeeds == (old @cloths).has(loom)
   claim @differs_only_for(old self, loom) and @towels_woven() == old @towels_woven()
 
   edit cloth = @cloths.get(loom) else fail Refusal.missing

@@ -242,6 +242,11 @@ fn State.save_progress(edit self, session: Session, take order: Order) -> Progre
 
 // Returns the block that begins at this pick, and where that falls.
 pub fn State.feed(edit self, session: Session, pick: Pick, free_memory: Size) -> (Place, Block) {
+  // **No idle looms.** A loom that's owed a block is refused only if one row won't fit.
+  spec is_owed = (old self).owes_block(session, pick)
+  claim if is_owed and (old self).has_room_for_a_row(session, free_memory) { succeeds }
+  claim if not is_owed { fails }
+
   // **Feeding.** The block fits, and holds the stored rows that this pick stands for on this loom.
   claim if succeeds { result.1.bytes.size <= free_memory }
   claim if succeeds { @is_right_block(session, pick, result.0, result.1) }

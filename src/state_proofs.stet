@@ -43,6 +43,21 @@ spec fn State.is_working(self, session: Session) -> Bool {
     and order.cloths.has(session.loom)
 }
 
+spec fn State.owes_block(self, session: Session, pick: Pick) -> Bool {
+  order = @orders.row(session.order) else return false
+  @is_working(session) and @cloth_of(session).may_ask_for(pick, order.unstarted > 0)
+}
+
+// The smallest block takes 18 bytes and one row.
+spec fn State.has_room_for_a_row(self, session: Session, free_memory: Size) -> Bool {
+  order = @orders.row(session.order) else return false
+  every revision: Revision {
+    if @patterns.row((order.design, revision)) is some(pattern) {
+      18 + pattern.width <= free_memory
+    }
+  }
+}
+
 // Whether nothing has changed but this loom's cloth, and its order's number of towels to start.
 spec fn State.differs_only_for(self, before: State, session: Session) -> Bool {
   was = before.orders.row(session.order) else return false
