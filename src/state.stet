@@ -67,9 +67,11 @@ pub State is saved_state.Stored {
     )
     proved require kept_orders
 
-    // This one is only proved, since it reads every cloth. Only tests may skip a proof.
+    // These are only proved, since they read every pick of every cloth. Only tests may skip a
+    // proof.
     if not tx.skips_proof {
       proved require if before.is_valid() { after.is_valid() }
+      proved require after.keeps_sent_rows(before)
     }
   }
 }
@@ -185,6 +187,15 @@ pub fn State.close_order(edit self, name: Name) -> Order {
 pub data Session { loom: Name, order: Name, number: Int }
 
 pub fn State.begin_session(edit self, loom: Name, order: Name) -> Session {
+  // **Signing in.** A loom comes back to its cloth as it left it, and shuts out its last session.
+  claim succeeds == ((old @orders).row(order) is not none)
+  claim if succeeds {
+    result.loom == loom and result.order == order and @is_working(result)
+  }
+
+  claim if succeeds { @cloth_of(result) == (old self).cloth_of(result) }
+  claim if succeeds and (old @sessions).row(loom) is some(last) { result.number > last.number }
+
   if not @orders.update(order, found => found.join(loom)) { fail Refusal.missing }
   session = Session { loom, order, number: (@sessions.get(loom)?.number else 0) + 1 }
   @sessions.put(loom, session)

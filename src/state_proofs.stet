@@ -27,6 +27,20 @@ spec fn State.has_towel(self, design: Name, towel: Towel) -> Bool {
   @patterns.row((design, towel.revision)) is some(pattern) and pattern.rows == towel.rows
 }
 
+// **Sent rows.** Whatever the office or another loom does, a pick that a loom has been sent stands
+// for the same row of the same revision, until it's undone or cut off, or the order is closed.
+spec fn State.keeps_sent_rows(self, before: State) -> Bool {
+  every name: Name {
+    if before.orders.row(name) is some(was) and @orders.row(name) is some(now) {
+      every loom: Name {
+        if was.cloths.get(loom) is some(old_cloth) and now.cloths.get(loom) is some(cloth) {
+          cloth.plan.agrees_with(old_cloth.plan, min(old_cloth.fed, cloth.fed))
+        }
+      }
+    }
+  }
+}
+
 // ## A loom's requests
 
 spec fn State.is_latest(self, session: Session, towel: Towel) -> Bool {
