@@ -83,6 +83,24 @@ test "nothing is done for a client that hasn't signed in" {
   })
 }
 
+test "a stranger learns nothing of the tokens, or of which orders there are" {
+  with_server(() => {
+    if each(false, true) { place_order("ab", 1) }
+    for token in [office_token, loom_token("a")] {
+      for guess in [token[..token.size - 1], "{token}0", token.upper_ascii(), "x".repeat(32)] {
+        for greeting in ["OFFICE {guess}", "LOOM {guess} hotel", "LOOM {guess} spa"] {
+          reply = write_bytes("stranger", "{greeting}\n", 10s)
+          expect reply.bytes() == "ERR denied\n" and reply.is_closed()
+          close("stranger")
+        }
+      }
+    }
+
+    // Nor do those guesses lock anyone out.
+    open_office("ann")
+  })
+}
+
 // ## Designs
 
 test "revisions are numbered in order, keep their width, and never change" {
@@ -171,6 +189,57 @@ test "a loom can't do the office's work" {
     place_order("ab", 1)
     expect open_loom("a") == "OK 0 0 1"
     expect send("a", "ORDER spa bath 1") == "ERR bad"
+  })
+}
+
+test "a loom's malformed request closes the connection, and changes nothing" {
+  with_server(() => {
+    place_order("ab", 1)
+    _ = open_loom("a")
+    expect feed("a", 0) == "ab"
+    requests: List<List<u8>> = [
+      "",
+      "WOVEN",
+      "WOVEN 2 2",
+      "WOVEN -1",
+      "WOVEN 2x",
+      "WOVEN 18446744073709551618",
+      "BACK 65535000001",
+      "FEED 0 9223372036854775807",
+      concat(["WOVEN 2", [0xff]]),
+      concat(["WOVEN 2", " ".repeat(600)]),
+    ]
+
+    for index, request in requests {
+      expect open_loom("a-{index}") == "OK 0 2 1"
+      reply = write_bytes("a-{index}", concat([request, "\nWOVEN 2\n"]), 1s)
+      expect reply.bytes() == "ERR bad\n" and reply.is_closed()
+    }
+
+    expect send("office", "STATUS hotel") == "OK 0 1 0 bath 1\na 0 0 2"
+  })
+}
+
+test "a loom that moves between orders gets each one's design, and keeps its place on both" {
+  with_server(() => {
+    place_order("abcd", 1)
+    for revision in 1..=2 {
+      expect send("office", upload("bath-mat", revision, "mat{revision}")) == "OK"
+    }
+
+    expect send("office", "ORDER spa bath-mat 2") == "OK"
+    _ = open_loom("a-hotel")
+    expect feed("a-hotel", 0) == "abcd"
+    expect send("a-hotel", "WOVEN 3") == "OK 0 1"
+
+    expect send("a-spa", "LOOM {loom_token("a")} spa") == "OK 0 0 1"
+    expect feed("a-spa", 0) == "mat2"
+    expect send("a-spa", "WOVEN 4") == "OK 1 2"
+
+    expect open_loom("a-back") == "OK 3 4 1"
+    expect feed("a-back", 3) == "d"
+    expect send("office", "CUT none a") == "ERR missing"
+    expect send("office", "STATUS spa") == "OK 1 2 1 bath-mat 1\na 1 4 4"
   })
 }
 

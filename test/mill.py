@@ -164,6 +164,17 @@ def check_full_store(rng):
     office.ok("DISCARD filler-0")
 
 
+def check_bad_tokens():
+    """A loom that had the office's token could change the designs and the orders."""
+    command = [os.environ["PROGRAM"], "--listen", f"127.0.0.1:{PORT}"]
+    for looms in [f"loom-0:{token('ann')}", f"Loom_0:{token('loom-0')}"]:
+        env = dict(os.environ, OFFICE_TOKENS=f"ann:{token('ann')}", LOOM_TOKENS=looms)
+        run = subprocess.run(command, env=env, capture_output=True, timeout=30)
+        assert run.returncode == 2 and b"a loom" in run.stderr, run
+        assert token("").encode() not in run.stdout + run.stderr
+
+
+check_bad_tokens()
 server = start_server()
 try:
     check_largest_designs(random.Random(1))
