@@ -351,6 +351,21 @@ test "when a broken loom's cloth is cut off, another loom weaves the towel that 
   })
 }
 
+test "when a loom reports a towel as its cloth is cut off, the towel counts only if it's told so" {
+  with_server(() => {
+    place_order("rows", 2)
+    _ = open_loom("a")
+    expect feed("a", 0) == "rows"
+    requests = [("a", "WOVEN 4"), ("office", "CUT hotel a")]
+    replies =
+      simulate(only: [], () => tasks.map(requests, ((from, request)) => send(from, request)))
+
+    expect replies == ["OK 1 2", "OK"] or replies == ["ERR missing", "OK"]
+    expect send("office", "STATUS hotel")
+      == if replies[0] == "OK 1 2" { "OK 1 2 1 bath 0" } else { "OK 0 2 2 bath 0" }
+  })
+}
+
 test "closing an order stops its looms, and lets its design be discarded" {
   with_server(() => {
     place_order("rows", 2)
@@ -421,5 +436,32 @@ test "whatever fails, a towel whose first block arrived keeps its revision" {
       expect position == "OK 0 0 1" and first_rows != "ab"
       expect feed("a-again", 0) == "wxyz"
     }
+  })
+}
+
+test "whatever fails, a confirmed revision is kept, and one that isn't is whole or absent" {
+  with_server(() => {
+    place_order("abcd", 1)
+    reply = simulate(() => send("office", upload("bath", 2, "xyz")))
+
+    _ = open_loom("a")
+    rows = feed("a", 0)
+    expect rows == "xyz" or (rows == "abcd" and reply != "OK")
+    open_office("office-again")
+    expect send("office-again", upload("bath", 2, "xyz")) == "OK"
+  })
+}
+
+test "whatever fails, a confirmed cut is kept, and its finished towel is counted once" {
+  with_server(() => {
+    place_order("rows", 3)
+    _ = open_loom("a")
+    for pick in [0, 4] { expect feed("a", pick) == "rows" }
+    expect send("a", "WOVEN 6") == "OK 1 3"
+    reply = simulate(() => send("office", "CUT hotel a"))
+
+    open_office("office-again")
+    status = send("office-again", "STATUS hotel")
+    expect status == "OK 1 3 2 bath 0" or (status == "OK 1 3 1 bath 1\na 1 6 8" and reply != "OK")
   })
 }
