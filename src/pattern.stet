@@ -15,6 +15,7 @@ pub Pattern is store.Row, Equal
 // This can take a second for the longest patterns.
 pub fn Pattern.new(width: Width, rows: RowCount, take threads: List<u8>) -> Pattern {
   require threads.size == rows * width
+  claim result.width == width and result.rows == rows and result.threads == old threads
 
   runs = repeats.find_runs(threads, width)
   Pattern { width, rows, threads, runs }

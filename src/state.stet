@@ -44,8 +44,8 @@ pub fn change_if_room(apply: pure fn(edit State) fails Refusal uses nothing) {
 }
 
 pub State is saved_state.Stored {
-  // These are proved for every change, including any that's added later. They also run after each
-  // one, and nothing is saved if a rule is broken.
+  // These are proved for every change, including any that's added later. The first two also run
+  // after each one, and nothing is saved if they're broken.
   fn rules(before: State, after: State, edit tx: saved_state.Tx) {
     patterns_are_fixed = after.patterns.all_changes(before.patterns, ((design, _), was, now) => {
       was is none or (now is none and not after.is_ordered(design))
@@ -67,8 +67,7 @@ pub State is saved_state.Stored {
     )
     proved require kept_orders
 
-    // These are only proved, since they read every pick of every cloth. Only tests may skip a
-    // proof.
+    // These never run, since they'd read every pick of every cloth. Only tests may skip a proof.
     if not tx.skips_proof {
       proved require if before.is_valid() { after.is_valid() }
       proved require after.keeps_sent_rows(before)
@@ -106,6 +105,13 @@ pub fn State.design(self, name: Name) -> Design? {
 
 // Adding the same revision again changes nothing, so an upload is safe to repeat.
 pub fn State.add_revision(edit self, name: Name, revision: Revision, pattern: Pattern) {
+  // **Uploading.** If it's accepted, the stored revision has exactly the rows that were uploaded.
+  claim if succeeds {
+    @patterns.row((name, revision)) is some(saved)
+      and saved.width == pattern.width
+      and saved.threads == pattern.threads
+  }
+
   if @patterns.read((name, revision), saved => saved.has_same_rows(pattern)) is some(is_same) {
     if not is_same { fail Refusal.conflict }
     return
@@ -261,6 +267,7 @@ pub fn State.feed(edit self, session: Session, pick: Pick, free_memory: Size) ->
   // **Feeding.** The block fits, and holds the stored rows that this pick stands for on this loom.
   claim if succeeds { result.1.bytes.size <= free_memory }
   claim if succeeds { @is_right_block(session, pick, result.0, result.1) }
+  claim if succeeds { result.1.bytes.be64(0) == some(u64(pick)) }
 
   // **Sending.** `fed` reaches the end of the block, and no row that was sent before has changed.
   spec was = (old self).cloth_of(session)
