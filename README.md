@@ -55,15 +55,39 @@ A block is these big-endian fields, so the smallest takes 18 bytes and one row. 
 Names are 1 to 64 of `a-z`, `0-9` and `-`. A revision can have 65,535 rows, of up to 4,096 bytes each and 32 MiB in all. A design can have 10,000 revisions, an order a million towels, and a block 1 MiB.
 
 ## What's proved
-- A block's bytes expand to exactly the stored rows that its picks stand for, from wherever it begins, even inside a repeat.
-- A block is no larger than the free memory that it's built for. Building one fails only if a single row won't fit.
-- A loom's cloth is whole towels, one after another, and each is of one revision from its first row to its last. Feeding, reporting and backing up never change a row that was sent and hasn't been undone.
-- A loom's count is the number of towels whose last row is in its cloth. After a back-up, it's the count for that pick, so a towel that's woven again counts once.
-- The towels that are cut off, on a loom or still to start always add up to the order, and the finished count never exceeds it. Cutting off a cloth doesn't change that count.
+**Blocks**
+- A block's bytes expand to exactly the stored rows that its picks stand for, from wherever it begins, even inside a repeat. An accepted revision is stored with the rows that were read from the upload.
+- A block is no larger than the free memory that it's built for.
+- A loom that's owed a block is refused only if a single row won't fit, and any other loom is refused. It's owed one at any pick from `woven` to `fed`, as long as it's on its latest sign-in and its cloth is still on the order. For a new towel, the order must also have one left, and the loom at most one unfinished.
+- Sending a block moves `fed` to that block's end, unless it was already further.
 
-Every change is checked for one more rule, and isn't saved if it breaks it: a revision never changes, and is kept while it's on order.
+**Towels**
+- A loom's cloth is whole towels, one after another, and each is of one revision from its first row to its last.
+- A new towel begins at the first row of the design's latest revision.
+
+**Counts**
+- A loom's count is the number of towels whose last row is in its cloth. An order's count, which the looms and the office are told, is its looms' counts and its towels cut off.
+- A report adds just the towels whose last rows it passes, and a back-up takes off just those whose last rows were undone. So a towel that's woven again counts once. Signing in, starting a towel and cutting off a cloth don't change the count.
+- A working loom's report is accepted exactly when it's from `woven` to `fed`, and its back-up exactly when it's no further than `fed`.
+- Feeding, reporting and backing up leave the other looms' cloths, the towels cut off, the other orders and the designs as they were. If they're refused, they change nothing. A loom that signs in finds its cloth as it left it.
+- The towels that are cut off, on a loom or still to start always add up to the order, and the finished count never exceeds it.
+
+**Every change to the saved data,** including any that's added later
+- A revision never changes, and is kept while it's on order.
+- Until it's closed, an order keeps its design and its quantity, and its towels cut off never go down.
+- Every order's design is stored, and every towel on a loom has exactly as many rows as its stored revision.
+- A row that a loom was sent never changes, until it's undone or cut off, or the order is closed.
+
+The first two of those are also checked as the server runs, and a change that broke one wouldn't be saved. The third is proved from an empty store, and isn't checked of data that's already on disk.
+
+**Where the proofs stop.** They begin at a request that has been parsed, and end at the block and the numbers that go into its reply. They don't rule out a panic, which would fail that request and save nothing. They assume that Stet's store does what its authors say.
 
 ## What's only tested
-Reading requests and uploads, writing replies, the checksum, signing in, shutting out a loom's old connection, that each command reaches the right loom's cloth, that a new towel gets the latest revision and its length, how far a loom has been fed, and that what's confirmed survives crashes, power cuts and disk faults. So is finding the repeats, though a mistake there couldn't change the rows that are woven. Folding is greedy, and loops don't nest.
+- Reading requests and uploads, passing each to the right function, writing replies, and the checksum.
+- Checking tokens, and that a stranger learns nothing from a refusal. Timing isn't tested.
+- When `UPLOAD`, `ORDER`, `CUT`, `CLOSE` and `DISCARD` are accepted, that `ORDER`, `CUT` and `CLOSE` act on the order that they name, and which word each refusal has.
+- That a design's revisions are numbered in order and have one width, and that a towel that's undone to its first row goes back to the order.
+- That what's confirmed survives crashes, power cuts and disk faults, and requests that arrive at the same time.
+- Finding the repeats, though a mistake there couldn't change the rows that are woven. Folding is greedy, and loops don't nest.
 
 test/mill.py runs the built server with the largest designs and 40 looms at once. Its `Loom` class is a small example of a client.
