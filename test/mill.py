@@ -153,6 +153,26 @@ def check_shared_order(rng):
     assert towels == 400
 
 
+def check_crowded_mill():
+    """Changes take turns, so every loom waits for as long as a slow one runs."""
+    office = Office()
+    for revision in range(1, 10_001):
+        office.upload("worn", revision, [b"a"])
+    office.upload("stock", 1, [b"b"])
+
+    def place_orders(loom):
+        clerk = Office()
+        for number in range(250):
+            clerk.ok(f"ORDER {loom}-{number} stock 5")
+
+    with ThreadPoolExecutor(len(LOOMS)) as pool:
+        list(pool.map(place_orders, LOOMS))
+
+    began = time.monotonic()
+    Office().ok("DISCARD worn")
+    assert time.monotonic() - began < 2, time.monotonic() - began
+
+
 def check_full_store(rng):
     office, rows = Office(), towel(rng, 48, 100)
     office.upload("face", 1, rows)
@@ -179,6 +199,7 @@ server = start_server()
 try:
     check_largest_designs(random.Random(1))
     check_shared_order(random.Random(2))
+    check_crowded_mill()
     server.kill()
     server.wait()
     server = start_server()
