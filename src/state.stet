@@ -47,6 +47,9 @@ pub State is saved_state.Stored {
   // These are proved for every change, including any that's added later. The first two also run
   // after each one, and nothing is saved if they're broken.
   fn rules(before: State, after: State, edit tx: saved_state.Tx) {
+    // A rule runs for each row that changed, while every loom waits, so it mustn't walk a table.
+    claim store.Table.all never called
+
     patterns_are_fixed = after.patterns.all_changes(before.patterns, ((design, _), was, now) => {
       was is none or (now is none and not after.is_ordered(design))
     })

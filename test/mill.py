@@ -37,11 +37,15 @@ class Client:
     def __init__(self, greeting):
         self.socket = socket.create_connection(("127.0.0.1", PORT), timeout=60)
         self.input = self.socket.makefile("rb")
+        self.slowest = {}
         self.ok(greeting)
 
     def ask(self, request):
+        kind, began = request.partition(" ")[0], time.monotonic()
         self.socket.sendall(request.encode() + b"\n")
-        return self.input.readline().decode().split()
+        reply = self.input.readline().decode().split()
+        self.slowest[kind] = max(self.slowest.get(kind, 0), time.monotonic() - began)
+        return reply
 
     def ok(self, request):
         reply = self.ask(request)
@@ -153,12 +157,29 @@ def check_shared_order(rng):
     assert towels == 400
 
 
+def use_and_discard(name, rows):
+    """Makes each request that adds no design or order, for the one towel that's ordered as `name`.
+
+    Returns the longest that each kind took, in seconds.
+    """
+    office, loom = Office(), Loom(LOOMS[0], name)
+    office.ok(f"DESIGN {name}")
+    assert loom.weave(256 << 10) == rows
+    assert loom.ok("BACK 0") == ["0", "1"]
+    office.ok(f"CUT {name} {LOOMS[0]}")
+    for request in ["STATUS", "CLOSE", "DISCARD"]:
+        office.ok(f"{request} {name}")
+    assert office.ask(f"DESIGN {name}") == ["ERR", "missing"]
+    return {**office.slowest, **loom.slowest}
+
+
 def check_crowded_mill():
     """Changes take turns, so every loom waits for as long as a slow one runs."""
     office = Office()
     for revision in range(1, 10_001):
         office.upload("worn", revision, [b"a"])
     office.upload("stock", 1, [b"b"])
+    office.ok("ORDER worn worn 1")
 
     def place_orders(loom):
         clerk = Office()
@@ -168,9 +189,8 @@ def check_crowded_mill():
     with ThreadPoolExecutor(len(LOOMS)) as pool:
         list(pool.map(place_orders, LOOMS))
 
-    began = time.monotonic()
-    Office().ok("DISCARD worn")
-    assert time.monotonic() - began < 2, time.monotonic() - began
+    for request, seconds in use_and_discard("worn", [b"a"]).items():
+        assert seconds < 2, (request, seconds)
 
 
 def check_full_store(rng):
