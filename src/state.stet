@@ -16,11 +16,17 @@ import ./units { Name, Pick, Quantity, Revision, RowCount, Width }
 pub type State {
   // Old revisions are kept, since a loom may be weaving one, or may back up into one.
   patterns: store.Table<(Name, Revision), Pattern> = store.Table(),
-  orders: store.Table<Name, Order> = store.Table(),
+  orders: store.Table<Name, Order, store.InMemory, OrderIndexes> = store.Table(),
   sessions: store.Table<Name, Session> = store.Table(),  // Each loom's latest.
 }
 
 pub State is store.Tables
+
+data OrderIndexes { design: store.Index<Name> }
+
+OrderIndexes is store.Indexes<Name, Order> {
+  fn add_keys(edit self, _name: Name, order: Order) { @design.add(order.design) }
+}
 
 pub const database = saved_state.Database<State>.new()
 
@@ -156,7 +162,7 @@ fn State.is_ordered(self, design: Name) -> Bool {
   // The rules and the code both call this, so only this claim would notice a mistake in it.
   claim result == any name: Name { @orders.row(name)?.design == design }
 
-  @orders.all().any(row => row.value().design == design)
+  @orders.count_by(it => it.design, design) > 0
 }
 
 // ## Orders
