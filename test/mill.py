@@ -204,6 +204,20 @@ def check_full_store(rng):
     office.ok("DISCARD filler-0")
 
 
+def stock_up(rng):
+    """Stores a design of 8 MiB, and enough others to fill a server that has 128 MiB."""
+    office, rows = Office(), [rng.randbytes(4096) for _ in range(2048)]
+    office.upload("beach", 1, rows)
+    for number in range(360):
+        office.upload(f"filler-{number}", 1, rows[:64])
+    return rows
+
+
+def check_making_room(rows):
+    assert Office().ask("UPLOAD new 1 1 1\nff") == ["ERR", "full"]
+    Office().ok("DISCARD beach")
+
+
 def check_bad_tokens():
     """A loom that had the office's token could change the designs and the orders."""
     command = [os.environ["PROGRAM"], "--listen", f"127.0.0.1:{PORT}"]
@@ -230,5 +244,15 @@ try:
     os.rename("data", "first-data")
     server = start_server(STET_MEMORY="128M")
     check_full_store(random.Random(3))
+    server.kill()
+    server.wait()
+
+    os.rename("data", "second-data")
+    server = start_server()
+    beach = stock_up(random.Random(4))
+    server.kill()
+    server.wait()
+    server = start_server(STET_MEMORY="128M")
+    check_making_room(beach)
 finally:
     server.kill()
