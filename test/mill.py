@@ -11,6 +11,7 @@ import subprocess
 import time
 import zlib
 from concurrent.futures import ThreadPoolExecutor
+from contextlib import suppress
 
 PORT = int(os.environ["PORT"])
 LOOMS = [f"loom-{number}" for number in range(40)]
@@ -204,18 +205,43 @@ def check_full_store(rng):
     office.ok("DISCARD filler-0")
 
 
+def data_size():
+    size = 0
+    for file in os.scandir("data"):
+        with suppress(FileNotFoundError):  # The store may have just removed it.
+            size += file.stat().st_size
+    return size
+
+
+def churn_until_compacted(office, rows):
+    """Uploads and discards a design until the store has replaced its log with a shorter one."""
+    longest = 0
+    for _ in range(2000):
+        office.upload("sample", 1, rows)
+        office.ok("DISCARD sample")
+        size = data_size()
+        if size < longest / 2:
+            return
+        longest = max(longest, size)
+    raise AssertionError(f"the log has grown to {longest} bytes")
+
+
 def stock_up(rng):
-    """Stores a design of 8 MiB, and enough others to fill a server that has 128 MiB."""
-    office, rows = Office(), [rng.randbytes(4096) for _ in range(2048)]
+    """Stores a design of 16 MiB, and just enough others to fill a server that has 128 MiB."""
+    office, rows = Office(), [rng.randbytes(4096) for _ in range(4096)]
     office.upload("beach", 1, rows)
-    for number in range(360):
+    office.ok("ORDER beach beach 1")
+    for number in range(320):
         office.upload(f"filler-{number}", 1, rows[:64])
+    churn_until_compacted(office, rows[:64])  # so that a compaction isn't due after the restart
     return rows
 
 
 def check_making_room(rows):
+    """There's no memory left for a copy of the design, so any request that made one would fail."""
     assert Office().ask("UPLOAD new 1 1 1\nff") == ["ERR", "full"]
-    Office().ok("DISCARD beach")
+    use_and_discard("beach", rows)
+    Office().ok("ORDER new filler-0 1")
 
 
 def check_bad_tokens():
