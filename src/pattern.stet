@@ -3,11 +3,13 @@ import server/store
 import ./repeats { Run }
 import ./units { RowCount, Width }
 
+// A copy shares the lists. The store copies a row to show it to the rules, even as it's removed,
+// and a full store has no room for a second set of threads.
 pub type Pattern {
   pub readonly width: Width,
   pub readonly rows: RowCount,
-  pub readonly threads: List<u8>,  // Every row's bytes, end to end.
-  pub readonly runs: List<Run>,
+  pub readonly threads: Frozen<List<u8>>,  // Every row's bytes, end to end.
+  pub readonly runs: Frozen<List<Run>>,
 } where threads.size == rows * width
 
 pub Pattern is store.Row, Equal
@@ -15,10 +17,10 @@ pub Pattern is store.Row, Equal
 // This can take a second for the longest patterns.
 pub fn Pattern.new(width: Width, rows: RowCount, take threads: List<u8>) -> Pattern {
   require threads.size == rows * width
-  claim result.width == width and result.rows == rows and result.threads == old threads
+  claim result.width == width and result.rows == rows and result.threads.value == old threads
 
   runs = repeats.find_runs(threads, width)
-  Pattern { width, rows, threads, runs }
+  Pattern { width, rows, threads: Frozen.of(threads), runs: Frozen.of(runs) }
 }
 
 pub fn Pattern.has_same_rows(self, other: Pattern) -> Bool {
