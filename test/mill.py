@@ -226,6 +226,17 @@ def churn_until_compacted(office, rows):
     raise AssertionError(f"the log has grown to {longest} bytes")
 
 
+def check_full_store_compacts(rng):
+    office, rows = Office(), [rng.randbytes(4096) for _ in range(2048)]
+    office.upload("beach", 1, rows)
+    filler = "\n".join(row.hex() for row in rows[:64])
+    replies = (office.ask(f"UPLOAD filler-{number} 1 4096 64\n{filler}") for number in range(1000))
+    assert next(reply for reply in replies if reply != ["OK"]) == ["ERR", "full"]
+    for number in range(8):
+        office.ok(f"DISCARD filler-{number}")
+    churn_until_compacted(office, rows[:64])
+
+
 def stock_up(rng):
     """Stores a design of 16 MiB, and just enough others to fill a server that has 128 MiB."""
     office, rows = Office(), [rng.randbytes(4096) for _ in range(4096)]
@@ -280,5 +291,11 @@ try:
     server.wait()
     server = start_server(STET_MEMORY="128M")
     check_making_room(beach)
+    server.kill()
+    server.wait()
+
+    os.rename("data", "third-data")
+    server = start_server(STET_MEMORY="128M")
+    check_full_store_compacts(random.Random(5))
 finally:
     server.kill()
