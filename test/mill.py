@@ -5,13 +5,14 @@ The loom here is written from README.md, and shares no code with the server.
 """
 import os
 import random
+import shutil
 import socket
 import struct
 import subprocess
 import time
 import zlib
 from concurrent.futures import ThreadPoolExecutor
-from contextlib import suppress
+from contextlib import contextmanager, suppress
 
 PORT = int(os.environ["PORT"])
 LOOMS = [f"loom-{number}" for number in range(40)]
@@ -21,7 +22,9 @@ def token(name):
     return f"{name}-0123456789abcdef"
 
 
-def start_server(**settings):
+@contextmanager
+def running_server(**settings):
+    """Starts a server on the folder data, and kills it at the end."""
     env = dict(
         os.environ,
         OFFICE_TOKENS=f"ann:{token('ann')}",
@@ -29,9 +32,12 @@ def start_server(**settings):
         **settings,
     )
     command = [os.environ["PROGRAM"], "--listen", f"127.0.0.1:{PORT}"]
-    server = subprocess.Popen(command, env=env, stdout=subprocess.PIPE)
-    assert server.stdout.readline().startswith(b"listening"), "the server didn't start"
-    return server
+    with subprocess.Popen(command, env=env, stdout=subprocess.PIPE) as server:
+        try:
+            assert server.stdout.readline().startswith(b"listening"), "the server didn't start"
+            yield server
+        finally:
+            server.kill()
 
 
 class Client:
@@ -194,17 +200,6 @@ def check_crowded_mill():
         assert seconds < 2, (request, seconds)
 
 
-def check_full_store(rng):
-    office, rows = Office(), towel(rng, 48, 100)
-    office.upload("face", 1, rows)
-    office.ok("ORDER spa face 20")
-    filler = "\n".join([rng.randbytes(4096).hex()] * 64)
-    replies = (office.ask(f"UPLOAD filler-{number} 1 4096 64\n{filler}") for number in range(1000))
-    assert next(reply for reply in replies if reply != ["OK"]) == ["ERR", "full"]
-    assert Loom(LOOMS[0], "spa").weave(2048) == rows * 20
-    office.ok("DISCARD filler-0")
-
-
 def data_size():
     size = 0
     for file in os.scandir("data"):
@@ -226,15 +221,25 @@ def churn_until_compacted(office, rows):
     raise AssertionError(f"the log has grown to {longest} bytes")
 
 
-def check_full_store_compacts(rng):
-    office, rows = Office(), [rng.randbytes(4096) for _ in range(2048)]
-    office.upload("beach", 1, rows)
-    filler = "\n".join(row.hex() for row in rows[:64])
+def check_full_store(rng, largest_rows):
+    """However large the designs that fill it, nobody is disconnected and the log is compacted."""
+    office, rows = Office(), towel(rng, 48, 100)
+    office.upload("face", 1, rows)
+    office.ok("ORDER spa face 20")
+    largest = [rng.randbytes(4096) for _ in range(largest_rows)]
+    office.upload("beach", 1, largest)
+    filler = "\n".join([rng.randbytes(4096).hex()] * 64)
     replies = (office.ask(f"UPLOAD filler-{number} 1 4096 64\n{filler}") for number in range(1000))
     assert next(reply for reply in replies if reply != ["OK"]) == ["ERR", "full"]
+    assert Loom(LOOMS[0], "spa").weave(2048) == rows * 20
+
     for number in range(8):
         office.ok(f"DISCARD filler-{number}")
-    churn_until_compacted(office, rows[:64])
+    churn_until_compacted(office, largest[:64])
+
+    # An upload that doesn't fit is refused, but one that's already stored is still safe to repeat.
+    assert office.ask("\n".join(["UPLOAD sheet 1 4096 8192"] + [filler] * 128)) == ["ERR", "full"]
+    office.upload("beach", 1, largest)
 
 
 def stock_up(rng):
@@ -266,36 +271,22 @@ def check_bad_tokens():
 
 
 check_bad_tokens()
-server = start_server()
-try:
+with running_server():
     check_largest_designs(random.Random(1))
     check_shared_order(random.Random(2))
     check_crowded_mill()
-    server.kill()
-    server.wait()
-    server = start_server()
+with running_server() as restarted:
     assert Office().ok("STATUS hotel")[:3] == ["400", "400", "0"]
-    server.terminate()
-    assert server.wait(30) == 0
+    restarted.terminate()
+    assert restarted.wait(30) == 0
 
-    os.rename("data", "first-data")
-    server = start_server(STET_MEMORY="128M")
-    check_full_store(random.Random(3))
-    server.kill()
-    server.wait()
+for memory, largest_rows in [("256M", 8192), ("128M", 2048), ("128M", 320), ("128M", 64)]:
+    shutil.rmtree("data")
+    with running_server(STET_MEMORY=memory):
+        check_full_store(random.Random(3), largest_rows)
 
-    os.rename("data", "second-data")
-    server = start_server()
+shutil.rmtree("data")
+with running_server():
     beach = stock_up(random.Random(4))
-    server.kill()
-    server.wait()
-    server = start_server(STET_MEMORY="128M")
+with running_server(STET_MEMORY="128M"):
     check_making_room(beach)
-    server.kill()
-    server.wait()
-
-    os.rename("data", "third-data")
-    server = start_server(STET_MEMORY="128M")
-    check_full_store_compacts(random.Random(5))
-finally:
-    server.kill()
