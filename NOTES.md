@@ -25,5 +25,6 @@ SPEC.md is a brief, so these were decided without the owner.
 - Every revision of a design has the same width. The number of rows may change.
 - An order always follows its design's latest revision, and its quantity can't be changed.
 - A loom is disconnected after an hour of silence, and the office after a minute. Neither loses anything.
-- Designs are held in memory. When the store is full, `UPLOAD` and `ORDER` get `ERR full`, and the looms carry on while the store's reserve lasts. An upload that's too large for the memory that's left may be disconnected instead.
+- Designs are held in memory. When the store is full, `UPLOAD` and `ORDER` get `ERR full`, and the looms carry on while the store's reserve lasts. `DISCARD` still works, and makes room.
+- `UPLOAD` gets `ERR full` before `ORDER` does: the stored data, with room for three more copies of the largest revision, has to fit in 70% of the server's memory (`STET_MEMORY`, or else the machine's). Repeating an upload that was saved still gets `OK`.
 - Saving a very large revision holds up the looms' replies for a fraction of a second.

@@ -1,5 +1,6 @@
 // Carries out the requests of the mill's office.
 import cores
+import server/config
 import server/listener
 import ./order { Order }
 import ./pattern { Pattern }
@@ -7,6 +8,10 @@ import ./protocol { Upload }
 import ./refusal { Refusal }
 import ./state { change, change_if_room, database }
 import ./units
+
+// To compact its log, the store needs memory for this many copies of one revision. Without it, the
+// request that's doing that work is ended, even if it's a loom's, and the log never shrinks.
+const spare_copies = 3
 
 // Returns the reply. For an upload, it first reads the rows from the connection.
 pub fn respond(edit connection: listener.Connection, line: [u8]) -> Text {
@@ -37,11 +42,25 @@ pub fn respond(edit connection: listener.Connection, line: [u8]) -> Text {
   }
 }
 
+fn has_room_for(upload: Upload) -> Bool {
+  saved = database.state()
+  size = upload.rows * upload.width
+
+  // This may be a repeat, which mustn't be told that it wasn't saved. It adds nothing either way.
+  if saved.revision_size(upload.design, upload.revision) == size { return true }
+  config.has_memory_for_growth(size + spare_copies * max(size, saved.largest_revision_size()))
+}
+
+// Reads every row even if there's no room to keep them, since the next request comes after them.
 fn read_pattern(edit connection: listener.Connection, upload: Upload) -> Pattern {
+  has_room = has_room_for(upload)
   var threads = List<u8>()
   for _ in 0..upload.rows {
-    threads.extend(protocol.row(connection.read_line(2 * units.max_width), upload.width))
+    row = protocol.row(connection.read_line(2 * units.max_width), upload.width)
+    if has_room { threads.extend(row) }
   }
+
+  if not has_room { fail Refusal.full }
 
   // The looms are still served while the repeats are found.
   cores.compute(() => Pattern(upload.width, upload.rows, threads)) else fail Refusal.busy

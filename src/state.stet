@@ -15,12 +15,20 @@ import ./units { Name, Pick, Quantity, Revision, RowCount, Width }
 
 pub type State {
   // Old revisions are kept, since a loom may be weaving one, or may back up into one.
-  patterns: store.Table<(Name, Revision), Pattern> = store.Table(),
+  patterns: store.Table<(Name, Revision), Pattern, store.InMemory, PatternIndexes> = store.Table(),
   orders: store.Table<Name, Order, store.InMemory, OrderIndexes> = store.Table(),
   sessions: store.Table<Name, Session> = store.Table(),  // Each loom's latest.
 }
 
 pub State is store.Tables
+
+data PatternIndexes { size: store.Index<Int> }
+
+PatternIndexes is store.Indexes<(Name, Revision), Pattern> {
+  fn add_keys(edit self, _key: (Name, Revision), pattern: Pattern) {
+    @size.add(pattern.threads.size)
+  }
+}
 
 data OrderIndexes { design: store.Index<Name> }
 
@@ -110,6 +118,17 @@ pub fn State.design(self, name: Name) -> Design? {
     width: pattern.width,
     rows: pattern.rows,
   })
+}
+
+pub fn State.revision_size(self, name: Name, revision: Revision) -> Int? {
+  @patterns.read((name, revision), pattern => pattern.threads.size)
+}
+
+// In bytes, or 0 if there are no designs.
+pub fn State.largest_revision_size(self) -> Size {
+  var largest_first = @patterns.all_by(it => it.size).reversed()
+  largest = largest_first.next() else return 0
+  largest.value().threads.size
 }
 
 // Adding the same revision again changes nothing, so an upload is safe to repeat.
