@@ -204,6 +204,10 @@ pub fn State.add_order(edit self, name: Name, design: Name, quantity: Quantity) 
 }
 
 pub fn State.cut(edit self, order: Name, loom: Name) {
+  // **Cutting off.** It takes the cloth that was named, and no towel is gained or lost.
+  claim if succeeds { @orders.row(order) is some(now) and not now.cloths.has(loom) }
+  claim if succeeds { @keeps_count_and_other_cloths(old self, order, loom) }
+
   if not @orders.update(order, found => found.cut(loom)) { fail Refusal.missing }
 }
 
@@ -229,6 +233,7 @@ pub fn State.begin_session(edit self, loom: Name, order: Name) -> Session {
 
   claim if succeeds { @cloth_of(result) == (old self).cloth_of(result) }
   claim if succeeds and (old @sessions).row(loom) is some(last) { result.number > last.number }
+  claim if succeeds { @keeps_count_and_other_cloths(old self, order, loom) }
 
   if not @orders.update(order, found => found.join(loom)) { fail Refusal.missing }
   session = Session { loom, order, number: (@sessions.get(loom)?.number else 0) + 1 }

@@ -81,6 +81,15 @@ spec fn State.differs_only_for(self, before: State, session: Session) -> Bool {
     and now.differs_only_for(was, session.loom)
 }
 
+// Whether the order's count, its other looms' cloths and the other orders are as they were.
+spec fn State.keeps_count_and_other_cloths(self, before: State, order: Name, loom: Name) -> Bool {
+  was = before.orders.row(order) else return false
+  now = @orders.row(order) else return false
+  now.towels_woven() == was.towels_woven()
+    and now.has_same_other_cloths(was, loom)
+    and @orders.differs_only_at(before.orders, order)
+}
+
 spec fn State.is_progress_of(self, session: Session, told: Progress) -> Bool {
   order = @orders.row(session.order) else return false
   told.finished == order.towels_woven() and told.quantity == order.quantity
