@@ -6,6 +6,10 @@ SPEC.md is a brief, so these were decided without the owner.
 - **Does a finished towel still count once the loom backs up into it?** Here it doesn't. It comes off the count, and goes back on when its last row is woven again.
 - **When has a towel started, for a revision?** Here it's when its first block is sent, since the loom may be weaving that block before it reports anything.
 - **May several looms share an order?** Here they may, and each takes one towel at a time.
+- **Should a closed order's count be kept?** Here it's only in the reply to `CLOSE`, so it's gone if that reply is lost, and repeating the old `ORDER` places the order afresh. Keeping closed orders would mend both, but their names couldn't be used again.
+- **Should `CUT` say which cloth it means?** Here it names only the loom. If it's repeated after the loom has started again, it cuts the new cloth, whose unfinished towels are wasted. It could give the `woven` that the office saw.
+- **How far may a loom back up?** Here it's as far as pick 0, so a loom that has lost its place and sends `BACK 0` takes all its uncut towels off the count, and they're woven again. It could be limited to a towel or two.
+- **Will several very large designs be uploaded at once?** Here each is let in if there's room for it alone. If together they use up the memory, some are disconnected, and a loom may be too. Nothing that was confirmed is lost. They could take turns, but then a slow one would hold up the rest.
 
 ## Rules that must always hold
 1. The blocks that a loom gets expand to exactly the designed rows.
@@ -19,12 +23,13 @@ SPEC.md is a brief, so these were decided without the owner.
 ## Other rules
 - A loom can have two unfinished towels: the one it's weaving and the next. For a third it gets `ERR early`.
 - A towel that's undone to its first row goes back to the order. Any loom may start it, with the latest revision.
-- A loom may back up as far as pick 0. Only `CUT` or `CLOSE` makes its finished towels final.
+- Only `CUT` or `CLOSE` makes a loom's finished towels final.
+- `ERR done` isn't final, since a back-up or a `CUT` may give a towel back to the order. A loom finds out only by asking again.
 - A loom that disconnects keeps its unfinished towels until it returns or the office sends `CUT`. After a `CUT`, it gets `ERR missing` until it signs in again.
 - A loom's newest sign-in replaces its older ones. It keeps its place on each order that it has worked on.
 - Every revision of a design has the same width. The number of rows may change.
 - An order always follows its design's latest revision, and its quantity can't be changed.
 - A loom is disconnected after an hour of silence, and the office after a minute. Neither loses anything.
-- Designs are held in memory. When the store is full, `UPLOAD` and `ORDER` get `ERR full`, and the looms carry on while the store's reserve lasts. `DISCARD` still works, and makes room.
+- Designs are held in memory. When the store is full, `UPLOAD` and `ORDER` get `ERR full`, `DISCARD` makes room, and the looms carry on while the store's reserve lasts. Past about 77% of the memory, they get `ERR down`.
 - `UPLOAD` gets `ERR full` before `ORDER` does: the stored data, with room for three more copies of the largest revision, has to fit in 70% of the server's memory (`STET_MEMORY`, or else the machine's). Repeating an upload that was saved still gets `OK`.
 - Saving a very large revision holds up the looms' replies for a fraction of a second.

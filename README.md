@@ -7,7 +7,7 @@ A TCP server that feeds long weaving patterns to looms with tiny memories. It fo
     export OFFICE_TOKENS=ann:change-this-office-token LOOM_TOKENS=loom-1:change-this-loom-token
     tmp/main --listen 127.0.0.1:7400 --data data
 
-Each variable is a list of `name:token` pairs, with commas between them. A loom is known by its token's name. Nothing is encrypted, so keep the server on the mill's own network.
+Each variable is a list of `name:token` pairs, with commas between them. A loom is known by its token's name. Keep tokens free of spaces and under 400 bytes, since they're sent as one word of a line. Nothing is encrypted, so keep the server on the mill's own network.
 
 In another bash shell, upload a design of 102 rows and order two towels. Then act as a loom with 24 bytes free, whose thread breaks after five picks. Its first block is 50 repeats of `aa 55`, and its second is 47 of `55 aa`.
 
@@ -29,7 +29,7 @@ A request is a line of words. The reply is `OK …`, or `ERR word` (src/refusal.
 | `ORDER order design quantity` | `OK` | Places an order. |
 | `STATUS order` | `OK finished quantity unstarted design n` | Then come n lines of `loom finished woven fed`. |
 | `CUT order loom` | `OK` | Says that the loom's cloth was cut off. Its finished towels count for good, its unfinished ones go back to the order, and it starts again from pick 0. Check `STATUS` before you repeat this one. |
-| `CLOSE order` | As for `STATUS` | Removes an order, complete or not. |
+| `CLOSE order` | As for `STATUS` | Removes an order, complete or not. Get its `STATUS` first, since a repeat gets `ERR missing` and no count. |
 | `DISCARD design` | `OK` | Removes a design that no order is for. |
 
 A *pick* is one pass across the cloth. A loom counts its picks on an order from 0, and the count runs on from one towel to the next. It counts down as it undoes weaving.
@@ -67,9 +67,9 @@ Names are 1 to 64 of `a-z`, `0-9` and `-`. A revision can have 65,535 rows, of u
 
 **Counts**
 - A loom's count is the number of towels whose last row is in its cloth. An order's count, which the looms and the office are told, is its looms' counts and its towels cut off.
-- A report adds just the towels whose last rows it passes, and a back-up takes off just those whose last rows were undone. So a towel that's woven again counts once. Signing in, starting a towel and cutting off a cloth don't change the count.
+- A report adds just the towels whose last rows it passes, and a back-up takes off just those whose last rows were undone. So a towel that's woven again counts once. A back-up to a pick past the last report also counts as a report of that pick. Signing in, starting a towel and cutting off a cloth don't change the count.
 - A working loom's report is accepted exactly when it's from `woven` to `fed`, and its back-up exactly when it's no further than `fed`.
-- Feeding, reporting and backing up leave the other looms' cloths, the towels cut off, the other orders and the designs as they were. If they're refused, they change nothing. A loom that signs in finds its cloth as it left it.
+- Feeding, reporting and backing up leave the other looms' cloths, the towels cut off, the other orders and the designs as they were. If they're refused, they change nothing. A loom that signs in finds its cloth as it left it, and a cut takes only the cloth that it names.
 - The towels that are cut off, on a loom or still to start always add up to the order, and the finished count never exceeds it.
 
 **Every change to the saved data,** including any that's added later
@@ -80,14 +80,15 @@ Names are 1 to 64 of `a-z`, `0-9` and `-`. A revision can have 65,535 rows, of u
 
 The first two of those are also checked as the server runs, and a change that broke one wouldn't be saved. The third is proved from an empty store, and isn't checked of data that's already on disk.
 
-**Where the proofs stop.** They begin at a request that has been parsed, and end at the block and the numbers that go into its reply. They don't rule out a panic, which would fail that request and save nothing. They assume that Stet's store does what its authors say.
+**Where the proofs stop.** They begin at a request that has been parsed, and end at the block and the numbers that go into its reply. They don't rule out a panic, which would fail that request and save nothing, and they say nothing of time or memory. They assume that Stet's store does what its authors say.
 
 ## What's only tested
 - Reading requests and uploads, passing each to the right function, writing replies, and the checksum.
 - Checking tokens, and that a stranger learns nothing from a refusal. Timing isn't tested.
-- When `UPLOAD`, `ORDER`, `CUT`, `CLOSE` and `DISCARD` are accepted, that `ORDER`, `CUT` and `CLOSE` act on the order that they name, and which word each refusal has.
+- When `UPLOAD`, `ORDER`, `CUT`, `CLOSE` and `DISCARD` are accepted, that `ORDER` and `CLOSE` act on the order that they name, and which word each refusal has.
 - That a design's revisions are numbered in order and have one width, and that a towel that's undone to its first row goes back to the order.
 - That what's confirmed survives crashes, power cuts and disk faults, and requests that arrive at the same time.
+- That requests stay quick with 10,000 orders and revisions, and that a store whose memory is full still feeds the looms, discards designs and compacts its log.
 - Finding the repeats, though a mistake there couldn't change the rows that are woven. Folding is greedy, and loops don't nest.
 
 test/mill.py runs the built server with the largest designs and 40 looms at once. Its `Loom` class is a small example of a client.
