@@ -351,6 +351,22 @@ test "when a broken loom's cloth is cut off, another loom weaves the towel that 
   })
 }
 
+test "a repeated cut leaves the loom's next cloth alone" {
+  with_server(() => {
+    place_order("0123456789", 5)
+    _ = open_loom("a")
+    for pick in [0, 10] { expect feed("a", pick) == "0123456789" }
+    expect send("a", "WOVEN 20") == "OK 2 5"
+    expect send("office", "CUT hotel a") == "OK"
+
+    expect open_loom("a-again") == "OK 0 0 1"
+    expect feed("a-again", 0, 100) == "0123456789"
+    expect send("a-again", "WOVEN 9") == "OK 2 5"
+    expect send("office", "CUT hotel a") == "OK"
+    expect send("a-again", "WOVEN 10") == "OK 3 5"
+  })
+}
+
 test "when a loom reports a towel as its cloth is cut off, the towel counts only if it's told so" {
   with_server(() => {
     place_order("rows", 2)
