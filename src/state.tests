@@ -98,7 +98,7 @@ fn check_feed(edit state: State, edit mill: Mill, session: Session, index: Int) 
 test "two looms that weave, back up and are cut off while the design changes agree with the model" {
   designs: List<Text> = ["a", "bcd", "efefefefefefefg", "hiiiiiiiiiiiij"]
   simulate(only: [], () => {
-    var state = State {}, revision = 1
+    var state = State {}, revision = 1, cuts = List<Name>()
     var mill = Mill { design: "klmn", quantity: 6, looms: [ModelLoom {}, ModelLoom {}] }
     state.add_revision("bath", revision, pattern_of(mill.design))
     state.add_order("hotel", "bath", mill.quantity)
@@ -108,6 +108,7 @@ test "two looms that weave, back up and are cut off while the design changes agr
       match Sim.below(20) {
         0 => {
           state.cut("hotel", session.loom)
+          cuts.push(session.loom)
           mill.cut_off += mill.looms[index].finished()
           mill.looms[index] = ModelLoom {}
         }
@@ -130,6 +131,13 @@ test "two looms that weave, back up and are cut off while the design changes agr
           _ = state.report(session, loom.woven)
         }
         else => check_feed(edit state, edit mill, session, index)
+      }
+
+      // Any earlier cut may arrive again at any time, and the model takes no notice.
+      if not cuts.is_empty() {
+        before = state.order("hotel")
+        state.cut("hotel", cuts[Sim.below(cuts.size)])
+        expect state.order("hotel") == before
       }
 
       expect state.order("hotel").finished() == mill.finished()
