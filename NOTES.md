@@ -7,7 +7,6 @@ SPEC.md is a brief, so these were decided without the owner.
 - **When has a towel started, for a revision?** Here it's when its first block is sent, since the loom may be weaving that block before it reports anything.
 - **May several looms share an order?** Here they may, and each takes one towel at a time.
 - **Should a closed order's count be kept?** Here it's only in the reply to `CLOSE`, so it's gone if that reply is lost, and repeating the old `ORDER` places the order afresh. Keeping closed orders would mend both, but their names couldn't be used again.
-- **Should `CUT` say which cloth it means?** Here it names only the loom. If it's repeated after the loom has started again, it cuts the new cloth, whose unfinished towels are wasted. It could give the `woven` that the office saw.
 - **How far may a loom back up?** Here it's as far as pick 0, so a loom that has lost its place and sends `BACK 0` takes all its uncut towels off the count, and they're woven again. It could be limited to a towel or two.
 - **Will several very large designs be uploaded at once?** Here each is let in if there's room for it alone. If together they use up the memory, some are disconnected, and a loom may be too. Nothing that was confirmed is lost. They could take turns, but then a slow one would hold up the rest.
 
@@ -19,6 +18,7 @@ SPEC.md is a brief, so these were decided without the owner.
 5. A revised design takes effect only at the start of a towel, so no towel mixes two revisions.
 6. The looms are never given more towels than were ordered.
 7. What the server has confirmed survives a crash or a power cut.
+8. Repeating a `CUT` that took effect changes nothing, whatever has happened since.
 
 ## Other rules
 - A loom can have two unfinished towels: the one it's weaving and the next. For a third it gets `ERR early`.
@@ -26,6 +26,7 @@ SPEC.md is a brief, so these were decided without the owner.
 - Only `CUT` or `CLOSE` makes a loom's finished towels final.
 - `ERR done` isn't final, since a back-up or a `CUT` may give a towel back to the order. A loom finds out only by asking again.
 - A loom that disconnects keeps its unfinished towels until it returns or the office sends `CUT`. After a `CUT`, it gets `ERR missing` until it signs in again.
+- A cloth that was saved before cloths had numbers is number 1.
 - A loom's newest sign-in replaces its older ones. It keeps its place on each order that it has worked on.
 - Every revision of a design has the same width. The number of rows may change.
 - An order always follows its design's latest revision, and its quantity can't be changed.

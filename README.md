@@ -27,10 +27,12 @@ A request is a line of words. The reply is `OK …`, or `ERR word` (src/refusal.
 | `UPLOAD design revision width rows` | `OK` | Each row follows on its own line, as `width` bytes in hex. The rows are one towel, and revisions count from 1. |
 | `DESIGN design` | `OK revision width rows` | Describes the latest revision. |
 | `ORDER order design quantity` | `OK` | Places an order. |
-| `STATUS order` | `OK finished quantity unstarted design n` | Then come n lines of `loom finished woven fed`. |
-| `CUT order loom` | `OK` | Says that the loom's cloth was cut off. Its finished towels count for good, its unfinished ones go back to the order, and it starts again from pick 0. Check `STATUS` before you repeat this one. |
+| `STATUS order` | `OK finished quantity unstarted design n` | Then come n lines of `loom finished woven fed cloth`. |
+| `CUT order loom cloth` | `OK` | Says that this cloth was cut off the loom. Its finished towels count for good, its unfinished ones go back to the order, and the loom starts again from pick 0. A cloth that's already cut gets `OK` too, and nothing changes. One that hasn't begun gets `ERR missing`. |
 | `CLOSE order` | As for `STATUS` | Removes an order, complete or not. Get its `STATUS` first, since a repeat gets `ERR missing` and no count. |
 | `DISCARD design` | `OK` | Removes a design that no order is for. |
+
+A loom's cloths on an order are numbered from 1. The next begins when the loom signs in after a cut.
 
 A *pick* is one pass across the cloth. A loom counts its picks on an order from 0, and the count runs on from one towel to the next. It counts down as it undoes weaving.
 

@@ -1,6 +1,6 @@
 // These tests run the real main on a simulated network, disk and clock.
 import tasks
-import server/scenarios { close, power_loss, start, wait, write_bytes }
+import server/scenarios { close, kill, power_loss, start, wait, write_bytes }
 import ./firmware
 
 with scenarios
@@ -129,6 +129,8 @@ test "a malformed request closes the connection, and the lines after it aren't r
       "HELLO",
       "ORDER hotel bath 0",
       "ORDER hotel bath 1000001",
+      "CUT hotel a",
+      "CUT hotel a 0",
       "UPLOAD Bath 1 1 1\nff",
       "UPLOAD bath 0 1 1\nff",
       "UPLOAD bath 1 0 1\n",
@@ -216,7 +218,7 @@ test "a loom's malformed request closes the connection, and changes nothing" {
       expect reply.bytes() == "ERR bad\n" and reply.is_closed()
     }
 
-    expect send("office", "STATUS hotel") == "OK 0 1 0 bath 1\na 0 0 2"
+    expect send("office", "STATUS hotel") == "OK 0 1 0 bath 1\na 0 0 2 1"
   })
 }
 
@@ -238,8 +240,8 @@ test "a loom that moves between orders gets each one's design, and keeps its pla
 
     expect open_loom("a-back") == "OK 3 4 1"
     expect feed("a-back", 3) == "d"
-    expect send("office", "CUT none a") == "ERR missing"
-    expect send("office", "STATUS spa") == "OK 1 2 1 bath-mat 1\na 1 4 4"
+    expect send("office", "CUT none a 1") == "ERR missing"
+    expect send("office", "STATUS spa") == "OK 1 2 1 bath-mat 1\na 1 4 4 1"
   })
 }
 
@@ -269,7 +271,7 @@ test "a revision waits for the next towel, even if the loom backs up into the la
     expect feed("a", 2) == "cd"
     expect feed("a", 4) == "xyz"
     expect send("a", "WOVEN 5") == "OK 1 3"
-    expect send("office", "STATUS hotel") == "OK 1 3 1 bath 1\na 1 5 7"
+    expect send("office", "STATUS hotel") == "OK 1 3 1 bath 1\na 1 5 7 1"
 
     expect send("a", "BACK 3") == "OK 0 3"
     expect feed("a", 3) == "d"
@@ -293,7 +295,7 @@ test "a loom with too little memory doesn't start a towel" {
     place_order("ab", 1)
     _ = open_loom("a")
     expect feed("a", 0, 18) == "ERR memory"
-    expect send("office", "STATUS hotel") == "OK 0 1 1 bath 1\na 0 0 0"
+    expect send("office", "STATUS hotel") == "OK 0 1 1 bath 1\na 0 0 0 1"
   })
 }
 
@@ -308,7 +310,7 @@ test "a late report on a loom's old connection doesn't count" {
 
     reply = write_bytes("a-old", "WOVEN 4\n", 1s)
     expect reply.bytes() == "ERR replaced\n" and reply.is_closed()
-    expect send("office", "STATUS hotel") == "OK 0 1 0 bath 1\na 0 2 4"
+    expect send("office", "STATUS hotel") == "OK 0 1 0 bath 1\na 0 2 4 1"
   })
 }
 
@@ -339,8 +341,7 @@ test "when a broken loom's cloth is cut off, another loom weaves the towel that 
     expect send("a", "WOVEN 6") == "OK 1 2"
     expect feed("b", 0) == "ERR done"
 
-    expect send("office", "CUT hotel a") == "OK"
-    expect send("office", "CUT hotel a") == "ERR missing"
+    for _ in 0..2 { expect send("office", "CUT hotel a 1") == "OK" }
     expect send("a", "WOVEN 8") == "ERR missing"
     expect feed("b", 0) == "rows"
     expect send("b", "WOVEN 4") == "OK 2 2"
@@ -351,19 +352,66 @@ test "when a broken loom's cloth is cut off, another loom weaves the towel that 
   })
 }
 
-test "a repeated cut leaves the loom's next cloth alone" {
-  with_server(() => {
-    place_order("0123456789", 5)
-    _ = open_loom("a")
-    for pick in [0, 10] { expect feed("a", pick) == "0123456789" }
-    expect send("a", "WOVEN 20") == "OK 2 5"
-    expect send("office", "CUT hotel a") == "OK"
+// Loom a weaves two towels of five, which are cut off, and 9 of the 10 rows of a third.
+fn weave_into_second_cloth() {
+  place_order("0123456789", 5)
+  _ = open_loom("a")
+  for pick in [0, 10] { expect feed("a", pick) == "0123456789" }
+  expect send("a", "WOVEN 20") == "OK 2 5"
+  expect send("office", "STATUS hotel") == "OK 2 5 3 bath 1\na 2 20 20 1"
+  for _ in 0..2 { expect send("office", "CUT hotel a 1") == "OK" }
 
-    expect open_loom("a-again") == "OK 0 0 1"
-    expect feed("a-again", 0, 100) == "0123456789"
-    expect send("a-again", "WOVEN 9") == "OK 2 5"
-    expect send("office", "CUT hotel a") == "OK"
+  expect open_loom("a-again") == "OK 0 0 1"
+  expect feed("a-again", 0, 100) == "0123456789"
+  expect send("a-again", "WOVEN 9") == "OK 2 5"
+}
+
+test "a repeated cut leaves the loom's next cloth alone, even after a restart" {
+  with_server(() => {
+    weave_into_second_cloth()
+    expect send("office", "CUT hotel a 1") == "OK"
+    expect send("office", "STATUS hotel") == "OK 2 5 2 bath 1\na 0 9 10 2"
     expect send("a-again", "WOVEN 10") == "OK 3 5"
+
+    kill()
+    start([])
+    open_office("later")
+    expect send("later", "CUT hotel a 1") == "OK"
+    expect send("later", "STATUS hotel") == "OK 3 5 2 bath 1\na 1 10 10 2"
+  })
+}
+
+test "a cloth can't be cut until it has begun" {
+  with_server(() => {
+    weave_into_second_cloth()
+    for request in ["CUT hotel a 3", "CUT hotel a 9223372036854775807", "CUT hotel b 1"] {
+      expect send("office", request) == "ERR missing"
+    }
+
+    // The third cloth begins when the loom signs in, and not when the second is cut.
+    expect send("office", "CUT hotel a 2") == "OK"
+    expect send("office", "CUT hotel a 3") == "ERR missing"
+    for connection in ["a-third", "a-fourth", "b"] { expect open_loom(connection) == "OK 0 0 1" }
+    expect send("office", "STATUS hotel") == "OK 2 5 3 bath 2\na 0 0 0 3\nb 0 0 0 1"
+    expect send("office", "CUT hotel a 3") == "OK"
+  })
+}
+
+test "when two clerks cut the same cloth as its loom signs in, only that cloth is cut" {
+  with_server(() => {
+    weave_into_second_cloth()
+    open_office("clerk")
+    requests = [
+      ("office", "CUT hotel a 2"),
+      ("a-new", "LOOM {loom_token("a")} hotel"),
+      ("clerk", "CUT hotel a 2"),
+    ]
+    replies =
+      simulate(only: [], () => tasks.map(requests, ((from, request)) => send(from, request)))
+
+    expect replies == ["OK", "OK 0 0 1", "OK"] or replies == ["OK", "OK 9 10 1", "OK"]
+    expect send("office", "STATUS hotel")
+      == if replies[1] == "OK 0 0 1" { "OK 2 5 3 bath 1\na 0 0 0 3" } else { "OK 2 5 3 bath 0" }
   })
 }
 
@@ -372,7 +420,7 @@ test "when a loom reports a towel as its cloth is cut off, the towel counts only
     place_order("rows", 2)
     _ = open_loom("a")
     expect feed("a", 0) == "rows"
-    requests = [("a", "WOVEN 4"), ("office", "CUT hotel a")]
+    requests = [("a", "WOVEN 4"), ("office", "CUT hotel a 1")]
     replies =
       simulate(only: [], () => tasks.map(requests, ((from, request)) => send(from, request)))
 
@@ -390,7 +438,7 @@ test "closing an order stops its looms, and lets its design be discarded" {
     expect feed("a", 0) == "rows"
     expect send("a", "WOVEN 4") == "OK 1 2"
     expect send("office", "DISCARD bath") == "ERR ordered"
-    expect send("office", "CLOSE hotel") == "OK 1 2 1 bath 1\na 1 4 4"
+    expect send("office", "CLOSE hotel") == "OK 1 2 1 bath 1\na 1 4 4 1"
     expect feed("a", 4) == "ERR missing"
 
     expect send("office", "DISCARD bath") == "OK"
@@ -474,10 +522,12 @@ test "whatever fails, a confirmed cut is kept, and its finished towel is counted
     _ = open_loom("a")
     for pick in [0, 4] { expect feed("a", pick) == "rows" }
     expect send("a", "WOVEN 6") == "OK 1 3"
-    reply = simulate(() => send("office", "CUT hotel a"))
+    reply = simulate(() => send("office", "CUT hotel a 1"))
 
     open_office("office-again")
     status = send("office-again", "STATUS hotel")
-    expect status == "OK 1 3 2 bath 0" or (status == "OK 1 3 1 bath 1\na 1 6 8" and reply != "OK")
+    expect status == "OK 1 3 2 bath 0" or (status == "OK 1 3 1 bath 1\na 1 6 8 1" and reply != "OK")
+    expect send("office-again", "CUT hotel a 1") == "OK"
+    expect send("office-again", "STATUS hotel") == "OK 1 3 2 bath 0"
   })
 }

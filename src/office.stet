@@ -30,8 +30,8 @@ pub fn respond(edit connection: listener.Connection, line: [u8]) -> Text {
       "OK\n"
     }
     :show_order(name) => describe(database.state().order(name))
-    :cut(order, loom) => {
-      change(state => state.cut(order, loom))
+    :cut(order, loom, cloth) => {
+      change(state => state.cut(order, loom, cloth))
       "OK\n"
     }
     :close_order(name) => describe(change(state => state.close_order(name)))
@@ -70,7 +70,7 @@ fn describe(order: Order) -> Text {
   counts = "{order.finished()} {order.quantity} {order.unstarted}"
   var reply = "OK {counts} {order.design} {order.cloths.size}\n"
   for loom, cloth in order.cloths {
-    reply.add("{loom} {cloth.finished()} {cloth.woven} {cloth.fed}\n")
+    reply.add("{loom} {cloth.finished()} {cloth.woven} {cloth.fed} {order.cloth_number(loom)}\n")
   }
 
   reply

@@ -3,14 +3,15 @@ import server/store
 import ./cloth { Cloth }
 import ./plan { Place, Towel }
 import ./refusal { Refusal }
-import ./units { Name, Pick, Quantity, TowelCount }
+import ./units { ClothNumber, Name, Pick, Quantity, TowelCount }
 
 pub type Order {
   pub readonly design: Name,
   pub readonly quantity: Quantity,
   pub readonly unstarted: TowelCount,
-  pub readonly cut_off: TowelCount = 0,           // Finished towels that have left their looms.
+  pub readonly cut_off: TowelCount = 0,  // Finished towels that have left their looms.
   pub readonly cloths: Map<Name, Cloth> = Map(),  // By loom.
+  pub readonly last_cuts: Map<Name, ClothNumber> = Map(),  // The last cloth cut off each loom.
 }
   // **Quantity.** Each towel that was ordered is in exactly one place, and there are no others.
   claim @unstarted + @cut_off + @cloths.values().sum(cloth => cloth.plan.towels) == @quantity
@@ -31,12 +32,15 @@ pub spec fn Order.differs_only_for(self, before: Order, loom: Name) -> Bool {
   @design == before.design
     and @quantity == before.quantity
     and @cut_off == before.cut_off
+    and identical(@last_cuts, before.last_cuts)
     and @has_same_other_cloths(before, loom)
 }
 
 pub spec fn Order.has_same_other_cloths(self, before: Order, loom: Name) -> Bool {
   every other: Name {
-    other == loom or identical(@cloths.get(other), before.cloths.get(other))
+    other == loom
+      or (identical(@cloths.get(other), before.cloths.get(other))
+        and @last_cuts.get(other) == before.last_cuts.get(other))
   }
 }
 
@@ -47,6 +51,15 @@ pub fn Order.finished(self) -> Int {
 }
 
 pub fn Order.cloth(self, loom: Name) -> read Cloth { @cloths.get(loom) else fail Refusal.missing }
+
+// The number of the cloth that's on the loom, or else of the one that it will begin when it joins.
+pub fn Order.cloth_number(self, loom: Name) -> ClothNumber {
+  claim result == @cloths_cut(loom) + 1
+
+  (@last_cuts.get(loom) else 0) + 1
+}
+
+pub spec fn Order.cloths_cut(self, loom: Name) -> Int { @last_cuts.get(loom) else 0 }
 
 // A loom that has joined before keeps its place.
 pub fn Order.join(edit self, loom: Name) {
@@ -126,13 +139,21 @@ pub fn Order.back_up(edit self, loom: Name, pick: Pick) {
 }
 
 // The loom's cloth is cut off. Its finished towels count for good, and the others have to be woven
-// again. If the loom joins again, it starts from pick 0.
-pub fn Order.cut(edit self, loom: Name) {
-  claim succeeds == (old @cloths).has(loom)
-  claim not @cloths.has(loom) and @has_same_other_cloths(old self, loom)
+// again. If the loom joins again, it starts its next cloth from pick 0.
+pub fn Order.cut(edit self, loom: Name, number: ClothNumber) {
+  claim succeeds == ((old @cloths).has(loom) and number == (old self).cloths_cut(loom) + 1)
+  claim if succeeds {
+    not @cloths.has(loom) and @cloths_cut(loom) == number
+  } else {
+    identical(self, old self)
+  }
+
+  claim @has_same_other_cloths(old self, loom)
   claim @finished() == old @finished()
 
+  if number != @cloth_number(loom) { fail Refusal.missing }
   cloth = @cloths.swap_remove(loom) else fail Refusal.missing
   @cut_off += cloth.finished()
   @unstarted += cloth.plan.towels - cloth.finished()
+  @last_cuts[loom] = number
 }

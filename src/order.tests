@@ -78,7 +78,7 @@ test "one loom's report or back-up leaves the other's cloth, and the towels cut 
   var order = order_of(5)
   _ = order.feed("b", 0)
   order.report("b", 10)
-  order.cut("b")
+  order.cut("b", 1)
   order.join("b")
   for loom in ["a", "b"] {
     _ = order.feed(loom, 0)

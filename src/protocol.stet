@@ -1,7 +1,7 @@
 // Parses the lines that clients send. README.md lists the commands.
 import codec
 import ./refusal { Refusal }
-import ./units { Name, Pick, Quantity, Revision, RowCount, Width }
+import ./units { ClothNumber, Name, Pick, Quantity, Revision, RowCount, Width }
 
 // The first line of a connection.
 pub type Greeting = office(token: Text) | loom(token: Text, order: Name)
@@ -13,7 +13,7 @@ pub type OfficeRequest =
   | show_design(design: Name)
   | add_order(order: Name, design: Name, quantity: Quantity)
   | show_order(order: Name)
-  | cut(order: Name, loom: Name)
+  | cut(order: Name, loom: Name, cloth: ClothNumber)
   | close_order(order: Name)
   | discard_design(design: Name)
 
@@ -33,7 +33,7 @@ pub fn office_request(line: [u8]) -> OfficeRequest {
     ["DESIGN", design] => :show_design(name(design))
     ["ORDER", order, design, towels] => :add_order(name(order), name(design), quantity(towels))
     ["STATUS", order] => :show_order(name(order))
-    ["CUT", order, loom] => :cut(name(order), name(loom))
+    ["CUT", order, loom, cloth] => :cut(name(order), name(loom), cloth_number(cloth))
     ["CLOSE", order] => :close_order(name(order))
     ["DISCARD", design] => :discard_design(name(design))
     else => fail Refusal.bad
@@ -72,5 +72,6 @@ fn words(line: [u8]) -> List<Str> { (line.utf8() else fail Refusal.bad).words().
 fn name(word: Str) -> Name { Name.of(word) else fail Refusal.bad }
 fn number(word: Str) -> Int { word.parse_digits(10) else fail Refusal.bad }
 fn quantity(word: Str) -> Quantity { Quantity.of(number(word)) else fail Refusal.bad }
+fn cloth_number(word: Str) -> ClothNumber { ClothNumber.of(number(word)) else fail Refusal.bad }
 fn pick(word: Str) -> Pick { Pick.of(number(word)) else fail Refusal.bad }
 fn size(word: Str) -> Size { Size.of(number(word)) else fail Refusal.bad }

@@ -11,7 +11,7 @@ import ./order { Order }
 import ./pattern { Pattern }
 import ./plan { Place, Towel }
 import ./refusal { Refusal }
-import ./units { Name, Pick, Quantity, Revision, RowCount, Width }
+import ./units { ClothNumber, Name, Pick, Quantity, Revision, RowCount, Width }
 
 pub type State {
   // Old revisions are kept, since a loom may be weaving one, or may back up into one.
@@ -88,6 +88,7 @@ pub State is saved_state.Stored {
     if not tx.skips_proof {
       proved require if before.is_valid() { after.is_valid() }
       proved require after.keeps_sent_rows(before)
+      proved require after.keeps_cloth_numbers(before)
     }
   }
 }
@@ -203,12 +204,23 @@ pub fn State.add_order(edit self, name: Name, design: Name, quantity: Quantity) 
   @orders.insert(name, Order(design, quantity))
 }
 
-pub fn State.cut(edit self, order: Name, loom: Name) {
+pub fn State.cut(edit self, order: Name, loom: Name, cloth: ClothNumber) {
   // **Cutting off.** It takes the cloth that was named, and no towel is gained or lost.
-  claim if succeeds { @orders.row(order) is some(now) and not now.cloths.has(loom) }
+  spec is_repeat = (old self).has_cut(order, loom, cloth)
+  claim if succeeds { @has_cut(order, loom, cloth) }
+  claim if succeeds and not is_repeat {
+    @orders.row(order) is some(now) and not now.cloths.has(loom) and now.cloths_cut(loom) == cloth
+  }
+
   claim if succeeds { @keeps_count_and_other_cloths(old self, order, loom) }
 
-  if not @orders.update(order, found => found.cut(loom)) { fail Refusal.missing }
+  // **Repeating a cut.** It changes nothing, whatever the loom has done since.
+  claim if is_repeat { succeeds and identical(self, old self) }
+
+  var found = @order(order)
+  if cloth < found.cloth_number(loom) { return }
+  found.cut(loom, cloth)
+  @orders.put(order, found)
 }
 
 // Removes the order, whether or not it's complete, and returns it as it stood.

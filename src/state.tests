@@ -9,7 +9,7 @@ fn order_with_a_towel_cut_off(design: Name, quantity: Quantity) -> Order {
   _ = order.begin_block("a", 0, Towel { revision: 1, rows: 2 })
   order.end_block("a", 2)
   order.report("a", 2)
-  order.cut("a")
+  order.cut("a", 1)
   order
 }
 
@@ -49,7 +49,7 @@ test "an order can be placed or closed, but keeps its design, its quantity and i
 // ## A plain model of the mill, which keeps every pick of every cloth
 
 type Thread { letter: u8, is_first: Bool, is_last: Bool }
-type ModelLoom { picks: List<Thread> = [], woven: Int = 0, fed: Int = 0 }
+type ModelLoom { picks: List<Thread> = [], woven: Int = 0, fed: Int = 0, cloth: Int = 1 }
 type Mill { design: Text, quantity: Int, cut_off: Int = 0, looms: List<ModelLoom> }
 
 fn ModelLoom.started(self) -> Int { @picks.count(pick => pick.is_first) }
@@ -98,7 +98,7 @@ fn check_feed(edit state: State, edit mill: Mill, session: Session, index: Int) 
 test "two looms that weave, back up and are cut off while the design changes agree with the model" {
   designs: List<Text> = ["a", "bcd", "efefefefefefefg", "hiiiiiiiiiiiij"]
   simulate(only: [], () => {
-    var state = State {}, revision = 1, cuts = List<Name>()
+    var state = State {}, revision = 1, cuts = List<(Name, ClothNumber)>()
     var mill = Mill { design: "klmn", quantity: 6, looms: [ModelLoom {}, ModelLoom {}] }
     state.add_revision("bath", revision, pattern_of(mill.design))
     state.add_order("hotel", "bath", mill.quantity)
@@ -107,10 +107,11 @@ test "two looms that weave, back up and are cut off while the design changes agr
       session = state.begin_session(["a", "b"][index], "hotel")
       match Sim.below(20) {
         0 => {
-          state.cut("hotel", session.loom)
-          cuts.push(session.loom)
+          number = mill.looms[index].cloth
+          state.cut("hotel", session.loom, number)
+          cuts.push((session.loom, number))
           mill.cut_off += mill.looms[index].finished()
-          mill.looms[index] = ModelLoom {}
+          mill.looms[index] = ModelLoom { cloth: number + 1 }
         }
         1..=2 => {
           revision += 1
@@ -136,7 +137,8 @@ test "two looms that weave, back up and are cut off while the design changes agr
       // Any earlier cut may arrive again at any time, and the model takes no notice.
       if not cuts.is_empty() {
         before = state.order("hotel")
-        state.cut("hotel", cuts[Sim.below(cuts.size)])
+        (loom, number) = cuts[Sim.below(cuts.size)]
+        state.cut("hotel", loom, number)
         expect state.order("hotel") == before
       }
 
@@ -145,6 +147,7 @@ test "two looms that weave, back up and are cut off while the design changes agr
       for at, name in ["a", "b"] {
         cloth = state.order("hotel").cloths.get(name) else Cloth()
         expect cloth.woven == mill.looms[at].woven and cloth.fed == mill.looms[at].fed
+        expect state.order("hotel").cloth_number(name) == mill.looms[at].cloth
       }
     }
   })

@@ -41,6 +41,23 @@ spec fn State.keeps_sent_rows(self, before: State) -> Bool {
   }
 }
 
+// **Cloth numbers.** A cloth that has been cut stays cut, and a loom's number goes up exactly when
+// its cloth is taken off it. So no two of a loom's cloths on an order have the same number.
+spec fn State.keeps_cloth_numbers(self, before: State) -> Bool {
+  every name: Name {
+    if before.orders.row(name) is some(was) and @orders.row(name) is some(now) {
+      every loom: Name {
+        is_taken = was.cloths.has(loom) and not now.cloths.has(loom)
+        now.cloths_cut(loom) == was.cloths_cut(loom) + if is_taken { 1 } else { 0 }
+      }
+    }
+  }
+}
+
+spec fn State.has_cut(self, order: Name, loom: Name, cloth: ClothNumber) -> Bool {
+  @orders.row(order) is some(found) and cloth <= found.cloths_cut(loom)
+}
+
 // ## A loom's requests
 
 spec fn State.is_latest(self, session: Session, towel: Towel) -> Bool {

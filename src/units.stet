@@ -13,6 +13,7 @@ pub type RowIndex = Int where 0 <= it < max_rows
 pub type Revision = Int where 1 <= it <= 10_000
 pub type Quantity = Int where 1 <= it <= max_towels
 pub type TowelCount = Int where 0 <= it <= max_towels
+pub type ClothNumber = Int where 1 <= it  // Each loom's cloths on an order are numbered in turn.
 
 // A pick is one pass across the cloth, which weaves one row. A loom counts its picks from 0, and
 // its count runs on from one towel to the next.

@@ -173,7 +173,7 @@ def use_and_discard(name, rows):
     office.ok(f"DESIGN {name}")
     assert loom.weave(256 << 10) == rows
     assert loom.ok("BACK 0") == ["0", "1"]
-    office.ok(f"CUT {name} {LOOMS[0]}")
+    office.ok(f"CUT {name} {LOOMS[0]} 1")
     for request in ["STATUS", "CLOSE", "DISCARD"]:
         office.ok(f"{request} {name}")
     assert office.ask(f"DESIGN {name}") == ["ERR", "missing"]
