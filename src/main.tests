@@ -452,6 +452,33 @@ test "closing an order stops its looms, and lets its design be discarded" {
   })
 }
 
+test "a closed order's count is kept for good, and its name is never used again" {
+  with_server(() => {
+    weave_into_second_cloth()
+    expect send("a-again", "WOVEN 10") == "OK 3 5"
+    final_count = send("office", "CLOSE hotel")
+    for request in ["CLOSE hotel", "STATUS hotel"] { expect send("office", request) == final_count }
+    expect final_count == "OK 3 5 2 bath 1 closed\na 1 10 10 2"
+
+    kill()
+    start([])
+    open_office("later")
+    for request in ["CLOSE hotel", "STATUS hotel"] { expect send("later", request) == final_count }
+    for quantity in [5, 6] {
+      expect send("later", "ORDER hotel bath {quantity}") == "ERR conflict"
+    }
+
+    for request in ["CLOSE spa", "CUT hotel a 1", "CUT hotel a 2"] {
+      expect send("later", request) == "ERR missing"
+    }
+
+    expect open_loom("a-later") == "ERR missing"
+    expect send("later", "DISCARD bath") == "OK"
+    expect send("later", "ORDER hotel bath 5") == "ERR conflict"
+    expect send("later", "STATUS hotel") == final_count
+  })
+}
+
 // ## Crashes and disk faults
 
 // Each of these runs many times, with a different crash, power cut or disk fault in `simulate`.
