@@ -50,6 +50,38 @@ pub fn Order.finished(self) -> Int {
   @cut_off + @cloths.values().sum(cloth => cloth.finished())
 }
 
+// What the office is told about an order, and all that's kept of one that's closed.
+pub data Tally {
+  design: Name,
+  quantity: Quantity,
+  finished: TowelCount,
+  unstarted: TowelCount,
+  looms: List<LoomTally>,
+}
+
+pub data LoomTally { name: Name, finished: TowelCount, woven: Pick, fed: Pick, cloth: ClothNumber }
+
+pub fn Order.tally(self) -> Tally {
+  claim result.design == @design and result.quantity == @quantity
+  claim result.finished == @towels_woven() and result.unstarted == @unstarted
+
+  looms = @cloths.map((name, cloth) => LoomTally {
+    name,
+    finished: cloth.finished(),
+    woven: cloth.woven,
+    fed: cloth.fed,
+    cloth: @cloth_number(name),
+  })
+
+  Tally {
+    design: @design,
+    quantity: @quantity,
+    finished: @finished(),
+    unstarted: @unstarted,
+    looms,
+  }
+}
+
 pub fn Order.cloth(self, loom: Name) -> read Cloth { @cloths.get(loom) else fail Refusal.missing }
 
 // The number of the cloth that's on the loom, or else of the one that it will begin when it joins.

@@ -7,7 +7,7 @@ import server/saved_state
 import server/store
 import ./block { Block }
 import ./cloth { Cloth }
-import ./order { Order }
+import ./order { Order, Tally }
 import ./pattern { Pattern }
 import ./plan { Place, Towel }
 import ./refusal { Refusal }
@@ -17,6 +17,7 @@ pub type State {
   // Old revisions are kept, since a loom may be weaving one, or may back up into one.
   patterns: store.Table<(Name, Revision), Pattern, store.InMemory, PatternIndexes> = store.Table(),
   orders: store.Table<Name, Order, store.InMemory, OrderIndexes> = store.Table(),
+  closed_orders: store.Table<Name, Tally> = store.Table(),
   sessions: store.Table<Name, Session> = store.Table(),  // Each loom's latest.
 }
 
@@ -58,7 +59,7 @@ pub fn change_if_room(apply: pure fn(edit State) fails Refusal uses nothing) {
 }
 
 pub State is saved_state.Stored {
-  // These are proved for every change, including any that's added later. The first two also run
+  // These are proved for every change, including any that's added later. The first three also run
   // after each one, and nothing is saved if they're broken.
   fn rules(before: State, after: State, edit tx: saved_state.Tx) {
     // A rule runs for each row that changed, while every loom waits, so it mustn't walk a table.
@@ -83,6 +84,22 @@ pub State is saved_state.Stored {
       orders_are_fixed,
     )
     proved require kept_orders
+
+    closes_once = after.orders.all_changes(before.orders, (name, was, now) => match (was, now) {
+      (none, some(_)) => not after.closed_orders.has(name)
+      (some(order), none) => after.closed_orders.get(name)?.finished == order.finished()
+      else => true
+    })
+
+    counts_are_fixed = after.closed_orders.all_changes(before.closed_orders, (name, was, _) => {
+      was is none and before.orders.has(name) and not after.orders.has(name)
+    })
+
+    kept_counts = tx.keeps_rule(
+      "a closed order's count is kept for good, and its name isn't used again",
+      closes_once and counts_are_fixed,
+    )
+    proved require kept_counts
 
     // These never run, since they'd read every pick of every cloth. Only tests may skip a proof.
     if not tx.skips_proof {
