@@ -6,7 +6,6 @@ SPEC.md is a brief, so these were decided without the owner.
 - **Does a finished towel still count once the loom backs up into it?** Here it doesn't. It comes off the count, and goes back on when its last row is woven again.
 - **When has a towel started, for a revision?** Here it's when its first block is sent, since the loom may be weaving that block before it reports anything.
 - **May several looms share an order?** Here they may, and each takes one towel at a time.
-- **Should a closed order's count be kept?** Here it's only in the reply to `CLOSE`, so it's gone if that reply is lost, and repeating the old `ORDER` places the order afresh. Keeping closed orders would mend both, but their names couldn't be used again.
 - **How far may a loom back up?** Here it's as far as pick 0, so a loom that has lost its place and sends `BACK 0` takes all its uncut towels off the count, and they're woven again. It could be limited to a towel or two.
 - **Will several very large designs be uploaded at once?** Here each is let in if there's room for it alone. If together they use up the memory, some are disconnected, and a loom may be too. Nothing that was confirmed is lost. They could take turns, but then a slow one would hold up the rest.
 
@@ -18,7 +17,8 @@ SPEC.md is a brief, so these were decided without the owner.
 5. A revised design takes effect only at the start of a towel, so no towel mixes two revisions.
 6. The looms are never given more towels than were ordered.
 7. What the server has confirmed survives a crash or a power cut.
-8. Repeating a `CUT` that took effect changes nothing, whatever has happened since.
+8. Repeating a `CUT` or a `CLOSE` that took effect changes nothing, whatever has happened since.
+9. A closed order's count is never lost and never changes.
 
 ## Other rules
 - A loom can have two unfinished towels: the one it's weaving and the next. For a third it gets `ERR early`.
@@ -30,6 +30,7 @@ SPEC.md is a brief, so these were decided without the owner.
 - A loom's newest sign-in replaces its older ones. It keeps its place on each order that it has worked on.
 - Every revision of a design has the same width. The number of rows may change.
 - An order always follows its design's latest revision, and its quantity can't be changed.
+- Looms and `CUT` get `ERR missing` for a closed order, even for a cloth that was already cut.
 - A loom is disconnected after an hour of silence, and the office after a minute. Neither loses anything.
 - Designs are held in memory. When the store is full, `UPLOAD` and `ORDER` get `ERR full`, `DISCARD` makes room, and the looms carry on while the store's reserve lasts. Past about 77% of the memory, they get `ERR down`.
 - `UPLOAD` gets `ERR full` before `ORDER` does: the stored data, with room for three more copies of the largest revision, has to fit in 70% of the server's memory (`STET_MEMORY`, or else the machine's). Repeating an upload that was saved still gets `OK`.

@@ -29,8 +29,8 @@ A request is a line of words. The reply is `OK …`, or `ERR word` (src/refusal.
 | `ORDER order design quantity` | `OK` | Places an order. |
 | `STATUS order` | `OK finished quantity unstarted design n` | Then come n lines of `loom finished woven fed cloth`. |
 | `CUT order loom cloth` | `OK` | Says that this cloth was cut off the loom. Its finished towels count for good, its unfinished ones go back to the order, and the loom starts again from pick 0. A cloth that's already cut gets `OK` too, and nothing changes. One that hasn't begun gets `ERR missing`. |
-| `CLOSE order` | As for `STATUS` | Removes an order, complete or not. Get its `STATUS` first, since a repeat gets `ERR missing` and no count. |
-| `DISCARD design` | `OK` | Removes a design that no order is for. |
+| `CLOSE order` | `OK finished quantity unstarted design n closed` | Ends an order, complete or not. The n lines follow as for `STATUS`. Every later `CLOSE` or `STATUS` gets the same reply, and any `ORDER` with its name gets `ERR conflict`. |
+| `DISCARD design` | `OK` | Removes a design that no open order is for. |
 
 A loom's cloths on an order are numbered from 1. The next begins when the loom signs in after a cut.
 

@@ -438,16 +438,15 @@ test "closing an order stops its looms, and lets its design be discarded" {
     expect feed("a", 0) == "rows"
     expect send("a", "WOVEN 4") == "OK 1 2"
     expect send("office", "DISCARD bath") == "ERR ordered"
-    expect send("office", "CLOSE hotel") == "OK 1 2 1 bath 1\na 1 4 4 1"
+    expect send("office", "CLOSE hotel") == "OK 1 2 1 bath 1 closed\na 1 4 4 1"
     expect feed("a", 4) == "ERR missing"
 
     expect send("office", "DISCARD bath") == "OK"
-    for request in ["DESIGN bath", "DISCARD bath", "CLOSE hotel"] {
+    for request in ["DESIGN bath", "DISCARD bath"] {
       expect send("office", request) == "ERR missing"
     }
 
-    // A new order with the same name has nothing to do with the loom's old session.
-    expect send("office", "ORDER hotel bath-mat 1") == "OK"
+    expect send("office", "ORDER hotel bath-mat 1") == "ERR conflict"
     expect feed("a", 0) == "ERR missing"
   })
 }
@@ -476,6 +475,22 @@ test "a closed order's count is kept for good, and its name is never used again"
     expect send("later", "DISCARD bath") == "OK"
     expect send("later", "ORDER hotel bath 5") == "ERR conflict"
     expect send("later", "STATUS hotel") == final_count
+  })
+}
+
+test "when a loom reports a towel as two clerks close its order, all three agree on the count" {
+  with_server(() => {
+    place_order("rows", 2)
+    open_office("clerk")
+    for loom in ["b", "a"] { _ = open_loom(loom) }
+    expect feed("a", 0) == "rows"
+    requests = [("office", "CLOSE hotel"), ("a", "WOVEN 4"), ("clerk", "CLOSE hotel")]
+    replies =
+      simulate(only: [], () => tasks.map(requests, ((from, request)) => send(from, request)))
+
+    counted = "OK 1 2 1 bath 2 closed\nb 0 0 0 1\na 1 4 4 1"
+    missed = "OK 0 2 1 bath 2 closed\nb 0 0 0 1\na 0 0 4 1"
+    expect replies == [counted, "OK 1 2", counted] or replies == [missed, "ERR missing", missed]
   })
 }
 
@@ -556,5 +571,18 @@ test "whatever fails, a confirmed cut is kept, and its finished towel is counted
     expect status == "OK 1 3 2 bath 0" or (status == "OK 1 3 1 bath 1\na 1 6 8 1" and reply != "OK")
     expect send("office-again", "CUT hotel a 1") == "OK"
     expect send("office-again", "STATUS hotel") == "OK 1 3 2 bath 0"
+  })
+}
+
+test "whatever fails, a confirmed close is kept, and closing again gives the count" {
+  with_server(() => {
+    weave_into_second_cloth()
+    reply = simulate(() => send("office", "CLOSE hotel"))
+
+    open_office("office-again")
+    status = send("office-again", "STATUS hotel")
+    closed = "OK 2 5 2 bath 1 closed\na 0 9 10 2"
+    expect status == closed or (status == "OK 2 5 2 bath 1\na 0 9 10 2" and reply != closed)
+    expect send("office-again", "CLOSE hotel") == closed
   })
 }

@@ -2,7 +2,7 @@
 import cores
 import server/config
 import server/listener
-import ./order { Order }
+import ./order { Tally }
 import ./pattern { Pattern }
 import ./protocol { Upload }
 import ./refusal { Refusal }
@@ -29,12 +29,16 @@ pub fn respond(edit connection: listener.Connection, line: [u8]) -> Text {
       change_if_room(state => state.add_order(name, design, quantity))
       "OK\n"
     }
-    :show_order(name) => describe(database.state().order(name))
+    :show_order(name) => {
+      saved = database.state()
+      if saved.closed_order(name) is some(tally) { return describe(tally, is_closed: true) }
+      describe(saved.order(name).tally(), is_closed: false)
+    }
     :cut(order, loom, cloth) => {
       change(state => state.cut(order, loom, cloth))
       "OK\n"
     }
-    :close_order(name) => describe(change(state => state.close_order(name)))
+    :close_order(name) => describe(change(state => state.close_order(name)), is_closed: true)
     :discard_design(name) => {
       change(state => state.discard_design(name))
       "OK\n"
@@ -66,11 +70,12 @@ fn read_pattern(edit connection: listener.Connection, upload: Upload) -> Pattern
   cores.compute(() => Pattern(upload.width, upload.rows, threads)) else fail Refusal.busy
 }
 
-fn describe(order: Order) -> Text {
-  counts = "{order.finished()} {order.quantity} {order.unstarted}"
-  var reply = "OK {counts} {order.design} {order.cloths.size}\n"
-  for loom, cloth in order.cloths {
-    reply.add("{loom} {cloth.finished()} {cloth.woven} {cloth.fed} {order.cloth_number(loom)}\n")
+fn describe(order: Tally, is_closed: Bool) -> Text {
+  counts = "{order.finished} {order.quantity} {order.unstarted}"
+  var reply = "OK {counts} {order.design} {order.looms.size}"
+  reply.add(if is_closed { " closed\n" } else { "\n" })
+  for loom in order.looms {
+    reply.add("{loom.name} {loom.finished} {loom.woven} {loom.fed} {loom.cloth}\n")
   }
 
   reply

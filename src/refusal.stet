@@ -8,7 +8,7 @@ pub type Refusal =
   | conflict  // That name or number is taken by something different.
   | gap       // The revision before this one hasn't been uploaded.
   | width     // The revision isn't as wide as the design's earlier ones.
-  | ordered   // The design can't be discarded, because an order is for it.
+  | ordered   // The design can't be discarded, because an open order is for it.
   | memory    // The loom's free memory can't hold a block of one row.
   | ahead     // The pick is past the rows that the loom has been sent.
   | behind    // The pick is before the loom's last report, and it hasn't backed up.

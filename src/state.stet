@@ -210,8 +210,15 @@ pub fn State.design_of(self, order: Order) -> Design {
   @design(order.design) else panic("an order's design exists")
 }
 
+pub fn State.closed_order(self, name: Name) -> Tally? {
+  claim result == @closed_orders.row(name)
+
+  @closed_orders.get(name)
+}
+
 // Adding the same order again changes nothing, so this is safe to repeat.
 pub fn State.add_order(edit self, name: Name, design: Name, quantity: Quantity) {
+  if @closed_orders.has(name) { fail Refusal.conflict }
   if @orders.get(name) is some(order) {
     if order.design != design or order.quantity != quantity { fail Refusal.conflict }
     return
@@ -240,11 +247,20 @@ pub fn State.cut(edit self, order: Name, loom: Name, cloth: ClothNumber) {
   @orders.put(order, found)
 }
 
-// Removes the order, whether or not it's complete, and returns it as it stood.
-pub fn State.close_order(edit self, name: Name) -> Order {
-  order = @order(name)
+// Takes the order off the looms, whether or not it's complete, and returns its final count.
+pub fn State.close_order(edit self, name: Name) -> Tally {
+  // **Closing.** What's returned is what's kept, and a repeat changes nothing.
+  spec is_repeat = (old @closed_orders).row(name) is not none
+  claim succeeds == (is_repeat or (old @orders).row(name) is not none)
+  claim if succeeds { @closed_orders.row(name) == result }
+  claim if is_repeat or fails { identical(self, old self) }
+  claim @orders.differs_only_at(old @orders, name)
+
+  if @closed_order(name) is some(closed) { return closed }
+  tally = @order(name).tally()
   @orders.remove(name)
-  order
+  @closed_orders.insert(name, tally)
+  tally
 }
 
 // ## Looms

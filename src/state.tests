@@ -13,11 +13,13 @@ fn order_with_a_towel_cut_off(design: Name, quantity: Quantity) -> Order {
   order
 }
 
-// Returns whether the rules allow this edit, starting from a State with "bath" on order.
+// Returns whether the rules allow this edit, starting from a State with "bath" on order for
+// "hotel", and a closed order for "inn".
 fn is_allowed(make_edit: fn(edit State)) -> Bool {
   var before = State {}
   for design in ["bath", "hand"] { before.add_revision(design, 1, pattern_of("ab")) }
   before.orders.put("hotel", order_with_a_towel_cut_off("bath", 2))
+  before.closed_orders.put("inn", order_with_a_towel_cut_off("bath", 2).tally())
 
   var after = copy before, tx = saved_state.fake_tx("", Moment.epoch())
   make_edit(edit after)
@@ -35,7 +37,7 @@ test "a revision can't be changed, or be removed while it's on order" {
 test "an order can be placed or closed, but keeps its design, its quantity and its towels cut off" {
   expect is_allowed(state => state.add_order("spa", "hand", 1))
   expect is_allowed(state => _ = state.begin_session("a", "hotel"))
-  expect is_allowed(state => state.orders.remove("hotel"))
+  expect is_allowed(state => _ = state.close_order("hotel"))
   for altered in [
     order_with_a_towel_cut_off("hand", 2),
     order_with_a_towel_cut_off("bath", 1),
@@ -44,6 +46,22 @@ test "an order can be placed or closed, but keeps its design, its quantity and i
   ] {
     expect not is_allowed(state => state.orders.put("hotel", altered))
   }
+}
+
+test "an order can't end without its count, and a closed one can't be altered or placed again" {
+  empty = Order("bath", 2).tally()
+  expect not is_allowed(state => state.orders.remove("hotel"))
+  expect not is_allowed(state => {
+    state.orders.remove("hotel")
+    state.closed_orders.put("hotel", empty)
+  })
+
+  for name in ["inn", "hotel", "spa"] {
+    expect not is_allowed(state => state.closed_orders.put(name, empty))
+  }
+
+  expect not is_allowed(state => state.closed_orders.remove("inn"))
+  expect not is_allowed(state => state.orders.put("inn", Order("bath", 2)))
 }
 
 // ## A plain model of the mill, which keeps every pick of every cloth
