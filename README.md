@@ -93,4 +93,4 @@ The first two of those are also checked as the server runs, and a change that br
 - That requests stay quick with 10,000 orders and revisions, and that a store whose memory is full still feeds the looms, discards designs and compacts its log.
 - Finding the repeats, though a mistake there couldn't change the rows that are woven. Folding is greedy, and loops don't nest.
 
-test/mill.py runs the built server with the largest designs and 40 looms at once. Its `Loom` class is a small example of a client.
+test/mill.py runs the built server with the largest designs and 40 looms at once. The `Loom` class in test/clients.py is a small example of a client.
