@@ -7,7 +7,6 @@ SPEC.md is a brief, so these were decided without the owner.
 - **When has a towel started, for a revision?** Here it's when its first block is sent, since the loom may be weaving that block before it reports anything.
 - **May several looms share an order?** Here they may, and each takes one towel at a time.
 - **How far may a loom back up?** Here it's as far as pick 0, so a loom that has lost its place and sends `BACK 0` takes all its uncut towels off the count, and they're woven again. It could be limited to a towel or two.
-- **Will several very large designs be uploaded at once?** Here each is let in if there's room for it alone. If together they use up the memory, some are disconnected, and a loom may be too. Nothing that was confirmed is lost. They could take turns, but then a slow one would hold up the rest.
 
 ## Rules that must always hold
 1. The blocks that a loom gets expand to exactly the designed rows.
@@ -19,6 +18,7 @@ SPEC.md is a brief, so these were decided without the owner.
 7. What the server has confirmed survives a crash or a power cut.
 8. Repeating a `CUT` or a `CLOSE` that took effect changes nothing, whatever has happened since.
 9. A closed order's count is never lost and never changes.
+10. No loom loses its connection because of uploads, however many arrive at once.
 
 ## Other rules
 - A loom can have two unfinished towels: the one it's weaving and the next. For a third it gets `ERR early`.
@@ -33,5 +33,8 @@ SPEC.md is a brief, so these were decided without the owner.
 - Looms and `CUT` get `ERR missing` for a closed order, even for a cloth that was already cut.
 - A loom is disconnected after an hour of silence, and the office after a minute. Neither loses anything.
 - Designs are held in memory. When the store is full, `UPLOAD` and `ORDER` get `ERR full`, `DISCARD` makes room, and the looms carry on while the store's reserve lasts. Past about 77% of the memory, they get `ERR down`.
-- `UPLOAD` gets `ERR full` before `ORDER` does: the stored data, with room for three more copies of the largest revision, has to fit in 70% of the server's memory (`STET_MEMORY`, or else the machine's). Repeating an upload that was saved still gets `OK`.
+- `UPLOAD` gets `ERR full` before `ORDER` does: the stored data, with room for three more copies of the largest revision and 64 KiB at most for each open connection, has to fit in 70% of the server's memory (`STET_MEMORY`, or else the machine's). Repeating an upload that was saved still gets `OK`.
+- An upload takes room as its rows arrive, and gives it back as soon as it's refused or abandoned. So a slow or stalled one holds up neither a loom nor another upload for which there's room. One that needs the room of a save in progress waits up to 10 s for it.
+- The server takes one connection for each 256 KiB of its memory. Any more get `ERR busy`, and are closed.
+- A request that finds no memory, or whose turn it is to compact the log when there's none, is tried again for up to five minutes before its connection is closed.
 - Saving a very large revision holds up the looms' replies for a fraction of a second.

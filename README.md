@@ -24,7 +24,7 @@ A request is a line of words. The reply is `OK …`, or `ERR word` (src/refusal.
 | The office sends | Reply | |
 |-|-|-|
 | `OFFICE token` | `OK` | Signs in. |
-| `UPLOAD design revision width rows` | `OK` | Each row follows on its own line, as `width` bytes in hex. The rows are one towel, and revisions count from 1. |
+| `UPLOAD design revision width rows` | `OK` | Each row follows on its own line, as `width` bytes in hex. The rows are one towel, and revisions count from 1. It gets `ERR full` if it wouldn't fit in the server's memory, and `ERR busy` if it would fit alone, but not beside the other uploads in progress. Either comes after the last row, and the connection stays open. |
 | `DESIGN design` | `OK revision width rows` | Describes the latest revision. |
 | `ORDER order design quantity` | `OK` | Places an order. |
 | `STATUS order` | `OK finished quantity unstarted design n` | Then come n lines of `loom finished woven fed cloth`. |

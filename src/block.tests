@@ -3,7 +3,7 @@ import ./firmware
 
 // Makes a pattern with a row for each letter.
 fn pattern_of(rows: Str, width: Width) -> Pattern {
-  Pattern(width, rows.size, rows.bytes.flat_map(letter => List.filled(width, letter)))
+  Pattern(width, rows.size, Frozen.of(rows.bytes.flat_map(letter => List.filled(width, letter))))
 }
 
 // Describes a block's loops, as in "3*ab 1*c".

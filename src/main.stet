@@ -8,6 +8,7 @@ import system
 import tasks
 import server/listener
 import server/saved_state
+import ./room
 import ./state { database }
 import ./talk
 
@@ -23,7 +24,8 @@ fn main() {
   options = cli.read<Options>("loom-feed")
   tokens = talk.Tokens.from_env()
   folder: Path = options.data?.path() else "data"
-  with saved_state.Store = database.open_in(folder, saved_state.Options {}) {
+  with saved_state.Store = database.open_in(folder, saved_state.Options {}),
+      room.Room = room.Ledger.new() {
     database.upkeep().run(() => listen(options.listen, tokens))
   }
 }

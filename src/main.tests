@@ -1,4 +1,5 @@
 // These tests run the real main on a simulated network, disk and clock.
+import runtime
 import tasks
 import server/scenarios { close, kill, power_loss, start, wait, write_bytes }
 import ./firmware
@@ -157,6 +158,50 @@ test "an upload that's cut short saves nothing" {
     expect send("dropped", "UPLOAD bath 1 1 2\nff") == ""
     close("dropped")
     expect send("office", "DESIGN bath") == "ERR missing"
+  })
+}
+
+test "a repeat has to match in every row and in its width" {
+  with_server(() => {
+    open_office("office")
+    expect send("office", upload("bath", 1, "abcd")) == "OK"
+    for rows in ["xbcd", "abxd", "abcx", "abc", "abcde"] {
+      expect send("office", upload("bath", 1, rows)) == "ERR conflict"
+    }
+
+    expect send("office", "UPLOAD bath 1 2 2\n6162\n6364") == "ERR conflict"
+    expect send("office", upload("bath", 1, "abcd")) == "OK"
+  })
+}
+
+test "if a design is discarded during a repeat, the repeat is stored or loses to a newer upload" {
+  with_server(() => {
+    for connection in ["slow", "office"] { open_office(connection) }
+    expect send("slow", upload("bath", 1, "ab")) == "OK"
+    expect send("slow", "UPLOAD bath 1 1 2\n61") == ""
+    expect send("office", "DISCARD bath") == "OK"
+    is_replaced = each(false, true)
+    if is_replaced { expect send("office", upload("bath", 1, "xb")) == "OK" }
+    expect send("slow", "62") == if is_replaced { "ERR conflict" } else { "OK" }
+
+    expect send("office", "ORDER hotel bath 1") == "OK"
+    _ = open_loom("a")
+    expect feed("a", 0) == if is_replaced { "xb" } else { "ab" }
+  })
+}
+
+test "an upload that runs out of room is read to its end, and the next request is answered" {
+  with_server(() => {
+    place_order("ab", 1)
+    row = "ff".repeat(4_096)
+    expect send("office", "UPLOAD hand 1 4096 5\n{row}") == ""
+    runtime.simulate_memory_shortage(true)
+    expect send("office", "{row}\n{row}\n{row}\n{row}\nDESIGN hand") == "ERR full\nERR missing"
+    expect send("office", upload("bath", 1, "ab")) == "OK"
+    expect send("office", "CLOSE hotel") == "OK 0 1 1 bath 0 closed"
+
+    reply = write_bytes("office", "UPLOAD hand 1 1 2\nff\nzz\nDESIGN bath\n", 1s)
+    expect reply.bytes() == "ERR bad\n" and reply.is_closed()
   })
 }
 

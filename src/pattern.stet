@@ -14,13 +14,13 @@ pub type Pattern {
 
 pub Pattern is store.Row, Equal
 
-// This can take a second for the longest patterns.
-pub fn Pattern.new(width: Width, rows: RowCount, take threads: List<u8>) -> Pattern {
+// This can take a second for the longest patterns, so it makes no copy of their rows.
+pub fn Pattern.new(width: Width, rows: RowCount, threads: Frozen<List<u8>>) -> Pattern {
   require threads.size == rows * width
-  claim result.width == width and result.rows == rows and result.threads.value == old threads
+  claim result.width == width and result.rows == rows and result.threads == threads
 
   runs = repeats.find_runs(threads, width)
-  Pattern { width, rows, threads: Frozen.of(threads), runs: Frozen.of(runs) }
+  Pattern { width, rows, threads, runs: Frozen.of(runs) }
 }
 
 pub fn Pattern.has_same_rows(self, other: Pattern) -> Bool {

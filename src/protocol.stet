@@ -8,6 +8,8 @@ pub type Greeting = office(token: Text) | loom(token: Text, order: Name)
 
 pub data Upload { design: Name, revision: Revision, width: Width, rows: RowCount }
 
+pub fn Upload.size(self) -> Size { @rows * @width }
+
 pub type OfficeRequest =
   | upload(Upload)
   | show_design(design: Name)
@@ -64,7 +66,7 @@ fn upload(design: Str, revision: Str, width: Str, rows: Str) -> Upload {
     rows: RowCount.of(number(rows)) else fail Refusal.bad,
   }
 
-  if parsed.rows * parsed.width > units.max_pattern_size { fail Refusal.bad }
+  if parsed.size() > units.max_pattern_size { fail Refusal.bad }
   parsed
 }
 

@@ -2,7 +2,7 @@
 pub type Refusal =
   | bad       // The line is malformed, or a number in it is out of range.
   | denied    // The token is wrong.
-  | busy      // The server is overloaded, or has seen too many wrong tokens from that address.
+  | busy      // Other uploads have the room, or there are too many connections or wrong tokens.
   | full      // The store has no room for another design or order.
   | missing   // There's nothing by that name.
   | conflict  // That name or number is taken by something different.

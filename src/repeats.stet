@@ -36,7 +36,7 @@ pub fn find_runs(threads: [u8], width: Width) -> List<Run> {
 
 // Gives each row a number that only equal rows share, so that wide rows are cheap to compare.
 fn row_ids(threads: [u8], width: Width) -> List<u16> {
-  var known = Map<List<u8>, u16>(), ids = List<u16>()
+  var known = Map<[u8], u16>(), ids = List<u16>()
   for row in threads.chunks(width) {
     next_id = u16(known.size)
     ids.push(known.get_or_insert(row, next_id))

@@ -138,8 +138,8 @@ pub fn State.design(self, name: Name) -> Design? {
   })
 }
 
-pub fn State.revision_size(self, name: Name, revision: Revision) -> Int? {
-  @patterns.read((name, revision), pattern => pattern.threads.size)
+pub fn State.pattern(self, name: Name, revision: Revision) -> Pattern? {
+  @patterns.get((name, revision))
 }
 
 // In bytes, or 0 if there are no designs.

@@ -1,7 +1,7 @@
 import sim
 import ./firmware
 
-fn pattern_of(rows: Str) -> Pattern { Pattern(1, rows.size, rows.bytes) }
+fn pattern_of(rows: Str) -> Pattern { Pattern(1, rows.size, Frozen.of(copy rows.bytes)) }
 
 fn order_with_a_towel_cut_off(design: Name, quantity: Quantity) -> Order {
   var order = Order(design, quantity)

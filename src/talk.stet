@@ -8,6 +8,8 @@ import ./loom
 import ./office
 import ./protocol
 import ./refusal { Refusal }
+import ./room
+import ./shortage
 import ./state { Session }
 import ./units { Name }
 
@@ -16,7 +18,13 @@ const max_line_size = 512
 // A loom says nothing while it weaves, and one small block can hold a long stretch.
 const loom_idle_timeout = 1h
 
-pub const options: listener.Options = listener.Options { read_timeout: 60s, shutdown_timeout: 4s }
+// The listener lets connections have half of the memory, but the store may have three quarters. So
+// it's told that each takes four times what it does.
+pub const options: listener.Options = listener.Options {
+  read_timeout: 60s,
+  shutdown_timeout: 4s,
+  memory_per_connection: 4 * room.bytes_per_connection,
+}
 
 pub type Tokens { office: config.Tokens, looms: config.Tokens }
 
@@ -37,6 +45,7 @@ pub fn Tokens.from_env() -> Tokens {
 type Caller = stranger | office | loom(Session)
 
 pub fn handle_connection(edit connection: listener.Connection, tokens: Tokens) {
+  _seat = room.Seat()
   var caller = Caller.stranger
   loop {
     connection.mark_idle()  // A shutdown doesn't wait for a connection that is between requests.
@@ -71,7 +80,7 @@ fn respond(
   match caller {
     :stranger => sign_in(edit connection, edit caller, tokens, line).into_bytes()
     :office => office.respond(edit connection, line).into_bytes()
-    :loom(session) => loom.respond(session, line)
+    :loom(session) => shortage.outlast(_ => loom.respond(session, line))
   }
 }
 
@@ -89,7 +98,7 @@ fn sign_in(
     }
     :loom(token, order) => {
       name = Name.of(owner_of(connection, token, tokens.looms)) else panic("checked at startup")
-      (session, reply) = loom.sign_in(name, order)
+      (session, reply) = shortage.outlast(_ => loom.sign_in(name, order))
       caller = :loom(session)
       connection.idle_timeout = loom_idle_timeout
       reply

@@ -120,6 +120,17 @@ def check_stalled_uploads():
     check_room_comes_back()
 
 
+def check_busy():
+    """There's room for either of these, but not for both."""
+    slow, second = Uploader("slow", LARGEST), Uploader("big", LARGEST)
+    slow.begin(8000)
+    assert second.send() == "ERR busy"
+    assert second.ask("DESIGN big") == ["ERR", "missing"]
+    second.upload("bath", 2, BATH)
+    assert slow.finish() == "OK"
+    assert second.send() == "OK"
+
+
 def check_drawn_crowd(seed, clerks, turns):
     """Clerks upload, repeat, stall, hang up and discard as they please, with any size of design."""
 
@@ -187,6 +198,8 @@ if __name__ == "__main__":
             assert "OK" in check_at_once(count, LARGEST)
     with weaving_mill("256M"):
         check_repeats_at_once()
+    with weaving_mill("256M"):
+        check_busy()
     with weaving_mill("512M"):
         check_stalled_uploads()
     for memory in ["256M", "512M"]:

@@ -1,0 +1,110 @@
+// Shares the server's memory among the uploads in progress. The runtime's test for room only counts
+// what's stored, so each upload takes its room here before it uses it.
+import tasks
+import server/config
+import ./protocol { Upload }
+import ./refusal { Refusal }
+import ./state { database }
+
+// Saving a revision takes memory for this many more copies of it, and so does compacting the log.
+// Without that, the request that's doing the work is stopped, even if it's a loom's.
+const spare_copies = 3
+
+// Finding the repeats takes about this much for each row, however narrow it is.
+const bytes_to_fold_a_row = 128
+
+// A connection takes about this much once it has read an upload, even if it kept no rows.
+pub const bytes_per_connection = 32 << 10
+
+const max_wait_for_saves = 10s
+const save_ended = tasks.Notify.new()
+
+// In bytes. `saving` is what it takes to save the rows, and is 0 until they've all arrived.
+data Usage { rows: Int = 0, saving: Int = 0 }
+
+pub shared port Room = Ledger
+
+pub port type Ledger {
+  connections: Set<tasks.Notify> = Set(),
+  shares: Map<tasks.Notify, Usage> = Map(),
+  total: Usage = Usage {},
+}
+  claim @total.rows == @shares.values().sum(usage => usage.rows)
+  claim @total.saving == @shares.values().sum(usage => usage.saving)
+
+pub fn Ledger.new() -> Ledger { Ledger {} }
+
+internal fn Ledger.connect(edit self, id: tasks.Notify) { @connections.add(id) }
+internal fn Ledger.disconnect(edit self, id: tasks.Notify) { @connections.swap_remove(id) }
+internal fn Ledger.connection_count(self) -> Size { @connections.size }
+
+internal fn Ledger.used_by_others(self, id: tasks.Notify) -> Usage {
+  own = @shares.get(id) else Usage {}
+  Usage { rows: @total.rows - own.rows, saving: @total.saving - own.saving }
+}
+
+internal fn Ledger.hold(edit self, id: tasks.Notify, usage: Usage) {
+  others = @used_by_others(id)
+  @shares[id] = usage
+  @total = Usage { rows: others.rows + usage.rows, saving: others.saving + usage.saving }
+}
+
+internal fn Ledger.release(edit self, id: tasks.Notify) {
+  @total = @used_by_others(id)
+  if @shares.swap_remove(id) is some(usage) and usage.saving > 0 { save_ended.wake_all() }
+}
+
+// A connection is counted for as long as its task has one of these.
+pub unique type Seat { id: tasks.Notify } cleanup Room.disconnect(id)
+
+pub fn Seat.new() -> Seat {
+  id = tasks.Notify.new()
+  Room.connect(id)
+  Seat { id }
+}
+
+// One upload's room, which is given back when this is dropped, however the upload ends.
+pub unique type Share { id: tasks.Notify, upload: Upload } cleanup Room.release(id)
+
+pub fn Share.new(upload: Upload) -> Share { Share { id: tasks.Notify.new(), upload } }
+
+// These two fail with :full or :busy unless the whole upload would fit, as things stand.
+pub fn Share.hold_rows(self, bytes: Size) { @hold(Usage { rows: bytes }) }
+
+pub fn Share.hold_for_saving(self) {
+  size = @upload.size()
+  @hold(Usage { rows: size, saving: spare_copies * size + bytes_to_fold_a_row * @upload.rows })
+}
+
+fn Share.hold(self, usage: Usage) {
+  _ = save_ended.wait_until(max_wait_for_saves, () => @outlook() is not :unclear)
+  match @outlook() {
+    :fits => Room.hold(@id, usage)
+    :full => fail Refusal.full
+    :crowded | :unclear => fail Refusal.busy
+  }
+}
+
+// It's :unclear if that depends on the saves in progress. They don't wait for any client, so it's
+// worth waiting for them.
+type Outlook = fits | crowded | full | unclear
+
+fn Share.outlook(self) -> Outlook {
+  others = Room.used_by_others(@id)
+  if config.has_memory_for_growth(@needs_beside(others.rows + others.saving)) { return :fits }
+
+  // Some of what a save takes is counted as stored until it ends.
+  if not config.has_memory_for_growth(@needs_beside(0) - others.saving) { return :full }
+  if others.saving > 0 { :unclear } else { :crowded }
+}
+
+// The memory that has to be free for this upload, the open connections and `other_uploads` bytes.
+fn Share.needs_beside(self, other_uploads: Int) -> Int {
+  size = @upload.size()
+  own = size + spare_copies * max(size, database.state().largest_revision_size())
+  others = other_uploads + bytes_per_connection * Room.connection_count()
+
+  // The runtime lets a lone request fill the free memory, but keeps a margin if it has company.
+  // That was measured at as much as the others hold, up to nearly a fifth of what they all hold.
+  own + others + min(others, (own + others) / 5)
+}
