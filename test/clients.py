@@ -25,8 +25,7 @@ def running_server(**settings):
         os.environ,
         OFFICE_TOKENS=f"ann:{token('ann')}",
         LOOM_TOKENS=",".join(f"{loom}:{token(loom)}" for loom in LOOMS),
-        **settings,
-    )
+    ) | settings
     command = [os.environ["PROGRAM"], "--listen", f"127.0.0.1:{PORT}"]
     with subprocess.Popen(command, env=env, stdout=subprocess.PIPE) as server:
         try:
