@@ -7,7 +7,7 @@ A TCP server that feeds long weaving patterns to looms with tiny memories. It fo
     export OFFICE_TOKENS=ann:change-this-office-token LOOM_TOKENS=loom-1:change-this-loom-token
     tmp/main --listen 127.0.0.1:7400 --data data
 
-Each variable is a list of `name:token` pairs, with commas between them. A loom is known by its token's name. Keep tokens free of spaces and under 400 bytes, since they're sent as one word of a line. Nothing is encrypted, so keep the server on the mill's own network.
+Each variable is a list of `name:token` pairs, with commas between them. A loom is known by its token's name. A token is sent as one word of a line, so if one has white space in it or is 400 bytes or longer, the server says whose it is and exits with code 2. Nothing is encrypted, so keep the server on the mill's own network.
 
 In another bash shell, upload a design of 102 rows and order two towels. Then act as a loom with 24 bytes free, whose thread breaks after five picks. Its first block is 50 repeats of `aa 55`, and its second is 47 of `55 aa`.
 

@@ -1,6 +1,8 @@
 // Handles one connection. A request that changes something gets its reply once that's on disk.
 import error
+import json
 import net
+import settings
 import server/auth_throttle
 import server/config
 import server/listener
@@ -14,6 +16,7 @@ import ./state { Session }
 import ./units { Name }
 
 const max_line_size = 512
+const max_token_size = 399  // This leaves room on a loom's first line for an order's name.
 
 // A loom says nothing while it weaves, and one small block can hold a long stretch.
 const loom_idle_timeout = 1h
@@ -29,8 +32,8 @@ pub const options: listener.Options = listener.Options {
 pub type Tokens { office: config.Tokens, looms: config.Tokens }
 
 pub fn Tokens.from_env() -> Tokens {
-  office = config.tokens_from_env("OFFICE_TOKENS")
-  looms = config.tokens_from_env("LOOM_TOKENS")
+  office = read_tokens("OFFICE_TOKENS")
+  looms = read_tokens("LOOM_TOKENS")
   if looms.overlaps(office) {
     fail config.exit_error(2, "a loom can't have an office token")
   }
@@ -40,6 +43,36 @@ pub fn Tokens.from_env() -> Tokens {
   }
 
   Tokens { office, looms }
+}
+
+// A token is sent as one word of a line. The library only keeps each one's hash, so this looks at
+// them first, and leaves it to report a setting that's malformed.
+fn read_tokens(setting: Literal) -> config.Tokens {
+  if settings.secret(setting) is some(list) {
+    for (token, owner) in tokens_and_owners(list.expose()) {
+      if token.size > max_token_size or token.chars.any(c => c.is_space()) {
+        fail config.invalid(
+          setting,
+          "the token of {owner} has white space in it, or is over {max_token_size} bytes",
+        )
+      }
+    }
+  }
+
+  config.tokens_from_env(setting)
+}
+
+// The library takes either name:token pairs, or a JSON object from each token to its name.
+fn tokens_and_owners(list: Str) -> List<(Text, Text)> {
+  if list.trim_start().starts_with("\{") {
+    owners = json.try_decode<Map<Text, Text>>(list) else return []
+    return owners.map((token, owner) => (token, owner))
+  }
+
+  list.split(',').filter_map(pair => {
+    (owner, token) = pair.cut(':')
+    (Text(try token), Text(owner))
+  })
 }
 
 type Caller = stranger | office | loom(Session)

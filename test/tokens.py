@@ -26,7 +26,7 @@ def check_refused(owner, bad_token, **settings):
     env = dict(os.environ, OFFICE_TOKENS=f"ann:{token('ann')}", LOOM_TOKENS=f"a:{token('a')}")
     command = [os.environ["PROGRAM"], "--listen", f"127.0.0.1:{PORT}"]
     run = subprocess.run(command, env=env | settings, capture_output=True, text=True, timeout=10)
-    assert run.returncode == 2 and f'"{owner}"' in run.stderr, run
+    assert run.returncode == 2 and f"the token of {owner} " in run.stderr, run
     assert not any(word in run.stdout + run.stderr for word in bad_token.split() if len(word) > 8)
 
 
