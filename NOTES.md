@@ -1,12 +1,7 @@
 # Notes
 
 ## Open questions
-SPEC.md is a brief, so these were decided without the owner.
-- **What do the looms speak?** SPEC.md names no protocol, so this server has its own. Real looms would need firmware for it, or an adapter.
-- **Does a finished towel still count once the loom backs up into it?** Here it doesn't. It comes off the count, and goes back on when its last row is woven again.
-- **When has a towel started, for a revision?** Here it's when its first block is sent, since the loom may be weaving that block before it reports anything.
-- **May several looms share an order?** Here they may, and each takes one towel at a time.
-- **How far may a loom back up?** Here it's as far as pick 0, so a loom that has lost its place and sends `BACK 0` takes all its uncut towels off the count, and they're woven again. It could be limited to a towel or two.
+- **May old closed orders ever be removed?** Here they're kept for good, in memory, and nothing gives that room back. Each takes a few hundred bytes, and more if many looms shared it.
 
 ## Rules that must always hold
 1. The blocks that a loom gets expand to exactly the designed rows.
@@ -21,18 +16,24 @@ SPEC.md is a brief, so these were decided without the owner.
 10. No loom loses its connection because of uploads, however many arrive at once.
 
 ## Other rules
+- The server has a protocol of its own, so a loom needs firmware for it, or an adapter.
+- A finished towel comes off the count when its loom backs up into it, and goes back on when its last row is woven again.
+- A towel has started, for a revision, once its first block is sent.
+- Several looms may share an order, and each takes one towel at a time.
+- A loom may back up as far as pick 0, which takes all its uncut towels off the count.
 - A loom can have two unfinished towels: the one it's weaving and the next. For a third it gets `ERR early`.
 - A towel that's undone to its first row goes back to the order. Any loom may start it, with the latest revision.
 - Only `CUT` or `CLOSE` makes a loom's finished towels final.
 - `ERR done` isn't final, since a back-up or a `CUT` may give a towel back to the order. A loom finds out only by asking again.
 - A loom that disconnects keeps its unfinished towels until it returns or the office sends `CUT`. After a `CUT`, it gets `ERR missing` until it signs in again.
-- A cloth that was saved before cloths had numbers is number 1.
+- A cloth that was saved before cloths had numbers is number 1. An order that was closed before counts were kept has left no trace, so its name is free.
 - A loom's newest sign-in replaces its older ones. It keeps its place on each order that it has worked on.
 - Every revision of a design has the same width. The number of rows may change.
 - An order always follows its design's latest revision, and its quantity can't be changed.
 - Looms and `CUT` get `ERR missing` for a closed order, even for a cloth that was already cut.
 - A loom is disconnected after an hour of silence, and the office after a minute. Neither loses anything.
 - Designs are held in memory. When the store is full, `UPLOAD` and `ORDER` get `ERR full`, `DISCARD` makes room, and the looms carry on while the store's reserve lasts. Past about 77% of the memory, they get `ERR down`.
+- `CLOSE` works when the store is full.
 - `UPLOAD` gets `ERR full` before `ORDER` does: the stored data, with room for three more copies of the largest revision and 64 KiB at most for each open connection, has to fit in 70% of the server's memory (`STET_MEMORY`, or else the machine's). Repeating an upload that was saved still gets `OK`.
 - An upload takes room as its rows arrive, and gives it back as soon as it's refused or abandoned. So a slow or stalled one holds up neither a loom nor another upload for which there's room. One that needs the room of a save in progress waits up to 10 s for it.
 - The server takes one connection for each 256 KiB of its memory. Any more get `ERR busy`, and are closed.

@@ -58,7 +58,7 @@ Names are 1 to 64 of `a-z`, `0-9` and `-`. A revision can have 65,535 rows, of u
 
 ## What's proved
 **Blocks**
-- A block's bytes expand to exactly the stored rows that its picks stand for, from wherever it begins, even inside a repeat. An accepted revision is stored with the rows that were read from the upload.
+- A block's bytes expand to exactly the stored rows that its picks stand for, from wherever it begins, even inside a repeat. A new revision that's accepted is stored with the rows that were read from the upload.
 - A block is no larger than the free memory that it's built for.
 - A loom that's owed a block is refused only if a single row won't fit, and any other loom is refused. It's owed one at any pick from `woven` to `fed`, as long as it's on its latest sign-in and its cloth is still on the order. For a new towel, the order must also have one left, and the loom at most one unfinished.
 - Sending a block moves `fed` to that block's end, unless it was already further.
@@ -74,23 +74,31 @@ Names are 1 to 64 of `a-z`, `0-9` and `-`. A revision can have 65,535 rows, of u
 - Feeding, reporting and backing up leave the other looms' cloths, the towels cut off, the other orders and the designs as they were. If they're refused, they change nothing. A loom that signs in finds its cloth as it left it, and a cut takes only the cloth that it names.
 - The towels that are cut off, on a loom or still to start always add up to the order, and the finished count never exceeds it.
 
+**Repeats**
+- A cut of a cloth that's already cut changes nothing. It's accepted as long as the order is open.
+- `CLOSE` is accepted for any order that's open or closed, returns the count that's saved, and leaves the other orders alone. A repeat changes nothing.
+
 **Every change to the saved data,** including any that's added later
 - A revision never changes, and is kept while it's on order.
 - Until it's closed, an order keeps its design and its quantity, and its towels cut off never go down.
-- Every order's design is stored, and every towel on a loom has exactly as many rows as its stored revision.
+- An order ends only by being closed, which saves its count. What's saved then never changes or goes away, and no new order takes its name.
+- Every open order's design is stored, and every towel on a loom has exactly as many rows as its stored revision.
 - A row that a loom was sent never changes, until it's undone or cut off, or the order is closed.
+- A loom's cloth number on an open order goes up by one when its cloth is cut off, and at no other time.
 
-The first two of those are also checked as the server runs, and a change that broke one wouldn't be saved. The third is proved from an empty store, and isn't checked of data that's already on disk.
+The first three of those are also checked as the server runs, and a change that broke one wouldn't be saved. The fourth is proved from an empty store, and isn't checked of data that's already on disk.
 
 **Where the proofs stop.** They begin at a request that has been parsed, and end at the block and the numbers that go into its reply. They don't rule out a panic, which would fail that request and save nothing, and they say nothing of time or memory. They assume that Stet's store does what its authors say.
 
 ## What's only tested
 - Reading requests and uploads, passing each to the right function, writing replies, and the checksum.
-- Checking tokens, and that a stranger learns nothing from a refusal. Timing isn't tested.
-- When `UPLOAD`, `ORDER`, `CUT`, `CLOSE` and `DISCARD` are accepted, that `ORDER` and `CLOSE` act on the order that they name, and which word each refusal has.
+- That a repeated upload has the same rows, and the looms' lines in `STATUS` and `CLOSE`.
+- Checking tokens, at startup and at sign-in, and that a stranger learns nothing from a refusal. Timing isn't tested.
+- When `UPLOAD`, `ORDER`, a first `CUT` and `DISCARD` are accepted, that `ORDER` acts on the order that it names, and which word each refusal has.
 - That a design's revisions are numbered in order and have one width, and that a towel that's undone to its first row goes back to the order.
 - That what's confirmed survives crashes, power cuts and disk faults, and requests that arrive at the same time.
 - That requests stay quick with 10,000 orders and revisions, and that a store whose memory is full still feeds the looms, discards designs and compacts its log.
+- That looms keep their connections through crowds of uploads, which upload is told `full` or `busy`, and that an abandoned one gives its room back. What an upload needs was found by measuring Stet's runtime and store.
 - Finding the repeats, though a mistake there couldn't change the rows that are woven. Folding is greedy, and loops don't nest.
 
-test/mill.py runs the built server with the largest designs and 40 looms at once. The `Loom` class in test/clients.py is a small example of a client.
+test/mill.py runs the built server with the largest designs and 40 looms at once, test/uploads.py with up to 500 uploads at once on little memory, and test/tokens.py with odd tokens. The `Loom` class in test/clients.py is a small example of a client.
