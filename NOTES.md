@@ -1,39 +1,50 @@
 # Notes
 
 ## Open questions
-- **May old closed orders ever be removed?** Here they're kept for good, in memory, and nothing gives that room back. Each takes a few hundred bytes, and more if many looms shared it.
+- **What does a new slip get for a second that its loom has backed into?** That towel is unfinished, which calls for `ERR missing`, and it's still a second, which calls for `ERR conflict`. Here it gets `ERR conflict`, which tells the office that the towel already has a slip.
 
 ## Rules that must always hold
 1. The blocks that a loom gets expand to exactly the designed rows.
 2. No block is larger than the free memory that the loom reported.
 3. After a broken thread, a back-up or a restart, the loom carries on at the right row.
-4. Backing up never counts a towel twice. The count is the number of whole towels that have been woven and not undone.
+4. Backing up never counts a towel twice. The count is the number of whole towels that have been woven and not undone, and aren't seconds.
 5. A revised design takes effect only at the start of a towel, so no towel mixes two revisions.
-6. The looms are never given more towels than were ordered.
+6. The looms are never given more towels than were ordered, apart from one to make up each second.
 7. What the server has confirmed survives a crash or a power cut.
 8. Repeating a `CUT` or a `CLOSE` that took effect changes nothing, whatever has happened since.
-9. A closed order's count is never lost and never changes.
+9. A closed order's count and its list of seconds are never lost and never change.
 10. No loom loses its connection because of uploads, however many arrive at once.
+11. A second never counts, and is made up exactly once. The counted towels, the unfinished ones that aren't seconds, and the unstarted ones always add up to the quantity.
+12. Repeating a `REJECT` or a `PASS` that took effect changes nothing, whatever has happened since.
+13. Neither `REJECT` nor `PASS` changes any loom's place, or a row that it was sent.
+14. A towel that's cut off stops counting only by being rejected.
+15. A slip that's passed or gone stays so.
+16. Many slips don't slow the looms.
 
 ## Other rules
 - The server has a protocol of its own, so a loom needs firmware for it, or an adapter.
-- A finished towel comes off the count when its loom backs up into it, and goes back on when its last row is woven again.
+- A finished towel comes off the count when its loom backs up into it, and goes back on when its last row is woven again. A second stays off it throughout, and is unfinished meanwhile, for `ERR early`.
 - A towel has started, for a revision, once its first block is sent.
 - Several looms may share an order, and each takes one towel at a time.
 - A loom may back up as far as pick 0, which takes all its uncut towels off the count.
 - A loom can have two unfinished towels: the one it's weaving and the next. For a third it gets `ERR early`.
 - A towel that's undone to its first row goes back to the order. Any loom may start it, with the latest revision.
-- Only `CUT` or `CLOSE` makes a loom's finished towels final.
-- `ERR done` isn't final, since a back-up or a `CUT` may give a towel back to the order. A loom finds out only by asking again.
+- A second that's undone to its first row, or cut off unfinished, is gone, and doesn't go back to the order again. A towel that's later woven in its place is an ordinary one.
+- A second that's passed while it's unfinished counts once its last row is woven.
+- A cloth that was cut before there were slips has left no record, so `REJECT` gets `ERR missing` for its towels.
+- After a `CUT`, a loom's finished towels can't be undone, but can still be rejected. Only `CLOSE` makes the count final.
+- `ERR done` isn't final, since a back-up, a `CUT` or a `REJECT` may give a towel back to the order. A loom finds out only by asking again.
 - A loom that disconnects keeps its unfinished towels until it returns or the office sends `CUT`. After a `CUT`, it gets `ERR missing` until it signs in again.
 - A cloth that was saved before cloths had numbers is number 1. An order that was closed before counts were kept has left no trace, so its name is free.
 - A loom's newest sign-in replaces its older ones. It keeps its place on each order that it has worked on.
 - Every revision of a design has the same width. The number of rows may change.
 - An order always follows its design's latest revision, and its quantity can't be changed.
-- Looms and `CUT` get `ERR missing` for a closed order, even for a cloth that was already cut.
+- Looms and `CUT` get `ERR missing` for a closed order, even for a cloth that was already cut. So do `REJECT` and `PASS`, even as repeats.
+- Closed orders are kept for good, in memory, with their slips and the number of towels on each cloth that was cut. Nothing gives that room back.
 - A loom is disconnected after an hour of silence, and the office after a minute. Neither loses anything.
-- Designs are held in memory. When the store is full, `UPLOAD` and `ORDER` get `ERR full`, `DISCARD` makes room, and the looms carry on while the store's reserve lasts. Past about 77% of the memory, they get `ERR down`.
-- `CLOSE` works when the store is full.
+- Designs are held in memory. When the store is full, `UPLOAD`, `ORDER` and a new slip get `ERR full`, `DISCARD` makes room, and the looms carry on while the store's reserve lasts. Past about 77% of the memory, they get `ERR down`.
+- `CLOSE`, `PASS` and a repeated `REJECT` work when the store is full.
+- Slips that are passed or gone still count towards an order's 100,000.
 - `UPLOAD` gets `ERR full` before `ORDER` does: the stored data, with room for three more copies of the largest revision and 64 KiB at most for each open connection, has to fit in 70% of the server's memory (`STET_MEMORY`, or else the machine's). Repeating an upload that was saved still gets `OK`. If the design is discarded during the repeat, its room isn't freed, and the repeat stores it again if it still fits.
 - An upload takes room as its rows arrive, and gives it back as soon as it's refused or abandoned. So a slow or stalled one holds up neither a loom nor another upload for which there's room. One that needs the room of a save in progress waits up to 10 s for it.
 - The server takes one connection for each 256 KiB of its memory. Any more get `ERR busy`, and are closed.
