@@ -251,7 +251,7 @@ test "a loom's malformed request closes the connection, and changes nothing" {
       "WOVEN -1",
       "WOVEN 2x",
       "WOVEN 18446744073709551618",
-      "BACK 65535000001",
+      "BACK 72088500001",
       "FEED 0 9223372036854775807",
       concat(["WOVEN 2", [0xff]]),
       concat(["WOVEN 2", " ".repeat(600)]),

@@ -3,12 +3,13 @@
 part plan_proofs
 
 import server/store
-import ./units { Pick, Quantity, Revision, RowCount, RowIndex, TowelCount }
+import ./units { Pick, Revision, RowCount, RowIndex, TowelCount }
 
 pub data Towel { revision: Revision, rows: RowCount }
 
 // Towels in a row that are alike. There's a batch for each revision, however large the order is.
-data Batch { towel: Towel, count: Quantity }
+data Batch { towel: Towel, count: BatchSize }
+type BatchSize = Int where 1 <= it <= units.max_towels
 
 // Where a pick falls. `index` is the number of towels that come before this one.
 pub data Place { index: TowelCount, towel: Towel, row: RowIndex }

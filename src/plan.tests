@@ -29,12 +29,13 @@ test "a plan agrees with a plain list of every pick" (steps: List<Step>) {
   }
 }
 
-test "the largest order of the longest towels takes one batch" {
+test "the largest order of the longest towels takes one batch, even with the most seconds" {
   var plan = Plan()
   towel = Towel { revision: 1, rows: units.max_rows }
   for _ in 0..units.max_towels { plan.add(towel) }
   expect plan.batches.size == 1
   expect plan.place_of(65_534_999_999) == Place { index: 999_999, towel, row: 65_534 }
+  expect plan.place_of(72_088_499_999) == Place { index: 1_099_999, towel, row: 65_534 }
 
   plan.drop_from(1)
   expect plan.towels == 1

@@ -4,14 +4,16 @@
 pub const max_width = 4_096  // That's 32,768 threads, at one bit each.
 pub const max_rows = 65_535
 pub const max_pattern_size = 32 << 20
-pub const max_towels = 1_000_000
+pub const max_quantity = 1_000_000
+pub const max_slips = 100_000                    // For each order.
+pub const max_towels = max_quantity + max_slips  // Each slip may have one more towel woven.
 
 pub type Name = Text where is_name(it)
 pub type Width = Int where 1 <= it <= max_width  // The bytes in one row.
 pub type RowCount = Int where 1 <= it <= max_rows
 pub type RowIndex = Int where 0 <= it < max_rows
 pub type Revision = Int where 1 <= it <= 10_000
-pub type Quantity = Int where 1 <= it <= max_towels
+pub type Quantity = Int where 1 <= it <= max_quantity
 pub type TowelCount = Int where 0 <= it <= max_towels
 pub type ClothNumber = Int where 1 <= it  // Each loom's cloths on an order are numbered in turn.
 
