@@ -132,6 +132,10 @@ test "a malformed request closes the connection, and the lines after it aren't r
       "ORDER hotel bath 1000001",
       "CUT hotel a",
       "CUT hotel a 0",
+      "REJECT hotel s2 a 0 0",
+      "REJECT hotel S2 a 1 0",
+      "REJECT hotel s2 a 1 -1",
+      "REJECT hotel s2 a 1",
       "UPLOAD Bath 1 1 1\nff",
       "UPLOAD bath 0 1 1\nff",
       "UPLOAD bath 1 0 1\n",
@@ -536,6 +540,76 @@ test "when a loom reports a towel as two clerks close its order, all three agree
     counted = "OK 1 2 1 bath 2 closed\nb 0 0 0 1\na 1 4 4 1"
     missed = "OK 0 2 1 bath 2 closed\nb 0 0 0 1\na 0 0 4 1"
     expect replies == [counted, "OK 1 2", counted] or replies == [missed, "ERR missing", missed]
+  })
+}
+
+// ## Seconds
+
+// Sends each request in turn, and checks its reply.
+fn exchange(connection: Str, steps: [(Str, Str)]) {
+  for (request, reply) in steps {
+    expect (request, send(connection, request)) == (request, reply)
+  }
+}
+
+test "a towel that's rejected after its cloth is cut off stops counting, and is made up once" {
+  with_server(() => {
+    weave_into_second_cloth()
+    exchange("office", [
+      ("REJECT hotel s1 a 1 1", "OK"),
+      ("REJECT hotel s1 a 1 1", "OK"),
+      ("STATUS hotel", "OK 1 5 3 bath 1\na 0 9 10 2"),
+    ])
+
+    expect send("a-again", "WOVEN 10") == "OK 2 5"
+    exchange("office", [
+      ("CLOSE hotel", "OK 2 5 3 bath 1 closed\na 1 10 10 2"),
+      ("REJECT hotel s1 a 1 1", "ERR missing"),
+      ("REJECT hotel s2 a 1 0", "ERR missing"),
+    ])
+  })
+}
+
+test "a slip is for one finished towel of one order, and isn't used up by a refusal" {
+  with_server(() => {
+    weave_into_second_cloth()
+    exchange("office", [
+      ("REJECT hotel s1 a 2 0", "ERR missing"),
+      ("CUT hotel a 2", "OK"),
+      ("REJECT hotel s1 a 2 0", "ERR missing"),
+      ("REJECT hotel s1 a 1 2", "ERR missing"),
+      ("REJECT hotel s1 a 1 9223372036854775807", "ERR missing"),
+      ("REJECT hotel s1 a 3 0", "ERR missing"),
+      ("REJECT hotel s1 b 1 0", "ERR missing"),
+      ("REJECT spa s1 a 1 0", "ERR missing"),
+      ("REJECT hotel s1 a 1 0", "OK"),
+      ("REJECT hotel s1 a 1 1", "ERR conflict"),
+      ("REJECT hotel s1 b 1 0", "ERR conflict"),
+      ("REJECT hotel s2 a 1 0", "ERR conflict"),
+      ("REJECT hotel s2 a 1 1", "OK"),
+      ("STATUS hotel", "OK 0 5 5 bath 0"),
+      ("ORDER hotel-2 bath 1", "OK"),
+      ("REJECT hotel-2 s1 a 1 0", "ERR missing"),
+    ])
+  })
+}
+
+test "when the store is full, only a new slip that would be accepted is told so" {
+  with_server(() => {
+    weave_into_second_cloth()
+    expect send("office", "REJECT hotel s1 a 1 0") == "OK"
+    runtime.simulate_memory_shortage(true)
+    exchange("office", [
+      ("ORDER spa bath 1", "ERR full"),
+      ("REJECT hotel s2 a 1 1", "ERR full"),
+      ("REJECT hotel s1 a 1 0", "OK"),
+      ("REJECT hotel s2 a 1 0", "ERR conflict"),
+      ("REJECT hotel s2 a 1 2", "ERR missing"),
+      ("STATUS hotel", "OK 1 5 3 bath 1\na 0 9 10 2"),
+    ])
+
+    runtime.simulate_memory_shortage(false)
+    expect send("office", "REJECT hotel s2 a 1 1") == "OK"
   })
 }
 

@@ -3,18 +3,21 @@ import server/store
 import ./cloth { Cloth }
 import ./plan { Place, Towel }
 import ./refusal { Refusal }
-import ./units { ClothNumber, Name, Pick, Quantity, TowelCount }
+import ./units { ClothNumber, Name, Pick, Quantity, SlipCount, TowelCount }
 
 pub type Order {
   pub readonly design: Name,
   pub readonly quantity: Quantity,
   pub readonly unstarted: TowelCount,
-  pub readonly cut_off: TowelCount = 0,  // Finished towels that have left their looms.
+  pub readonly cut_off: TowelCount = 0,  // Finished towels that have left their looms, seconds too.
   pub readonly cloths: Map<Name, Cloth> = Map(),  // By loom.
   pub readonly last_cuts: Map<Name, ClothNumber> = Map(),  // The last cloth cut off each loom.
+  pub readonly seconds: SlipCount = 0,  // On the looms or cut off. Slips says which they are.
 }
-  // **Quantity.** Each towel that was ordered is in exactly one place, and there are no others.
-  claim @unstarted + @cut_off + @cloths.values().sum(cloth => cloth.plan.towels) == @quantity
+  // **Quantity.** Each towel that was ordered is in exactly one place. So is one for each second,
+  // and there are no others.
+  claim @unstarted + @cut_off + @cloths.values().sum(cloth => cloth.plan.towels)
+    == @quantity + @seconds
 
 pub Order is store.Row, Equal
 
@@ -22,7 +25,7 @@ pub fn Order.new(design: Name, quantity: Quantity) -> Order {
   Order { design, quantity, unstarted: quantity }
 }
 
-// **The order's count.** It's the towels cut off, and one for each last row in a loom's cloth.
+// **Finished towels.** They're those cut off, and one for each last row in a loom's cloth.
 pub spec fn Order.towels_woven(self) -> Int {
   @cut_off + @cloths.values().sum(cloth => cloth.plan.last_rows_before(cloth.woven))
 }
@@ -44,11 +47,15 @@ pub spec fn Order.has_same_other_cloths(self, before: Order, loom: Name) -> Bool
   }
 }
 
+// This includes seconds, so it isn't what the looms and the office are told.
 pub fn Order.finished(self) -> Int {
-  claim result == @towels_woven() and result <= @quantity
+  claim result == @towels_woven() and result <= @quantity + @seconds
 
   @cut_off + @cloths.values().sum(cloth => cloth.finished())
 }
+
+// The finished towels that aren't seconds.
+pub fn Order.counted(self) -> Int { @finished() - @seconds }
 
 // What the office is told about an order, and all that's kept of one that's closed.
 pub data Tally {
@@ -63,7 +70,7 @@ pub data LoomTally { name: Name, finished: TowelCount, woven: Pick, fed: Pick, c
 
 pub fn Order.tally(self) -> Tally {
   claim result.design == @design and result.quantity == @quantity
-  claim result.finished == @towels_woven() and result.unstarted == @unstarted
+  claim result.finished == @counted() and result.unstarted == @unstarted
 
   looms = @cloths.map((name, cloth) => LoomTally {
     name,
@@ -73,13 +80,7 @@ pub fn Order.tally(self) -> Tally {
     cloth: @cloth_number(name),
   })
 
-  Tally {
-    design: @design,
-    quantity: @quantity,
-    finished: @finished(),
-    unstarted: @unstarted,
-    looms,
-  }
+  Tally { design: @design, quantity: @quantity, finished: @counted(), unstarted: @unstarted, looms }
 }
 
 pub fn Order.cloth(self, loom: Name) -> read Cloth { @cloths.get(loom) else fail Refusal.missing }
@@ -188,4 +189,10 @@ pub fn Order.cut(edit self, loom: Name, number: ClothNumber) {
   @cut_off += cloth.finished()
   @unstarted += cloth.plan.towels - cloth.finished()
   @last_cuts[loom] = number
+}
+
+// A finished towel has become a second, so another has to be woven.
+pub fn Order.add_second(edit self) {
+  @seconds += 1
+  @unstarted += 1
 }

@@ -1,6 +1,7 @@
 // Parses the lines that clients send. README.md lists the commands.
 import codec
 import ./refusal { Refusal }
+import ./slips { TowelId }
 import ./units { ClothNumber, Name, Pick, Quantity, Revision, RowCount, Width }
 
 // The first line of a connection.
@@ -16,6 +17,7 @@ pub type OfficeRequest =
   | add_order(order: Name, design: Name, quantity: Quantity)
   | show_order(order: Name)
   | cut(order: Name, loom: Name, cloth: ClothNumber)
+  | reject(order: Name, slip: Name, towel: TowelId)
   | close_order(order: Name)
   | discard_design(design: Name)
 
@@ -36,6 +38,8 @@ pub fn office_request(line: [u8]) -> OfficeRequest {
     ["ORDER", order, design, towels] => :add_order(name(order), name(design), quantity(towels))
     ["STATUS", order] => :show_order(name(order))
     ["CUT", order, loom, cloth] => :cut(name(order), name(loom), cloth_number(cloth))
+    ["REJECT", order, slip, loom, cloth, index] =>
+      :reject(name(order), name(slip), towel(loom, cloth, index))
     ["CLOSE", order] => :close_order(name(order))
     ["DISCARD", design] => :discard_design(name(design))
     else => fail Refusal.bad
@@ -68,6 +72,10 @@ fn upload(design: Str, revision: Str, width: Str, rows: Str) -> Upload {
 
   if parsed.size() > units.max_pattern_size { fail Refusal.bad }
   parsed
+}
+
+fn towel(loom: Str, cloth: Str, index: Str) -> TowelId {
+  TowelId { loom: name(loom), cloth: cloth_number(cloth), index: number(index) }
 }
 
 fn words(line: [u8]) -> List<Str> { (line.utf8() else fail Refusal.bad).words().list() }

@@ -3,9 +3,9 @@ pub type Refusal =
   | bad       // The line is malformed, or a number in it is out of range.
   | denied    // The token is wrong.
   | busy      // Other uploads have the room, or there are too many connections or wrong tokens.
-  | full      // The store has no room for another design or order.
-  | missing   // There's nothing by that name.
-  | conflict  // That name or number is taken by something different.
+  | full      // There's no room for another design, order or slip.
+  | missing   // There's nothing by that name, or no such finished towel.
+  | conflict  // That name or number is taken by something different, or the towel is a second.
   | gap       // The revision before this one hasn't been uploaded.
   | width     // The revision isn't as wide as the design's earlier ones.
   | ordered   // The design can't be discarded, because an open order is for it.

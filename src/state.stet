@@ -11,7 +11,8 @@ import ./order { Order, Tally }
 import ./pattern { Pattern }
 import ./plan { Place, Towel }
 import ./refusal { Refusal }
-import ./units { ClothNumber, Name, Pick, Quantity, Revision, RowCount, Width }
+import ./slips { Slips, TowelId }
+import ./units { ClothNumber, Name, Pick, Quantity, Revision, RowCount, TowelCount, Width }
 
 pub type State {
   // Old revisions are kept, since a loom may be weaving one, or may back up into one.
@@ -19,6 +20,10 @@ pub type State {
   orders: store.Table<Name, Order, store.InMemory, OrderIndexes> = store.Table(),
   closed_orders: store.Table<Name, Tally> = store.Table(),
   sessions: store.Table<Name, Session> = store.Table(),  // Each loom's latest.
+
+  // The finished towels on each cloth that was cut off with any, by order, loom and number.
+  cut_cloths: store.Table<(Name, Name, ClothNumber), TowelCount> = store.Table(),
+  slips: Slips = Slips(),
 }
 
 pub State is store.Tables
@@ -48,7 +53,8 @@ pub fn change<T: Copy + Owned>(apply: pure fn(edit State) -> T fails Refusal use
   })
 }
 
-// The same for a change that adds a design or an order, which is refused when the store is full.
+// The same for a change that adds a design, an order or a slip. It's refused when the store is
+// full, unless it's a repeat that makes no edits.
 pub fn change_if_room(apply: pure fn(edit State) fails Refusal uses nothing) {
   database.change(
     rules.no_caller(),
@@ -87,7 +93,7 @@ pub State is saved_state.Stored {
 
     closes_once = after.orders.all_changes(before.orders, (name, was, now) => match (was, now) {
       (none, some(_)) => not after.closed_orders.has(name)
-      (some(order), none) => after.closed_orders.get(name)?.finished == order.finished()
+      (some(order), none) => after.closed_orders.get(name)?.finished == order.counted()
       else => true
     })
 
@@ -243,7 +249,9 @@ pub fn State.cut(edit self, order: Name, loom: Name, cloth: ClothNumber) {
 
   var found = @order(order)
   if cloth < found.cloth_number(loom) { return }
+  finished = found.cloth(loom).finished()
   found.cut(loom, cloth)
+  if finished > 0 { @cut_cloths.put((order, loom, cloth), finished) }
   @orders.put(order, found)
 }
 
@@ -261,6 +269,24 @@ pub fn State.close_order(edit self, name: Name) -> Tally {
   @orders.remove(name)
   @closed_orders.insert(name, tally)
   tally
+}
+
+// ## Seconds
+
+// Makes a finished towel a second. Entering the same slip again changes nothing.
+pub fn State.reject(edit self, order: Name, slip: Name, towel: TowelId) {
+  var found = @order(order)
+  if @slips.get(order, slip) is some(used) {
+    if used.towel != towel { fail Refusal.conflict }
+    return
+  }
+
+  if @slips.is_second(order, towel) { fail Refusal.conflict }
+  finished = @cut_cloths.get((order, towel.loom, towel.cloth)) else fail Refusal.missing
+  if towel.index >= finished { fail Refusal.missing }
+  @slips.enter(order, slip, towel)
+  found.add_second()
+  @orders.put(order, found)
 }
 
 // ## Looms
@@ -330,7 +356,7 @@ pub fn State.back_up(edit self, session: Session, pick: Pick) -> Progress {
 }
 
 fn State.save_progress(edit self, session: Session, take order: Order) -> Progress {
-  progress = Progress { finished: order.finished(), quantity: order.quantity }
+  progress = Progress { finished: order.counted(), quantity: order.quantity }
   @orders.put(session.order, order)
   progress
 }
