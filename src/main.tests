@@ -594,6 +594,71 @@ test "a slip is for one finished towel of one order, and isn't used up by a refu
   })
 }
 
+// Weaves this many more towels of ten rows, and returns the reply to the last report.
+fn weave(connection: Str, first_pick: Int, towels: Int) -> Text {
+  var reply = ""
+  for pick in first_pick..first_pick + 10 * towels by 10 {
+    expect feed(connection, pick).size == 10
+    reply = send(connection, "WOVEN {pick + 10}")
+  }
+
+  reply
+}
+
+test "a second that's backed into is unfinished, and doesn't count once it's woven again" {
+  with_server(() => {
+    place_order("0123456789", 5)
+    for loom in ["a", "b"] { _ = open_loom(loom) }
+    expect weave("a", 0, 2) == "OK 2 5"
+    for towel in 0..2 {
+      expect send("office", "REJECT hotel s{towel} a 1 {towel}") == "OK"
+    }
+
+    expect send("a", "BACK 15") == "OK 0 5"
+    expect weave("b", 0, 1) == "OK 1 5"
+    expect feed("a", 15) == "56789"
+    expect feed("a", 20) == "0123456789"
+    expect feed("a", 30) == "ERR early"
+    exchange("office", [
+      ("REJECT hotel s2 a 1 1", "ERR conflict"),
+      ("REJECT hotel s2 a 1 2", "ERR missing"),
+      ("STATUS hotel", "OK 1 5 3 bath 2\na 0 15 30 1\nb 1 10 10 1"),
+    ])
+
+    report = each("WOVEN", "BACK")
+    expect send("a", "{report} 30") == "OK 2 5"
+    expect send("office", "CLOSE hotel") == "OK 2 5 3 bath 2 closed\na 1 30 30 1\nb 1 10 10 1"
+  })
+}
+
+test "seconds that are undone or cut off unfinished don't go back to the order again" {
+  with_server(() => {
+    place_order("0123456789", 4)
+    _ = open_loom("a")
+    expect weave("a", 0, 4) == "OK 4 4"
+    for towel in [0, 1, 3] {
+      expect send("office", "REJECT hotel s{towel} a 1 {towel}") == "OK"
+    }
+
+    expect send("a", "BACK 10") == "OK 0 4"
+    expect send("office", "STATUS hotel") == "OK 0 4 4 bath 1\na 0 10 10 1"
+
+    // The towel that's woven in a second's place is an ordinary one, whatever is repeated.
+    expect weave("a", 10, 1) == "OK 1 4"
+    expect send("office", "REJECT hotel s1 a 1 1") == "OK"
+    expect send("office", "STATUS hotel") == "OK 1 4 3 bath 1\na 1 20 20 1"
+
+    expect send("office", "REJECT hotel s4 a 1 1") == "OK"
+    expect send("a", "BACK 19") == "OK 0 4"
+    exchange("office", [
+      ("CUT hotel a 1", "OK"),
+      ("REJECT hotel s5 a 1 0", "ERR conflict"),
+      ("REJECT hotel s5 a 1 1", "ERR missing"),
+      ("STATUS hotel", "OK 0 4 4 bath 0"),
+    ])
+  })
+}
+
 test "when the store is full, only a new slip that would be accepted is told so" {
   with_server(() => {
     weave_into_second_cloth()

@@ -25,7 +25,7 @@ pub fn respond(edit connection: listener.Connection, line: [u8]) -> Text {
     :show_order(name) => {
       saved = database.state()
       if saved.closed_order(name) is some(tally) { return describe(tally, is_closed: true) }
-      describe(saved.order(name).tally(), is_closed: false)
+      describe(saved.tally(name), is_closed: false)
     }
     :cut(order, loom, cloth) => {
       shortage.outlast(_ => change(state => state.cut(order, loom, cloth)))

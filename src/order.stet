@@ -3,6 +3,7 @@ import server/store
 import ./cloth { Cloth }
 import ./plan { Place, Towel }
 import ./refusal { Refusal }
+import ./slips { Slips, TowelId }
 import ./units { ClothNumber, Name, Pick, Quantity, SlipCount, TowelCount }
 
 pub type Order {
@@ -54,8 +55,15 @@ pub fn Order.finished(self) -> Int {
   @cut_off + @cloths.values().sum(cloth => cloth.finished())
 }
 
-// The finished towels that aren't seconds.
-pub fn Order.counted(self) -> Int { @finished() - @seconds }
+// The finished towels that aren't seconds. `name` is this order's.
+pub fn Order.counted(self, name: Name, slips: Slips) -> Int {
+  if @seconds == 0 { return @finished() }
+
+  // A second is only unfinished if its loom has backed into it, which drops the towels after it.
+  unfinished_seconds =
+    @cloths.count((loom, cloth) => slips.is_second(name, @towel_on(loom, cloth.finished())))
+  @finished() - (@seconds - unfinished_seconds)
+}
 
 // What the office is told about an order, and all that's kept of one that's closed.
 pub data Tally {
@@ -68,19 +76,25 @@ pub data Tally {
 
 pub data LoomTally { name: Name, finished: TowelCount, woven: Pick, fed: Pick, cloth: ClothNumber }
 
-pub fn Order.tally(self) -> Tally {
+pub fn Order.tally(self, name: Name, slips: Slips) -> Tally {
   claim result.design == @design and result.quantity == @quantity
-  claim result.finished == @counted() and result.unstarted == @unstarted
+  claim result.finished == @counted(name, slips) and result.unstarted == @unstarted
 
-  looms = @cloths.map((name, cloth) => LoomTally {
-    name,
-    finished: cloth.finished(),
+  looms = @cloths.map((loom, cloth) => LoomTally {
+    name: loom,
+    finished: cloth.finished() - slips.seconds_before(name, @towel_on(loom, cloth.finished())),
     woven: cloth.woven,
     fed: cloth.fed,
-    cloth: @cloth_number(name),
+    cloth: @cloth_number(loom),
   })
 
-  Tally { design: @design, quantity: @quantity, finished: @counted(), unstarted: @unstarted, looms }
+  Tally {
+    design: @design,
+    quantity: @quantity,
+    finished: @counted(name, slips),
+    unstarted: @unstarted,
+    looms,
+  }
 }
 
 pub fn Order.cloth(self, loom: Name) -> read Cloth { @cloths.get(loom) else fail Refusal.missing }
@@ -93,6 +107,10 @@ pub fn Order.cloth_number(self, loom: Name) -> ClothNumber {
 }
 
 pub spec fn Order.cloths_cut(self, loom: Name) -> Int { @last_cuts.get(loom) else 0 }
+
+pub fn Order.towel_on(self, loom: Name, index: TowelCount) -> TowelId {
+  TowelId { loom, cloth: @cloth_number(loom), index }
+}
 
 // A loom that has joined before keeps its place.
 pub fn Order.join(edit self, loom: Name) {
@@ -171,8 +189,8 @@ pub fn Order.back_up(edit self, loom: Name, pick: Pick) {
   @unstarted += towels_before - cloth.plan.towels
 }
 
-// The loom's cloth is cut off. Its finished towels count for good, and the others have to be woven
-// again. If the loom joins again, it starts its next cloth from pick 0.
+// The loom's cloth is cut off. Its finished towels can't be undone now, and the others have to be
+// woven again. If the loom joins again, it starts its next cloth from pick 0.
 pub fn Order.cut(edit self, loom: Name, number: ClothNumber) {
   claim succeeds == ((old @cloths).has(loom) and number == (old self).cloths_cut(loom) + 1)
   claim if succeeds {
@@ -195,4 +213,11 @@ pub fn Order.cut(edit self, loom: Name, number: ClothNumber) {
 pub fn Order.add_second(edit self) {
   @seconds += 1
   @unstarted += 1
+}
+
+// These seconds have just been undone or cut off, and were given back to the order like any other
+// towels. But they were made up when they were rejected.
+pub fn Order.remove_seconds(edit self, count: Size) {
+  @seconds -= count
+  @unstarted -= count
 }

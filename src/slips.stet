@@ -7,13 +7,15 @@ import ./units { ClothNumber, Name }
 // One of an order's towels. `index` is the number of towels before it on its cloth.
 pub data TowelId { loom: Name, cloth: ClothNumber, index: Int }
 
+type TowelKey = (Name, Name, ClothNumber, Int)
+
+fn key_of(order: Name, towel: TowelId) -> TowelKey { (order, towel.loom, towel.cloth, towel.index) }
+
 pub data Slip { towel: TowelId }
 
 pub type Slips {
   pub readonly entered: store.Table<(Name, Name), Slip> = store.Table(),  // By order and name.
-
-  // The name of the slip on each second, by order, loom, cloth and index.
-  pub readonly seconds: store.Table<(Name, Name, ClothNumber, Int), Name> = store.Table(),
+  pub readonly seconds: store.Table<TowelKey, Name> = store.Table(),  // The slip on each second.
 }
 
 pub Slips is store.Tables
@@ -23,12 +25,23 @@ pub fn Slips.new() -> Slips { Slips {} }
 pub fn Slips.get(self, order: Name, name: Name) -> Slip? { @entered.get((order, name)) }
 
 pub fn Slips.is_second(self, order: Name, towel: TowelId) -> Bool {
-  @seconds.has((order, towel.loom, towel.cloth, towel.index))
+  @seconds.has(key_of(order, towel))
+}
+
+// Counts the seconds on a loom's cloth that come before this towel.
+pub fn Slips.seconds_before(self, order: Name, end: TowelId) -> Size {
+  @seconds.all().under((order, end.loom, end.cloth)).before(key_of(order, end)).count()
 }
 
 // The slip has to be new, and its towel mustn't be a second yet.
 pub fn Slips.enter(edit self, order: Name, name: Name, towel: TowelId) {
   if @entered.count_under(order) >= units.max_slips { fail Refusal.full }
   @entered.insert((order, name), Slip { towel })
-  @seconds.insert((order, towel.loom, towel.cloth, towel.index), name)
+  @seconds.insert(key_of(order, towel), name)
+}
+
+// Takes the slips off this towel and the later ones on its cloth, and returns how many there were.
+pub fn Slips.remove_from(edit self, order: Name, first: TowelId) -> Size {
+  end = TowelId { ..first, index: units.max_towels }
+  @seconds.remove_range(:between(key_of(order, first), key_of(order, end))).size
 }

@@ -93,7 +93,8 @@ pub State is saved_state.Stored {
 
     closes_once = after.orders.all_changes(before.orders, (name, was, now) => match (was, now) {
       (none, some(_)) => not after.closed_orders.has(name)
-      (some(order), none) => after.closed_orders.get(name)?.finished == order.counted()
+      (some(order), none) =>
+        after.closed_orders.get(name)?.finished == order.counted(name, before.slips)
       else => true
     })
 
@@ -212,6 +213,8 @@ fn State.is_ordered(self, design: Name) -> Bool {
 
 pub fn State.order(self, name: Name) -> Order { @orders.get(name) else fail Refusal.missing }
 
+pub fn State.tally(self, name: Name) -> Tally { @order(name).tally(name, @slips) }
+
 pub fn State.design_of(self, order: Order) -> Design {
   @design(order.design) else panic("an order's design exists")
 }
@@ -250,7 +253,9 @@ pub fn State.cut(edit self, order: Name, loom: Name, cloth: ClothNumber) {
   var found = @order(order)
   if cloth < found.cloth_number(loom) { return }
   finished = found.cloth(loom).finished()
+  first_unfinished = found.towel_on(loom, finished)
   found.cut(loom, cloth)
+  found.remove_seconds(@slips.remove_from(order, first_unfinished))
   if finished > 0 { @cut_cloths.put((order, loom, cloth), finished) }
   @orders.put(order, found)
 }
@@ -265,7 +270,7 @@ pub fn State.close_order(edit self, name: Name) -> Tally {
   claim @orders.differs_only_at(old @orders, name)
 
   if @closed_order(name) is some(closed) { return closed }
-  tally = @order(name).tally()
+  tally = @tally(name)
   @orders.remove(name)
   @closed_orders.insert(name, tally)
   tally
@@ -282,11 +287,20 @@ pub fn State.reject(edit self, order: Name, slip: Name, towel: TowelId) {
   }
 
   if @slips.is_second(order, towel) { fail Refusal.conflict }
-  finished = @cut_cloths.get((order, towel.loom, towel.cloth)) else fail Refusal.missing
-  if towel.index >= finished { fail Refusal.missing }
+  if not @is_finished(order, found, towel) { fail Refusal.missing }
   @slips.enter(order, slip, towel)
   found.add_second()
   @orders.put(order, found)
+}
+
+fn State.is_finished(self, name: Name, order: Order, towel: TowelId) -> Bool {
+  finished = if towel.cloth == order.cloth_number(towel.loom) {
+    order.cloths.get(towel.loom)?.finished()
+  } else {
+    @cut_cloths.get((name, towel.loom, towel.cloth))
+  }
+
+  finished is some(count) and 0 <= towel.index < count
 }
 
 // ## Looms
@@ -352,11 +366,13 @@ pub fn State.back_up(edit self, session: Session, pick: Pick) -> Progress {
 
   var order = @order_for(session)
   order.back_up(session.loom, pick)
+  first_undone = order.towel_on(session.loom, order.cloth(session.loom).plan.towels)
+  order.remove_seconds(@slips.remove_from(session.order, first_undone))
   @save_progress(session, order)
 }
 
 fn State.save_progress(edit self, session: Session, take order: Order) -> Progress {
-  progress = Progress { finished: order.counted(), quantity: order.quantity }
+  progress = Progress { finished: order.counted(session.order, @slips), quantity: order.quantity }
   @orders.put(session.order, order)
   progress
 }

@@ -19,7 +19,7 @@ fn is_allowed(make_edit: fn(edit State)) -> Bool {
   var before = State {}
   for design in ["bath", "hand"] { before.add_revision(design, 1, pattern_of("ab")) }
   before.orders.put("hotel", order_with_a_towel_cut_off("bath", 2))
-  before.closed_orders.put("inn", order_with_a_towel_cut_off("bath", 2).tally())
+  before.closed_orders.put("inn", order_with_a_towel_cut_off("bath", 2).tally("inn", Slips()))
 
   var after = copy before, tx = saved_state.fake_tx("", Moment.epoch())
   make_edit(edit after)
@@ -49,7 +49,7 @@ test "an order can be placed or closed, but keeps its design, its quantity and i
 }
 
 test "an order can't end without its count, and a closed one can't be altered or placed again" {
-  empty = Order("bath", 2).tally()
+  empty = Order("bath", 2).tally("hotel", Slips())
   expect not is_allowed(state => state.orders.remove("hotel"))
   expect not is_allowed(state => {
     state.orders.remove("hotel")
