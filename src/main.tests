@@ -136,6 +136,8 @@ test "a malformed request closes the connection, and the lines after it aren't r
       "REJECT hotel S2 a 1 0",
       "REJECT hotel s2 a 1 -1",
       "REJECT hotel s2 a 1",
+      "PASS hotel",
+      "PASS hotel S2",
       "UPLOAD Bath 1 1 1\nff",
       "UPLOAD bath 0 1 1\nff",
       "UPLOAD bath 1 0 1\n",
@@ -659,6 +661,48 @@ test "seconds that are undone or cut off unfinished don't go back to the order a
   })
 }
 
+test "a second that's passed while it's unfinished counts once its last row is woven" {
+  with_server(() => {
+    place_order("0123456789", 2)
+    _ = open_loom("a")
+    expect weave("a", 0, 1) == "OK 1 2"
+    expect send("office", "REJECT hotel s1 a 1 0") == "OK"
+    expect send("a", "BACK 5") == "OK 0 2"
+    exchange("office", [
+      ("PASS hotel s1", "OK"),
+      ("REJECT hotel s2 a 1 0", "ERR missing"),
+      ("STATUS hotel", "OK 0 2 1 bath 1\na 0 5 5 1"),
+    ])
+
+    expect feed("a", 5) == "56789"
+    expect send("a", "WOVEN 10") == "OK 1 2"
+    expect send("a", "BACK 0") == "OK 0 2"
+    exchange("office", [("PASS hotel s1", "OK"), ("STATUS hotel", "OK 0 2 2 bath 1\na 0 0 0 1")])
+  })
+}
+
+test "a second can't be passed while every towel is started, but can once one is given back" {
+  with_server(() => {
+    place_order("0123456789", 1)
+    _ = open_loom("a")
+    expect weave("a", 0, 1) == "OK 1 1"
+    for request in ["REJECT hotel s1 a 1 0", "PASS hotel s1", "REJECT hotel s2 a 1 0"] {
+      expect send("office", request) == "OK"
+    }
+
+    expect feed("a", 10) == "0123456789"
+    exchange("office", [
+      ("PASS hotel s2", "ERR done"),
+      ("PASS hotel s1", "OK"),
+      ("PASS hotel s3", "ERR missing"),
+      ("PASS spa s2", "ERR missing"),
+      ("CUT hotel a 1", "OK"),
+      ("PASS hotel s2", "OK"),
+      ("STATUS hotel", "OK 1 1 0 bath 0"),
+    ])
+  })
+}
+
 test "when the store is full, only a new slip that would be accepted is told so" {
   with_server(() => {
     weave_into_second_cloth()
@@ -673,6 +717,7 @@ test "when the store is full, only a new slip that would be accepted is told so"
       ("STATUS hotel", "OK 1 5 3 bath 1\na 0 9 10 2"),
     ])
 
+    for _ in 0..2 { expect send("office", "PASS hotel s1") == "OK" }
     runtime.simulate_memory_shortage(false)
     expect send("office", "REJECT hotel s2 a 1 1") == "OK"
   })

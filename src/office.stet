@@ -35,6 +35,10 @@ pub fn respond(edit connection: listener.Connection, line: [u8]) -> Text {
       shortage.outlast(_ => change_if_room(state => state.reject(order, slip, towel)))
       "OK\n"
     }
+    :pass(order, slip) => {
+      shortage.outlast(_ => change(state => state.pass(order, slip)))
+      "OK\n"
+    }
     :close_order(name) => {
       describe(shortage.outlast(_ => change(state => state.close_order(name))), is_closed: true)
     }

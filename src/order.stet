@@ -215,8 +215,14 @@ pub fn Order.add_second(edit self) {
   @unstarted += 1
 }
 
-// These seconds have just been undone or cut off, and were given back to the order like any other
-// towels. But they were made up when they were rejected.
+// A second is an ordinary towel again, so one fewer has to be woven.
+pub fn Order.pass_second(edit self) {
+  if @unstarted == 0 { fail Refusal.done }
+  @remove_seconds(1)
+}
+
+// Takes back the towels that were to make up these seconds. One that's undone or cut off unfinished
+// has just gone back to the order like any other towel, and this stops it being made up twice.
 pub fn Order.remove_seconds(edit self, count: Size) {
   @seconds -= count
   @unstarted -= count

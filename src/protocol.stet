@@ -18,6 +18,7 @@ pub type OfficeRequest =
   | show_order(order: Name)
   | cut(order: Name, loom: Name, cloth: ClothNumber)
   | reject(order: Name, slip: Name, towel: TowelId)
+  | pass(order: Name, slip: Name)
   | close_order(order: Name)
   | discard_design(design: Name)
 
@@ -40,6 +41,7 @@ pub fn office_request(line: [u8]) -> OfficeRequest {
     ["CUT", order, loom, cloth] => :cut(name(order), name(loom), cloth_number(cloth))
     ["REJECT", order, slip, loom, cloth, index] =>
       :reject(name(order), name(slip), towel(loom, cloth, index))
+    ["PASS", order, slip] => :pass(name(order), name(slip))
     ["CLOSE", order] => :close_order(name(order))
     ["DISCARD", design] => :discard_design(name(design))
     else => fail Refusal.bad

@@ -11,7 +11,9 @@ type TowelKey = (Name, Name, ClothNumber, Int)
 
 fn key_of(order: Name, towel: TowelId) -> TowelKey { (order, towel.loom, towel.cloth, towel.index) }
 
-pub data Slip { towel: TowelId }
+pub data Slip { towel: TowelId, is_passed: Bool = false }
+
+pub type SlipState = second | passed | gone
 
 pub type Slips {
   pub readonly entered: store.Table<(Name, Name), Slip> = store.Table(),  // By order and name.
@@ -23,6 +25,12 @@ pub Slips is store.Tables
 pub fn Slips.new() -> Slips { Slips {} }
 
 pub fn Slips.get(self, order: Name, name: Name) -> Slip? { @entered.get((order, name)) }
+
+// A slip isn't marked as gone, so that a long back-up only has rows to remove, and needs no room.
+pub fn Slips.state_of(self, order: Name, name: Name, slip: Slip) -> SlipState {
+  if slip.is_passed { return :passed }
+  if @seconds.get(key_of(order, slip.towel)) == name { :second } else { :gone }
+}
 
 pub fn Slips.is_second(self, order: Name, towel: TowelId) -> Bool {
   @seconds.has(key_of(order, towel))
@@ -38,6 +46,12 @@ pub fn Slips.enter(edit self, order: Name, name: Name, towel: TowelId) {
   if @entered.count_under(order) >= units.max_slips { fail Refusal.full }
   @entered.insert((order, name), Slip { towel })
   @seconds.insert(key_of(order, towel), name)
+}
+
+// The slip has to be on a second.
+pub fn Slips.pass(edit self, order: Name, name: Name, slip: Slip) {
+  @entered.put((order, name), Slip { ..slip, is_passed: true })
+  @seconds.remove(key_of(order, slip.towel))
 }
 
 // Takes the slips off this towel and the later ones on its cloth, and returns how many there were.

@@ -293,6 +293,21 @@ pub fn State.reject(edit self, order: Name, slip: Name, towel: TowelId) {
   @orders.put(order, found)
 }
 
+// Makes a second an ordinary towel again. Passing the same slip again changes nothing.
+pub fn State.pass(edit self, order: Name, slip: Name) {
+  var found = @order(order)
+  entered = @slips.get(order, slip) else fail Refusal.missing
+  match @slips.state_of(order, slip, entered) {
+    :passed => {}
+    :gone => fail Refusal.missing
+    :second => {
+      found.pass_second()
+      @slips.pass(order, slip, entered)
+      @orders.put(order, found)
+    }
+  }
+}
+
 fn State.is_finished(self, name: Name, order: Order, towel: TowelId) -> Bool {
   finished = if towel.cloth == order.cloth_number(towel.loom) {
     order.cloths.get(towel.loom)?.finished()
