@@ -1,4 +1,5 @@
 // These tests run the real main on a simulated network, disk and clock.
+import codec
 import runtime
 import tasks
 import server/scenarios { close, kill, power_loss, start, wait, write_bytes }
@@ -138,6 +139,8 @@ test "a malformed request closes the connection, and the lines after it aren't r
       "REJECT hotel s2 a 1",
       "PASS hotel",
       "PASS hotel S2",
+      "SECONDS",
+      "SECONDS Hotel",
       "UPLOAD Bath 1 1 1\nff",
       "UPLOAD bath 0 1 1\nff",
       "UPLOAD bath 1 0 1\n",
@@ -699,6 +702,128 @@ test "a second can't be passed while every towel is started, but can once one is
       ("CUT hotel a 1", "OK"),
       ("PASS hotel s2", "OK"),
       ("STATUS hotel", "OK 1 1 0 bath 0"),
+    ])
+  })
+}
+
+// Uploads a revision of "bath" whose ten rows are numbered from `first`, in hex.
+fn upload_numbered(revision: Int, first: Int) -> Text {
+  rows = List.filled_by(10, row => (first + row).zero_pad(2)).join("\n")
+  send("office", "UPLOAD bath {revision} 1 10\n{rows}")
+}
+
+// Returns the first line of the reply to a FEED, and its block's rows in hex.
+fn feed_numbered(connection: Str, pick: Int) -> (Text, Text) {
+  reply = write_bytes(connection, "FEED {pick} 100\n", 10s).bytes()
+  (line, block) = reply.cut('\n')
+  (line.utf8_lossy(), codec.hex(firmware.unpack(block else panic("no line")).threads()))
+}
+
+fn restart_and_open_office() {
+  kill()
+  start([])
+  close("office")
+  open_office("office")
+}
+
+test "an order's seconds are rejected, undone, passed, cut off and listed, through two crashes" {
+  with_server(() => {
+    open_office("office")
+    expect upload_numbered(1, 0) == "OK"
+    exchange("office", [("ORDER hotel bath 3", "OK"), ("SECONDS hotel", "OK 0")])
+    _ = open_loom("a")
+    expect weave("a", 0, 3) == "OK 3 3"
+    expect feed("a", 30) == "ERR done"
+    exchange("office", [
+      ("REJECT hotel s1 a 1 1", "OK"),
+      ("REJECT hotel s1 a 1 1", "OK"),
+      ("STATUS hotel", "OK 2 3 1 bath 1\na 2 30 30 1"),
+    ])
+
+    expect upload_numbered(2, 10) == "OK"
+    expect feed_numbered("a", 30) == ("OK 28 10 3 0 2", "10111213141516171819")
+    exchange("office", [("PASS hotel s1", "ERR done"), ("REJECT hotel s2 a 1 3", "ERR missing")])
+    expect send("a", "WOVEN 40") == "OK 3 3"
+    exchange("office", [
+      ("REJECT hotel s1 a 1 0", "ERR conflict"),
+      ("REJECT hotel s1 b 1 0", "ERR conflict"),
+      ("REJECT hotel s2 a 1 1", "ERR conflict"),
+      ("REJECT hotel s2 a 1 4", "ERR missing"),
+      ("REJECT hotel s2 a 2 0", "ERR missing"),
+      ("REJECT hotel s2 b 1 0", "ERR missing"),
+      ("PASS hotel s2", "ERR missing"),
+      ("SECONDS spa", "ERR missing"),
+      ("SECONDS hotel", "OK 1\ns1 a 1 1 second"),
+    ])
+
+    // The loom backs up into the second, and then undoes it.
+    expect send("a", "BACK 15") == "OK 1 3"
+    expect feed_numbered("a", 15) == ("OK 23 5 1 5 1", "0506070809")
+    exchange("a", [("WOVEN 20", "OK 1 3"), ("BACK 10", "OK 1 3")])
+    exchange("office", [
+      ("STATUS hotel", "OK 1 3 2 bath 1\na 1 10 10 1"),
+      ("PASS hotel s1", "ERR missing"),
+    ])
+
+    expect feed_numbered("a", 10) == ("OK 28 10 1 0 2", "10111213141516171819")
+    expect send("a", "WOVEN 20") == "OK 2 3"
+    exchange("office", [
+      ("REJECT hotel s1 a 1 1", "OK"),
+      ("STATUS hotel", "OK 2 3 1 bath 1\na 2 20 20 1"),
+      ("CUT hotel a 1", "OK"),
+      ("REJECT hotel s2 a 1 1", "OK"),
+      ("STATUS hotel", "OK 1 3 2 bath 0"),
+      ("PASS hotel s2", "OK"),
+      ("STATUS hotel", "OK 2 3 1 bath 0"),
+      ("REJECT hotel s10 a 1 1", "OK"),
+    ])
+
+    restart_and_open_office()
+    exchange("office", [
+      ("PASS hotel s2", "OK"),
+      ("REJECT hotel s2 a 1 1", "OK"),
+      ("STATUS hotel", "OK 1 3 2 bath 0"),
+    ])
+
+    // Another loom's second is cut off unfinished.
+    _ = open_loom("b")
+    expect weave("b", 0, 1) == "OK 2 3"
+    expect send("office", "REJECT hotel s4 b 1 0") == "OK"
+    expect send("b", "BACK 5") == "OK 1 3"
+    final_list = "OK 4\ns1 a 1 1 gone\ns10 a 1 1 second\ns2 a 1 1 passed\ns4 b 1 0 gone"
+    exchange("office", [
+      ("CUT hotel b 1", "OK"),
+      ("STATUS hotel", "OK 1 3 2 bath 0"),
+      ("CLOSE hotel", "OK 1 3 2 bath 0 closed"),
+      ("REJECT hotel s5 a 1 0", "ERR missing"),
+      ("REJECT hotel s10 a 1 1", "ERR missing"),
+      ("PASS hotel s10", "ERR missing"),
+      ("PASS hotel s2", "ERR missing"),
+      ("SECONDS hotel", final_list),
+    ])
+
+    restart_and_open_office()
+    expect send("office", "SECONDS hotel") == final_list
+  })
+}
+
+test "orders, looms and slips whose names begin alike are kept apart, and listed in byte order" {
+  with_server(() => {
+    place_order("0123456789", 3)
+    expect send("office", "ORDER hotel-2 bath 3") == "OK"
+    _ = open_loom("a")
+    expect weave("a", 0, 3) == "OK 3 3"
+    _ = send("a-2", "LOOM {loom_token("a")} hotel-2")
+    expect weave("a-2", 0, 1) == "OK 1 3"
+    for towel, slip in ["s0", "s-", "s"] {
+      expect send("office", "REJECT hotel {slip} a 1 {towel}") == "OK"
+    }
+
+    expect send("office", "REJECT hotel-2 s a 1 0") == "OK"
+    expect send("a-2", "BACK 0") == "OK 0 3"
+    exchange("office", [
+      ("SECONDS hotel", "OK 3\ns a 1 2 second\ns- a 1 1 second\ns0 a 1 0 second"),
+      ("SECONDS hotel-2", "OK 1\ns a 1 0 gone"),
     ])
   })
 }

@@ -1,13 +1,18 @@
 // Carries out the requests of the mill's office.
+import tasks
 import server/listener
 import ./order { Tally }
 import ./protocol
 import ./refusal { Refusal }
 import ./shortage
 import ./state { change, change_if_room, database }
+import ./units { Name }
 import ./upload
 
-// Returns the reply. For an upload, it first reads the rows from the connection.
+const piece_size = 16 << 10
+
+// Returns the reply. For an upload, it first reads the rows from the connection. For a long list,
+// it sends the start itself, and returns the rest.
 pub fn respond(edit connection: listener.Connection, line: [u8]) -> Text {
   match protocol.office_request(line) {
     :upload(header) => {
@@ -39,6 +44,7 @@ pub fn respond(edit connection: listener.Connection, line: [u8]) -> Text {
       shortage.outlast(_ => change(state => state.pass(order, slip)))
       "OK\n"
     }
+    :list_seconds(order) => list_seconds(edit connection, order)
     :close_order(name) => {
       describe(shortage.outlast(_ => change(state => state.close_order(name))), is_closed: true)
     }
@@ -51,6 +57,25 @@ pub fn respond(edit connection: listener.Connection, line: [u8]) -> Text {
       "OK\n"
     }
   }
+}
+
+// The list can take 16 MB, so it's sent in pieces, and the looms are served between them.
+fn list_seconds(edit connection: listener.Connection, order: Name) -> Text {
+  slips = database.state().slips_for(order)
+  var piece = "OK {slips.entered.count_under(order)}\n"
+  for row in slips.entered.all().under(order) {
+    if piece.size >= piece_size {
+      connection.send(piece)
+      piece.clear()
+      if not tasks.yield_now() { fail listener.EndReason.aborted }
+    }
+
+    ((_, name), slip) = (row.key(), row.value())
+    towel = "{slip.towel.loom} {slip.towel.cloth} {slip.towel.index}"
+    piece.add("{name} {towel} {slips.state_of(order, name, slip).name}\n")
+  }
+
+  piece
 }
 
 fn describe(order: Tally, is_closed: Bool) -> Text {

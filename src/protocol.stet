@@ -19,6 +19,7 @@ pub type OfficeRequest =
   | cut(order: Name, loom: Name, cloth: ClothNumber)
   | reject(order: Name, slip: Name, towel: TowelId)
   | pass(order: Name, slip: Name)
+  | list_seconds(order: Name)
   | close_order(order: Name)
   | discard_design(design: Name)
 
@@ -42,6 +43,7 @@ pub fn office_request(line: [u8]) -> OfficeRequest {
     ["REJECT", order, slip, loom, cloth, index] =>
       :reject(name(order), name(slip), towel(loom, cloth, index))
     ["PASS", order, slip] => :pass(name(order), name(slip))
+    ["SECONDS", order] => :list_seconds(name(order))
     ["CLOSE", order] => :close_order(name(order))
     ["DISCARD", design] => :discard_design(name(design))
     else => fail Refusal.bad

@@ -308,6 +308,13 @@ pub fn State.pass(edit self, order: Name, slip: Name) {
   }
 }
 
+// Returns every order's slips as they stand, if there's such an order, open or closed. It's cheap,
+// since a table shares its rows with its copies.
+pub fn State.slips_for(self, order: Name) -> Slips {
+  if not @orders.has(order) and not @closed_orders.has(order) { fail Refusal.missing }
+  copy @slips
+}
+
 fn State.is_finished(self, name: Name, order: Order, towel: TowelId) -> Bool {
   finished = if towel.cloth == order.cloth_number(towel.loom) {
     order.cloths.get(towel.loom)?.finished()
