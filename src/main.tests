@@ -848,6 +848,48 @@ test "when the store is full, only a new slip that would be accepted is told so"
   })
 }
 
+// Sends each request on its own connection at the same time, and returns the replies.
+fn send_at_once(requests: [(Str, Str)]) -> List<Text> {
+  simulate(only: [], () => tasks.map(requests, ((from, request)) => send(from, request)))
+}
+
+test "when two clerks reject a towel as its loom undoes it, it's made up once" {
+  with_server(() => {
+    place_order("0123456789", 1)
+    open_office("clerk")
+    _ = open_loom("a")
+    expect weave("a", 0, 1) == "OK 1 1"
+    replies = send_at_once([
+      ("office", "REJECT hotel s1 a 1 0"),
+      ("clerk", "REJECT hotel s2 a 1 0"),
+      ("a", "BACK 0"),
+    ])
+
+    expect replies[2] == "OK 0 1"
+    expect send("office", "STATUS hotel") == "OK 0 1 1 bath 1\na 0 0 0 1"
+    expect send("office", "SECONDS hotel") == match (replies[0], replies[1]) {
+      ("OK", "ERR conflict" | "ERR missing") => "OK 1\ns1 a 1 0 gone"
+      ("ERR conflict" | "ERR missing", "OK") => "OK 1\ns2 a 1 0 gone"
+      ("ERR missing", "ERR missing") => "OK 0"
+      else => panic("the clerks were told {replies}")
+    }
+  })
+}
+
+test "when a second is passed as a loom asks to make it up, only one of them succeeds" {
+  with_server(() => {
+    place_order("0123456789", 1)
+    _ = open_loom("a")
+    expect weave("a", 0, 1) == "OK 1 1"
+    expect send("office", "REJECT hotel s1 a 1 0") == "OK"
+    (passed, rows) = simulate(
+      only: [],
+      () => tasks.all(() => send("office", "PASS hotel s1"), () => feed("a", 10)),
+    )
+    expect (passed, rows) == ("OK", "ERR done") or (passed, rows) == ("ERR done", "0123456789")
+  })
+}
+
 // ## Crashes and disk faults
 
 // Each of these runs many times, with a different crash, power cut or disk fault in `simulate`.
@@ -938,5 +980,24 @@ test "whatever fails, a confirmed close is kept, and closing again gives the cou
     closed = "OK 2 5 2 bath 1 closed\na 0 9 10 2"
     expect status == closed or (status == "OK 2 5 2 bath 1\na 0 9 10 2" and reply != closed)
     expect send("office-again", "CLOSE hotel") == closed
+  })
+}
+
+test "whatever fails, a slip and the count are saved together, and a repeat takes effect once" {
+  with_server(() => {
+    weave_into_second_cloth()
+    expect send("office", "REJECT hotel s1 a 1 0") == "OK"
+    (request, counts, list) = each(
+      ("REJECT hotel s2 a 1 1", "OK 0 5 4", "OK 2\ns1 a 1 0 second\ns2 a 1 1 second"),
+      ("PASS hotel s1", "OK 2 5 2", "OK 1\ns1 a 1 0 passed"),
+    )
+    reply = simulate(() => send("office", request))
+
+    open_office("later")
+    done = ["{counts} bath 1\na 0 9 10 2", "{list}"]
+    not_done: List<Text> = ["OK 1 5 3 bath 1\na 0 9 10 2", "OK 1\ns1 a 1 0 second"]
+    found = [send("later", "STATUS hotel"), send("later", "SECONDS hotel")]
+    expect found == done or (found == not_done and reply != "OK")
+    exchange("later", [(request, "OK"), ("STATUS hotel", done[0]), ("SECONDS hotel", done[1])])
   })
 }

@@ -1,5 +1,6 @@
 import sim
 import ./firmware
+import ./slips { SlipState }
 
 fn pattern_of(rows: Str) -> Pattern { Pattern(1, rows.size, Frozen.of(copy rows.bytes)) }
 
@@ -67,13 +68,72 @@ test "an order can't end without its count, and a closed one can't be altered or
 // ## A plain model of the mill, which keeps every pick of every cloth
 
 type Thread { letter: u8, is_first: Bool, is_last: Bool }
-type ModelLoom { picks: List<Thread> = [], woven: Int = 0, fed: Int = 0, cloth: Int = 1 }
-type Mill { design: Text, quantity: Int, cut_off: Int = 0, looms: List<ModelLoom> }
+
+type ModelLoom {
+  name: Name,
+  picks: List<Thread> = [],
+  woven: Int = 0,
+  fed: Int = 0,
+  cloth: Int = 1,
+}
+
+type ModelSlip { towel: TowelId, state: SlipState }
+
+type Mill {
+  design: Text,
+  quantity: Int,
+  cut_off: List<TowelId> = [],
+  looms: List<ModelLoom>,
+  slips: Map<Name, ModelSlip> = Map(),
+}
 
 fn ModelLoom.started(self) -> Int { @picks.count(pick => pick.is_first) }
 fn ModelLoom.finished(self) -> Int { @picks[..@woven].count(pick => pick.is_last) }
-fn Mill.unstarted(self) -> Int { @quantity - @cut_off - @looms.sum(loom => loom.started()) }
-fn Mill.finished(self) -> Int { @cut_off + @looms.sum(loom => loom.finished()) }
+
+fn ModelLoom.first_towels(self, count: Int) -> List<TowelId> {
+  List.filled_by(count, index => TowelId { loom: @name, cloth: @cloth, index })
+}
+
+fn Mill.started(self) -> List<TowelId> {
+  @cut_off + @looms.flat_map(loom => loom.first_towels(loom.started()))
+}
+
+fn Mill.finished(self) -> List<TowelId> {
+  @cut_off + @looms.flat_map(loom => loom.first_towels(loom.finished()))
+}
+
+fn Mill.is_second(self, towel: TowelId) -> Bool {
+  @slips.any((_, slip) => slip.towel == towel and slip.state is :second)
+}
+
+fn Mill.ordinary(self, towels: [TowelId]) -> Int { towels.count(towel => not @is_second(towel)) }
+fn Mill.unstarted(self) -> Int { @quantity - @ordinary(@started()) }
+
+fn Mill.mark_gone(edit self) {
+  started = @started()
+  for name in @slips.keys() {
+    edit slip = @slips[name]
+    if slip.state is :second and not started.has(slip.towel) { slip.state = :gone }
+  }
+}
+
+fn Mill.reject(edit self, name: Name, towel: TowelId) -> Refusal? {
+  if @slips.get(name) is some(used) {
+    return if used.towel == towel { none } else { :conflict }
+  }
+
+  if @is_second(towel) { return :conflict }
+  if not @finished().has(towel) { return :missing }
+  @slips[name] = ModelSlip { towel, state: :second }
+  none
+}
+
+fn Mill.pass(edit self, name: Name) -> Refusal? {
+  if @slips.get(name)?.state is none | some(:gone) { return :missing }
+  if @slips[name].state is :second and @unstarted() == 0 { return :done }
+  @slips[name].state = :passed
+  none
+}
 
 // Starts a towel if the loom needs one, or returns why it can't have it.
 fn Mill.supply(edit self, index: Int, pick: Int) -> Refusal? {
@@ -113,11 +173,57 @@ fn check_feed(edit state: State, edit mill: Mill, session: Session, index: Int) 
   loom.fed = max(loom.fed, pick + letters.size)
 }
 
+fn refusal_of(request: fn() fails Refusal) -> Refusal? {
+  request() catch e { return e }
+  none
+}
+
+// Sends a REJECT or a PASS, which may be new, a repeat or a mistake.
+fn check_slip(edit state: State, edit mill: Mill) {
+  name: Name = "s{Sim.below(mill.slips.size + 1)}"
+  if Sim.below(3) == 0 {
+    expect refusal_of(() => state.pass("hotel", name)) == mill.pass(name)
+    return
+  }
+
+  loom = mill.looms[Sim.below(2)]
+  towel = TowelId {
+    loom: loom.name,
+    cloth: between(1, loom.cloth),
+    index: Sim.below(loom.started() + 2),
+  }
+
+  slip: Name = if Sim.below(2) == 0 { name } else { "s{mill.slips.size}" }
+  expect refusal_of(() => state.reject("hotel", slip, towel)) == mill.reject(slip, towel)
+}
+
+fn check_counts_and_slips(state: State, mill: Mill) {
+  tally = state.tally("hotel")
+  expect tally.finished == mill.ordinary(mill.finished()) and tally.unstarted == mill.unstarted()
+  for loom in mill.looms {
+    told = tally.looms.first_where(line => line.name == loom.name)?.finished else 0
+    expect told == mill.ordinary(loom.first_towels(loom.finished()))
+  }
+
+  expect state.slips.entered.size() == mill.slips.size
+  for name, expected in mill.slips {
+    slip = state.slips.get("hotel", name) else panic("the slip is lost")
+    expect slip.towel == expected.towel
+    expect state.slips.state_of("hotel", name, slip) == expected.state
+  }
+}
+
 test "two looms that weave, back up and are cut off while the design changes agree with the model" {
   designs: List<Text> = ["a", "bcd", "efefefefefefefg", "hiiiiiiiiiiiij"]
+  has_inspector = each(false, true)
   simulate(only: [], () => {
     var state = State {}, revision = 1, cuts = List<(Name, ClothNumber)>()
-    var mill = Mill { design: "klmn", quantity: 6, looms: [ModelLoom {}, ModelLoom {}] }
+    var mill = Mill {
+      design: "klmn",
+      quantity: 6,
+      looms: [ModelLoom { name: "a" }, ModelLoom { name: "b" }],
+    }
+
     state.add_revision("bath", revision, pattern_of(mill.design))
     state.add_order("hotel", "bath", mill.quantity)
     for _ in 0..200 {
@@ -128,8 +234,8 @@ test "two looms that weave, back up and are cut off while the design changes agr
           number = mill.looms[index].cloth
           state.cut("hotel", session.loom, number)
           cuts.push((session.loom, number))
-          mill.cut_off += mill.looms[index].finished()
-          mill.looms[index] = ModelLoom { cloth: number + 1 }
+          mill.cut_off.append(mill.looms[index].first_towels(mill.looms[index].finished()))
+          mill.looms[index] = ModelLoom { name: session.loom, cloth: number + 1 }
         }
         1..=2 => {
           revision += 1
@@ -152,6 +258,12 @@ test "two looms that weave, back up and are cut off while the design changes agr
         else => check_feed(edit state, edit mill, session, index)
       }
 
+      mill.mark_gone()
+      if has_inspector {
+        check_counts_and_slips(state, mill)
+        check_slip(edit state, edit mill)
+      }
+
       // Any earlier cut may arrive again at any time, and the model takes no notice.
       if not cuts.is_empty() {
         before = state.order("hotel")
@@ -160,8 +272,7 @@ test "two looms that weave, back up and are cut off while the design changes agr
         expect state.order("hotel") == before
       }
 
-      expect state.order("hotel").finished() == mill.finished()
-      expect state.order("hotel").unstarted == mill.unstarted()
+      check_counts_and_slips(state, mill)
       for at, name in ["a", "b"] {
         cloth = state.order("hotel").cloths.get(name) else Cloth()
         expect cloth.woven == mill.looms[at].woven and cloth.fed == mill.looms[at].fed
