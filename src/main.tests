@@ -636,6 +636,24 @@ test "a second that's backed into is unfinished, and doesn't count once it's wov
   })
 }
 
+test "an order that's closed keeps an unfinished second, and not one that was undone" {
+  with_server(() => {
+    place_order("0123456789", 2)
+    _ = open_loom("a")
+    expect weave("a", 0, 2) == "OK 2 2"
+    for towel in 0..2 {
+      expect send("office", "REJECT hotel s{towel} a 1 {towel}") == "OK"
+    }
+
+    expect send("a", "BACK 1") == "OK 0 2"
+    exchange("office", [
+      ("SECONDS hotel", "OK 2\ns0 a 1 0 second\ns1 a 1 1 gone"),
+      ("CLOSE hotel", "OK 0 2 2 bath 1 closed\na 0 1 1 1"),
+      ("SECONDS hotel", "OK 2\ns0 a 1 0 second\ns1 a 1 1 gone"),
+    ])
+  })
+}
+
 test "seconds that are undone or cut off unfinished don't go back to the order again" {
   with_server(() => {
     place_order("0123456789", 4)

@@ -61,9 +61,9 @@ pub fn respond(edit connection: listener.Connection, line: [u8]) -> Text {
 
 // The list can take 16 MB, so it's sent in pieces, and the looms are served between them.
 fn list_seconds(edit connection: listener.Connection, order: Name) -> Text {
-  slips = database.state().slips_for(order)
-  var piece = "OK {slips.entered.count_under(order)}\n"
-  for row in slips.entered.all().under(order) {
+  saved = database.state()  // This doesn't change during the waits.
+  var piece = "OK {saved.slip_count(order)}\n"
+  for row in saved.slips.entered.all().under(order) {
     if piece.size >= piece_size {
       connection.send(piece)
       piece.clear()
@@ -72,7 +72,7 @@ fn list_seconds(edit connection: listener.Connection, order: Name) -> Text {
 
     ((_, name), slip) = (row.key(), row.value())
     towel = "{slip.towel.loom} {slip.towel.cloth} {slip.towel.index}"
-    piece.add("{name} {towel} {slips.state_of(order, name, slip).name}\n")
+    piece.add("{name} {towel} {saved.slip_state(order, name, slip).name}\n")
   }
 
   piece

@@ -60,8 +60,11 @@ pub fn Order.counted(self, name: Name, slips: Slips) -> Int {
   if @seconds == 0 { return @finished() }
 
   // A second is only unfinished if its loom has backed into it, which drops the towels after it.
-  unfinished_seconds =
-    @cloths.count((loom, cloth) => slips.is_second(name, @towel_on(loom, cloth.finished())))
+  unfinished_seconds = @cloths.count((loom, cloth) => {
+    next = cloth.finished()
+    next < cloth.plan.towels and slips.pinned_at(name, @towel_on(loom, next)) is not none
+  })
+
   @finished() - (@seconds - unfinished_seconds)
 }
 
@@ -82,7 +85,7 @@ pub fn Order.tally(self, name: Name, slips: Slips) -> Tally {
 
   looms = @cloths.map((loom, cloth) => LoomTally {
     name: loom,
-    finished: cloth.finished() - slips.seconds_before(name, @towel_on(loom, cloth.finished())),
+    finished: cloth.finished() - slips.count_pins(name, @towel_on(loom, 0), cloth.finished()),
     woven: cloth.woven,
     fed: cloth.fed,
     cloth: @cloth_number(loom),
@@ -110,6 +113,11 @@ pub spec fn Order.cloths_cut(self, loom: Name) -> Int { @last_cuts.get(loom) els
 
 pub fn Order.towel_on(self, loom: Name, index: TowelCount) -> TowelId {
   TowelId { loom, cloth: @cloth_number(loom), index }
+}
+
+// The towel's cloth, if that's on its loom.
+pub fn Order.cloth_with(self, towel: TowelId) -> read Cloth? {
+  if towel.cloth == @cloth_number(towel.loom) { @cloths.get(towel.loom) } else { none }
 }
 
 // A loom that has joined before keeps its place.

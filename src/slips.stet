@@ -1,5 +1,5 @@
-// The inspector's slips, and the seconds that they make. An order's row is saved whole for each of
-// a loom's requests, so these are kept beside it, where their number doesn't matter to the looms.
+// The inspector's slips, and where they're pinned. An order's row is saved whole for each of a
+// loom's requests, so these are kept beside it, where their number doesn't matter to the looms.
 import server/store
 import ./refusal { Refusal }
 import ./units { ClothNumber, Name }
@@ -17,7 +17,11 @@ pub type SlipState = second | passed | gone
 
 pub type Slips {
   pub readonly entered: store.Table<(Name, Name), Slip> = store.Table(),  // By order and name.
-  pub readonly seconds: store.Table<TowelKey, Name> = store.Table(),  // The slip on each second.
+
+  // The name of the slip on each second. One that's past the end of its cloth is gone. It's left
+  // here until a towel is started in its place, so that a back-up over 100,000 seconds takes no
+  // more time or memory than any other.
+  pub readonly pins: store.Table<TowelKey, Name> = store.Table(),
 }
 
 pub Slips is store.Tables
@@ -26,36 +30,32 @@ pub fn Slips.new() -> Slips { Slips {} }
 
 pub fn Slips.get(self, order: Name, name: Name) -> Slip? { @entered.get((order, name)) }
 
-// A slip isn't marked as gone, so that a long back-up only has rows to remove, and needs no room.
-pub fn Slips.state_of(self, order: Name, name: Name, slip: Slip) -> SlipState {
-  if slip.is_passed { return :passed }
-  if @seconds.get(key_of(order, slip.towel)) == name { :second } else { :gone }
+pub fn Slips.pinned_at(self, order: Name, towel: TowelId) -> Name? {
+  @pins.get(key_of(order, towel))
 }
 
-pub fn Slips.is_second(self, order: Name, towel: TowelId) -> Bool {
-  @seconds.has(key_of(order, towel))
-}
-
-// Counts the seconds on a loom's cloth that come before this towel.
-pub fn Slips.seconds_before(self, order: Name, end: TowelId) -> Size {
-  @seconds.all().under((order, end.loom, end.cloth)).before(key_of(order, end)).count()
+// Counts the pins on one cloth, from the towel `first` up to the index `end`, without visiting
+// them.
+pub fn Slips.count_pins(self, order: Name, first: TowelId, end: Int) -> Size {
+  @pins.all()
+    .from(key_of(order, first))
+    .before(key_of(order, TowelId { ..first, index: end }))
+    .count()
 }
 
 // The slip has to be new, and its towel mustn't be a second yet.
 pub fn Slips.enter(edit self, order: Name, name: Name, towel: TowelId) {
   if @entered.count_under(order) >= units.max_slips { fail Refusal.full }
   @entered.insert((order, name), Slip { towel })
-  @seconds.insert(key_of(order, towel), name)
+  @pins.insert(key_of(order, towel), name)
 }
 
 // The slip has to be on a second.
 pub fn Slips.pass(edit self, order: Name, name: Name, slip: Slip) {
   @entered.put((order, name), Slip { ..slip, is_passed: true })
-  @seconds.remove(key_of(order, slip.towel))
+  @unpin(order, slip.towel)
 }
 
-// Takes the slips off this towel and the later ones on its cloth, and returns how many there were.
-pub fn Slips.remove_from(edit self, order: Name, first: TowelId) -> Size {
-  end = TowelId { ..first, index: units.max_towels }
-  @seconds.remove_range(:between(key_of(order, first), key_of(order, end))).size
+pub fn Slips.unpin(edit self, order: Name, towel: TowelId) {
+  if @pins.has(key_of(order, towel)) { @pins.remove(key_of(order, towel)) }
 }

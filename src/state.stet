@@ -11,7 +11,7 @@ import ./order { Order, Tally }
 import ./pattern { Pattern }
 import ./plan { Place, Towel }
 import ./refusal { Refusal }
-import ./slips { Slips, TowelId }
+import ./slips { Slip, Slips, SlipState, TowelId }
 import ./units { ClothNumber, Name, Pick, Quantity, Revision, RowCount, TowelCount, Width }
 
 pub type State {
@@ -21,9 +21,10 @@ pub type State {
   closed_orders: store.Table<Name, Tally> = store.Table(),
   sessions: store.Table<Name, Session> = store.Table(),  // Each loom's latest.
 
-  // The finished towels on each cloth that was cut off with any, by order, loom and number.
-  cut_cloths: store.Table<(Name, Name, ClothNumber), TowelCount> = store.Table(),
-  slips: Slips = Slips(),
+  // By order, loom and number: the finished towels on each cloth that was cut off, and all those on
+  // each that was on a loom when its order was closed.
+  ended_cloths: store.Table<(Name, Name, ClothNumber), TowelCount> = store.Table(),
+  pub readonly slips: Slips = Slips(),
 }
 
 pub State is store.Tables
@@ -253,11 +254,15 @@ pub fn State.cut(edit self, order: Name, loom: Name, cloth: ClothNumber) {
   var found = @order(order)
   if cloth < found.cloth_number(loom) { return }
   finished = found.cloth(loom).finished()
-  first_unfinished = found.towel_on(loom, finished)
+  gone = @slips.count_pins(order, found.towel_on(loom, finished), found.cloth(loom).plan.towels)
   found.cut(loom, cloth)
-  found.remove_seconds(@slips.remove_from(order, first_unfinished))
-  if finished > 0 { @cut_cloths.put((order, loom, cloth), finished) }
+  found.remove_seconds(gone)
+  @end_cloth(order, loom, cloth, finished)
   @orders.put(order, found)
+}
+
+fn State.end_cloth(edit self, order: Name, loom: Name, cloth: ClothNumber, towels: TowelCount) {
+  if towels > 0 { @ended_cloths.insert((order, loom, cloth), towels) }
 }
 
 // Takes the order off the looms, whether or not it's complete, and returns its final count.
@@ -270,7 +275,12 @@ pub fn State.close_order(edit self, name: Name) -> Tally {
   claim @orders.differs_only_at(old @orders, name)
 
   if @closed_order(name) is some(closed) { return closed }
-  tally = @tally(name)
+  order = @order(name)
+  tally = order.tally(name, @slips)
+  for loom, cloth in order.cloths {
+    @end_cloth(name, loom, order.cloth_number(loom), cloth.plan.towels)
+  }
+
   @orders.remove(name)
   @closed_orders.insert(name, tally)
   tally
@@ -286,8 +296,8 @@ pub fn State.reject(edit self, order: Name, slip: Name, towel: TowelId) {
     return
   }
 
-  if @slips.is_second(order, towel) { fail Refusal.conflict }
-  if not @is_finished(order, found, towel) { fail Refusal.missing }
+  if @slip_on(order, towel) is not none { fail Refusal.conflict }
+  if not @is_finished(order, towel) { fail Refusal.missing }
   @slips.enter(order, slip, towel)
   found.add_second()
   @orders.put(order, found)
@@ -297,7 +307,7 @@ pub fn State.reject(edit self, order: Name, slip: Name, towel: TowelId) {
 pub fn State.pass(edit self, order: Name, slip: Name) {
   var found = @order(order)
   entered = @slips.get(order, slip) else fail Refusal.missing
-  match @slips.state_of(order, slip, entered) {
+  match @slip_state(order, slip, entered) {
     :passed => {}
     :gone => fail Refusal.missing
     :second => {
@@ -308,21 +318,43 @@ pub fn State.pass(edit self, order: Name, slip: Name) {
   }
 }
 
-// Returns every order's slips as they stand, if there's such an order, open or closed. It's cheap,
-// since a table shares its rows with its copies.
-pub fn State.slips_for(self, order: Name) -> Slips {
+// Fails unless there's such an order, open or closed.
+pub fn State.slip_count(self, order: Name) -> Int {
   if not @orders.has(order) and not @closed_orders.has(order) { fail Refusal.missing }
-  copy @slips
+  @slips.entered.count_under(order)
 }
 
-fn State.is_finished(self, name: Name, order: Order, towel: TowelId) -> Bool {
-  finished = if towel.cloth == order.cloth_number(towel.loom) {
-    order.cloths.get(towel.loom)?.finished()
-  } else {
-    @cut_cloths.get((name, towel.loom, towel.cloth))
-  }
+pub fn State.slip_state(self, order: Name, name: Name, slip: Slip) -> SlipState {
+  if slip.is_passed { return :passed }
+  if @slip_on(order, slip.towel) == name { :second } else { :gone }
+}
 
-  finished is some(count) and 0 <= towel.index < count
+// The name of this towel's slip, if it's a second.
+fn State.slip_on(self, order: Name, towel: TowelId) -> Name? {
+  if towel.index < @measure_cloth(order, towel, cloth => cloth.plan.towels) {
+    @slips.pinned_at(order, towel)
+  } else {
+    none
+  }
+}
+
+fn State.is_finished(self, order: Name, towel: TowelId) -> Bool {
+  0 <= towel.index < @measure_cloth(order, towel, cloth => cloth.finished())
+}
+
+// The length that this towel's cloth ended with, or else its `measure` if it's on a loom, or 0.
+fn State.measure_cloth(
+  self,
+  order: Name,
+  towel: TowelId,
+  measure: fn(Cloth) -> TowelCount,
+) -> TowelCount {
+  if @ended_cloths.get((order, towel.loom, towel.cloth)) is some(towels) { return towels }
+  @orders.read(order, found => if found.cloth_with(towel) is some(cloth) {
+    measure(cloth)
+  } else {
+    0
+  }) else 0
 }
 
 // ## Looms
@@ -387,9 +419,10 @@ pub fn State.back_up(edit self, session: Session, pick: Pick) -> Progress {
   claim if (old self).is_valid() { @is_valid() }
 
   var order = @order_for(session)
+  towels_before = order.cloth(session.loom).plan.towels
   order.back_up(session.loom, pick)
   first_undone = order.towel_on(session.loom, order.cloth(session.loom).plan.towels)
-  order.remove_seconds(@slips.remove_from(session.order, first_undone))
+  order.remove_seconds(@slips.count_pins(session.order, first_undone, towels_before))
   @save_progress(session, order)
 }
 
@@ -431,12 +464,19 @@ pub fn State.feed(edit self, session: Session, pick: Pick, free_memory: Size) ->
   var order = @order_for(session)
   design = @design_of(order)
   latest = Towel { revision: design.revision, rows: design.rows }
+  towels_before = order.cloth(session.loom).plan.towels
   place = order.begin_block(session.loom, pick, latest)
   built = @patterns.read(
     (order.design, place.towel.revision),
     pattern => block.build(pattern, place.row, pick, free_memory),
   ) else panic("a towel's revision is kept")
   order.end_block(session.loom, pick + built.rows)
+
+  // A new towel is an ordinary one, even if it's in the place of a second that was undone.
+  if place.index == towels_before {
+    @slips.unpin(session.order, order.towel_on(session.loom, place.index))
+  }
+
   @orders.put(session.order, order)
   (place, built)
 }

@@ -1,6 +1,5 @@
 import sim
 import ./firmware
-import ./slips { SlipState }
 
 fn pattern_of(rows: Str) -> Pattern { Pattern(1, rows.size, Frozen.of(copy rows.bytes)) }
 
@@ -209,7 +208,7 @@ fn check_counts_and_slips(state: State, mill: Mill) {
   for name, expected in mill.slips {
     slip = state.slips.get("hotel", name) else panic("the slip is lost")
     expect slip.towel == expected.towel
-    expect state.slips.state_of("hotel", name, slip) == expected.state
+    expect state.slip_state("hotel", name, slip) == expected.state
   }
 }
 
