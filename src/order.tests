@@ -97,3 +97,19 @@ test "a loom that hasn't joined can't report or back up" {
   expect order.back_up("c", 0) fails Refusal.missing
   expect order == order_of(1)
 }
+
+test "an order of a million has room for 100,000 more towels, all on one cloth" {
+  set_time_limit(120s)
+  longest = Towel { revision: 1, rows: units.max_rows }
+  var order = order_of(1_000_000)
+  for towel in 0..1_100_000 {
+    if towel >= 1_000_000 { order.add_second() }
+    _ = order.feed("a", towel * longest.rows, longest)
+    order.report("a", (towel + 1) * longest.rows)
+  }
+
+  expect order.feed("a", 1_100_000 * longest.rows, longest) fails Refusal.done
+  expect order.counted("hotel", Slips()) == 1_000_000
+  order.cut("a", 1)
+  expect order.cut_off == 1_100_000 and order.unstarted == 0
+}
