@@ -3,7 +3,7 @@ import server/store
 import ./cloth { Cloth }
 import ./plan { Place, Towel }
 import ./refusal { Refusal }
-import ./slips { Slips, TowelId }
+import ./slips { Slips, TowelId, TowelKey }
 import ./units { ClothNumber, Name, Pick, Quantity, SlipCount, TowelCount }
 
 pub type Order {
@@ -31,7 +31,33 @@ pub spec fn Order.towels_woven(self) -> Int {
   @cut_off + @cloths.values().sum(cloth => cloth.plan.last_rows_before(cloth.woven))
 }
 
-// Whether nothing but this loom's cloth, and the number of towels to start, has changed.
+// **The order's count.** It's the finished towels, less the seconds that are among them.
+pub spec fn Order.towels_counted(self, name: Name, slips: Slips) -> Int {
+  if @seconds == 0 { return @towels_woven() }
+  unfinished_seconds =
+    @cloths.entry_list().count(entry => @is_weaving_second(name, slips, entry.key, entry.value))
+  @towels_woven() - @seconds + unfinished_seconds
+}
+
+pub spec fn Order.is_weaving_second(
+  self,
+  name: Name,
+  slips: Slips,
+  loom: Name,
+  cloth: Cloth,
+) -> Bool {
+  next = cloth.plan.last_rows_before(cloth.woven)
+  next < cloth.plan.towels and any key: TowelKey {
+    key.0 == name
+      and key.1 == loom
+      and key.2 == @cloths_cut(loom) + 1
+      and key.3 == next
+      and slips.pins.row(key) is not none
+  }
+}
+
+// Whether nothing but this loom's cloth, and the numbers of seconds and of towels to start, has
+// changed.
 pub spec fn Order.differs_only_for(self, before: Order, loom: Name) -> Bool {
   @design == before.design
     and @quantity == before.quantity
@@ -57,6 +83,8 @@ pub fn Order.finished(self) -> Int {
 
 // The finished towels that aren't seconds. `name` is this order's.
 pub fn Order.counted(self, name: Name, slips: Slips) -> Int {
+  claim result == @towels_counted(name, slips) and result <= @quantity
+
   if @seconds == 0 { return @finished() }
 
   // A second is only unfinished if its loom has backed into it, which drops the towels after it.
@@ -81,7 +109,7 @@ pub data LoomTally { name: Name, finished: TowelCount, woven: Pick, fed: Pick, c
 
 pub fn Order.tally(self, name: Name, slips: Slips) -> Tally {
   claim result.design == @design and result.quantity == @quantity
-  claim result.finished == @counted(name, slips) and result.unstarted == @unstarted
+  claim result.finished == @towels_counted(name, slips) and result.unstarted == @unstarted
 
   looms = @cloths.map((loom, cloth) => LoomTally {
     name: loom,

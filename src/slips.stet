@@ -7,7 +7,7 @@ import ./units { ClothNumber, Name }
 // One of an order's towels. `index` is the number of towels before it on its cloth.
 pub data TowelId { loom: Name, cloth: ClothNumber, index: Int }
 
-type TowelKey = (Name, Name, ClothNumber, Int)
+pub type TowelKey = (Name, Name, ClothNumber, Int)
 
 fn key_of(order: Name, towel: TowelId) -> TowelKey { (order, towel.loom, towel.cloth, towel.index) }
 
@@ -30,6 +30,8 @@ pub fn Slips.new() -> Slips { Slips {} }
 
 pub fn Slips.get(self, order: Name, name: Name) -> Slip? { @entered.get((order, name)) }
 
+pub fn Slips.count(self, order: Name) -> Int { @entered.count_under(order) }
+
 pub fn Slips.pinned_at(self, order: Name, towel: TowelId) -> Name? {
   @pins.get(key_of(order, towel))
 }
@@ -45,7 +47,7 @@ pub fn Slips.count_pins(self, order: Name, first: TowelId, end: Int) -> Size {
 
 // The slip has to be new, and its towel mustn't be a second yet.
 pub fn Slips.enter(edit self, order: Name, name: Name, towel: TowelId) {
-  if @entered.count_under(order) >= units.max_slips { fail Refusal.full }
+  if @count(order) >= units.max_slips { fail Refusal.full }
   @entered.insert((order, name), Slip { towel })
   @pins.insert(key_of(order, towel), name)
 }

@@ -1,5 +1,5 @@
 // The saved data, and the rules that every change to it has to follow.
-part state_proofs
+part state_proofs, seconds_proofs
 
 import error
 import server/rules
@@ -11,7 +11,7 @@ import ./order { Order, Tally }
 import ./pattern { Pattern }
 import ./plan { Place, Towel }
 import ./refusal { Refusal }
-import ./slips { Slip, Slips, SlipState, TowelId }
+import ./slips { Slip, Slips, SlipState, TowelId, TowelKey }
 import ./units { ClothNumber, Name, Pick, Quantity, Revision, RowCount, TowelCount, Width }
 
 pub type State {
@@ -66,7 +66,7 @@ pub fn change_if_room(apply: pure fn(edit State) fails Refusal uses nothing) {
 }
 
 pub State is saved_state.Stored {
-  // These are proved for every change, including any that's added later. The first three also run
+  // These are proved for every change, including any that's added later. The first five also run
   // after each one, and nothing is saved if they're broken.
   fn rules(before: State, after: State, edit tx: saved_state.Tx) {
     // A rule runs for each row that changed, while every loom waits, so it mustn't walk a table.
@@ -109,11 +109,36 @@ pub State is saved_state.Stored {
     )
     proved require kept_counts
 
+    slips_are_kept = after.slips.entered.all_changes(
+      before.slips.entered,
+      ((order, _), was, now) => {
+        slip = now else return false
+        after.orders.has(order) and (was is none or (was?.towel == slip.towel and slip.is_passed))
+      },
+    )
+
+    kept_slips = tx.keeps_rule(
+      "a slip is kept for good, and changes only by being passed while its order is open",
+      slips_are_kept,
+    )
+    proved require kept_slips
+
+    seconds_have_slips = after.orders.all_changes(before.orders, (name, was, now) => {
+      added = (now?.seconds else 0) - (was?.seconds else 0)
+      added <= 0 or added == after.slips.count(name) - before.slips.count(name)
+    })
+
+    kept_seconds = tx.keeps_rule("each new second has a new slip", seconds_have_slips)
+    proved require kept_seconds
+
     // These never run, since they'd read every pick of every cloth. Only tests may skip a proof.
     if not tx.skips_proof {
       proved require if before.is_valid() { after.is_valid() }
       proved require after.keeps_sent_rows(before)
       proved require after.keeps_cloth_numbers(before)
+      proved require if before.ends_cloths_in_turn() {
+        after.ends_cloths_in_turn() and after.keeps_final_slips(before)
+      }
     }
   }
 }
@@ -274,10 +299,21 @@ pub fn State.close_order(edit self, name: Name) -> Tally {
   claim if is_repeat or fails { identical(self, old self) }
   claim @orders.differs_only_at(old @orders, name)
 
+  // Every cloth keeps its length, so every slip keeps its state.
+  claim identical(@slips, old @slips) and @has_same_lengths(old self)
+  claim @has_ended_cloths_of(old self, name)
+
   if @closed_order(name) is some(closed) { return closed }
   order = @order(name)
   tally = order.tally(name, @slips)
   for loom, cloth in order.cloths {
+    invariant @has_ended_cloths_of(old self, name)
+    invariant every done, ended in order.cloths {
+      _rest.has(done)
+        or ended.plan.towels == 0
+        or @ended_cloths.row((name, done, order.cloth_number(done))) is not none
+    }
+
     @end_cloth(name, loom, order.cloth_number(loom), cloth.plan.towels)
   }
 
@@ -290,6 +326,23 @@ pub fn State.close_order(edit self, name: Name) -> Tally {
 
 // Makes a finished towel a second. Entering the same slip again changes nothing.
 pub fn State.reject(edit self, order: Name, slip: Name, towel: TowelId) {
+  // **Rejecting.** A new slip makes a finished towel a second, and adds one to make it up.
+  spec was = (old @slips).entered.row((order, slip))
+  spec is_open = (old @orders).row(order) is not none
+  claim if was is none {
+    succeeds == (is_open and (old self).may_reject(order, towel))
+  }
+
+  claim if succeeds and was is none {
+    @slips.entered.row((order, slip)) == Slip { towel }
+      and @state_of(order, slip) == :second
+      and @has_added_seconds(old self, order, 1)
+  }
+
+  // **Repeating a slip.** It changes nothing, whatever has become of the slip or its towel.
+  claim if was is some(used) { succeeds == (is_open and used.towel == towel) }
+  claim if was is not none or fails { identical(self, old self) }
+
   var found = @order(order)
   if @slips.get(order, slip) is some(used) {
     if used.towel != towel { fail Refusal.conflict }
@@ -305,6 +358,19 @@ pub fn State.reject(edit self, order: Name, slip: Name, towel: TowelId) {
 
 // Makes a second an ordinary towel again. Passing the same slip again changes nothing.
 pub fn State.pass(edit self, order: Name, slip: Name) {
+  // **Passing.** It takes back the towel that was to make up the second, and a repeat changes
+  // nothing.
+  spec was = (old self).state_of(order, slip)
+  claim succeeds
+    == ((old @orders).row(order) is some(open)
+      and (was == :passed or (was == :second and open.unstarted > 0)))
+  claim if succeeds { @state_of(order, slip) == :passed }
+  claim if succeeds and was == :second {
+    @has_added_seconds(old self, order, -1)
+  } else {
+    identical(self, old self)
+  }
+
   var found = @order(order)
   entered = @slips.get(order, slip) else fail Refusal.missing
   match @slip_state(order, slip, entered) {
@@ -321,10 +387,12 @@ pub fn State.pass(edit self, order: Name, slip: Name) {
 // Fails unless there's such an order, open or closed.
 pub fn State.slip_count(self, order: Name) -> Int {
   if not @orders.has(order) and not @closed_orders.has(order) { fail Refusal.missing }
-  @slips.entered.count_under(order)
+  @slips.count(order)
 }
 
 pub fn State.slip_state(self, order: Name, name: Name, slip: Slip) -> SlipState {
+  claim if @slips.entered.row((order, name)) == slip { result == @state_of(order, name) }
+
   if slip.is_passed { return :passed }
   if @slip_on(order, slip.towel) == name { :second } else { :gone }
 }
@@ -397,6 +465,7 @@ pub fn State.report(edit self, session: Session, woven: Pick) -> Progress {
   }
 
   claim if succeeds { @cloth_of(session).plan == was.plan }
+  claim identical(@slips, old @slips)
   claim if succeeds { @is_progress_of(session, result) }
   claim if succeeds { @differs_only_for(old self, session) } else { identical(self, old self) }
   claim if (old self).is_valid() { @is_valid() }
@@ -414,6 +483,7 @@ pub fn State.back_up(edit self, session: Session, pick: Pick) -> Progress {
   }
 
   claim if succeeds { @cloth_of(session).plan.agrees_with(was.plan, pick) }
+  claim identical(@slips, old @slips)
   claim if succeeds { @is_progress_of(session, result) }
   claim if succeeds { @differs_only_for(old self, session) } else { identical(self, old self) }
   claim if (old self).is_valid() { @is_valid() }
@@ -458,6 +528,9 @@ pub fn State.feed(edit self, session: Session, pick: Pick, free_memory: Size) ->
   }
 
   claim if succeeds and pick != was.plan.picks { @cloth_of(session).plan == was.plan }
+
+  // A new towel isn't a second, and feeding changes no slip's state.
+  claim if (old self).ends_cloths_in_turn() { @has_same_slips(old self) }
   claim if succeeds { @differs_only_for(old self, session) } else { identical(self, old self) }
   claim if (old self).is_valid() { @is_valid() }
 
@@ -473,10 +546,11 @@ pub fn State.feed(edit self, session: Session, pick: Pick, free_memory: Size) ->
   order.end_block(session.loom, pick + built.rows)
 
   // A new towel is an ordinary one, even if it's in the place of a second that was undone.
-  if place.index == towels_before {
-    @slips.unpin(session.order, order.towel_on(session.loom, place.index))
+  if order.cloth(session.loom).plan.towels > towels_before {
+    @slips.unpin(session.order, order.towel_on(session.loom, towels_before))
   }
 
   @orders.put(session.order, order)
+  proof feeding_keeps_slips(old self, self, session)
   (place, built)
 }

@@ -14,12 +14,15 @@ fn order_with_a_towel_cut_off(design: Name, quantity: Quantity) -> Order {
 }
 
 // Returns whether the rules allow this edit, starting from a State with "bath" on order for
-// "hotel", and a closed order for "inn".
+// "hotel", a second on the order for "motel", and a closed order for "inn".
 fn is_allowed(make_edit: fn(edit State)) -> Bool {
   var before = State {}
   for design in ["bath", "hand"] { before.add_revision(design, 1, pattern_of("ab")) }
   before.orders.put("hotel", order_with_a_towel_cut_off("bath", 2))
   before.closed_orders.put("inn", order_with_a_towel_cut_off("bath", 2).tally("inn", Slips()))
+  before.orders.put("motel", order_with_a_towel_cut_off("bath", 2))
+  before.end_cloth("motel", "a", 1, 1)
+  before.reject("motel", "s1", TowelId { loom: "a", cloth: 1, index: 0 })
 
   var after = copy before, tx = saved_state.fake_tx("", Moment.epoch())
   make_edit(edit after)
@@ -62,6 +65,28 @@ test "an order can't end without its count, and a closed one can't be altered or
 
   expect not is_allowed(state => state.closed_orders.remove("inn"))
   expect not is_allowed(state => state.orders.put("inn", Order("bath", 2)))
+}
+
+test "each second needs a slip, which keeps its towel and can't change once its order is closed" {
+  towel = TowelId { loom: "a", cloth: 1, index: 0 }
+  expect is_allowed(state => state.pass("motel", "s1"))
+  expect is_allowed(state => _ = state.close_order("motel"))
+  expect is_allowed(state => {
+    state.pass("motel", "s1")
+    state.slips.enter("hotel", "s1", towel)
+    _ = state.orders.update("hotel", order => order.add_second())
+  })
+
+  expect not is_allowed(state => _ = state.orders.update("hotel", order => order.add_second()))
+  expect not is_allowed(state => state.slips.enter("inn", "s1", towel))
+  expect not is_allowed(state => {
+    state.slips.pass("motel", "s1", Slip { towel: TowelId { ..towel, index: 1 } })
+  })
+
+  expect not is_allowed(state => {
+    _ = state.close_order("motel")
+    state.slips.pass("motel", "s1", Slip { towel })
+  })
 }
 
 // ## A plain model of the mill, which keeps every pick of every cloth

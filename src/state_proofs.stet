@@ -11,7 +11,7 @@ spec fn State.is_valid(self) -> Bool {
   }
 }
 
-pub proof fn new_state_is_valid() { claim State {}.is_valid() }
+pub proof fn new_state_is_valid() { claim State {}.is_valid() and State {}.ends_cloths_in_turn() }
 
 spec fn State.has_rows_for(self, order: Order) -> Bool {
   (any revision: Revision { @patterns.row((order.design, revision)) is not none })
@@ -89,11 +89,12 @@ spec fn State.has_room_for_a_row(self, session: Session, free_memory: Size) -> B
   }
 }
 
-// Whether nothing has changed but this loom's cloth, and its order's number of towels to start.
+// Whether nothing has changed but this loom's cloth, its order's numbers of seconds and of towels
+// to start, and the slips, which have claims of their own.
 spec fn State.differs_only_for(self, before: State, session: Session) -> Bool {
   was = before.orders.row(session.order) else return false
   now = @orders.row(session.order) else return false
-  identical(self, State { ..before, orders: @orders })
+  identical(self, State { ..before, orders: @orders, slips: @slips })
     and @orders.differs_only_at(before.orders, session.order)
     and now.differs_only_for(was, session.loom)
 }
@@ -109,7 +110,7 @@ spec fn State.keeps_count_and_other_cloths(self, before: State, order: Name, loo
 
 spec fn State.is_progress_of(self, session: Session, told: Progress) -> Bool {
   order = @orders.row(session.order) else return false
-  told.finished == order.towels_woven() and told.quantity == order.quantity
+  told.finished == order.towels_counted(session.order, @slips) and told.quantity == order.quantity
 }
 
 // The cloth of this session's loom, or an empty one if it has none.
