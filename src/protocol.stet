@@ -2,7 +2,7 @@
 import codec
 import ./refusal { Refusal }
 import ./slips { TowelId }
-import ./units { ClothNumber, Name, Pick, Quantity, Revision, RowCount, Width }
+import ./units { ClothNumber, Name, Pick, Quantity, Revision, RowCount, TowelIndex, Width }
 
 // The first line of a connection.
 pub type Greeting = office(token: Text) | loom(token: Text, order: Name)
@@ -79,7 +79,11 @@ fn upload(design: Str, revision: Str, width: Str, rows: Str) -> Upload {
 }
 
 fn towel(loom: Str, cloth: Str, index: Str) -> TowelId {
-  TowelId { loom: name(loom), cloth: cloth_number(cloth), index: number(index) }
+  TowelId {
+    loom: name(loom),
+    cloth: cloth_number(cloth),
+    index: TowelIndex.of(number(index)) else fail Refusal.bad,
+  }
 }
 
 fn words(line: [u8]) -> List<Str> { (line.utf8() else fail Refusal.bad).words().list() }

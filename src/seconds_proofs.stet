@@ -28,7 +28,7 @@ spec fn State.may_reject(self, order: Name, towel: TowelId) -> Bool {
   is_on_loom = towel.cloth == found.cloths_cut(towel.loom) + 1
   finished = @ended_cloths.row((order, towel.loom, towel.cloth))
     else if is_on_loom { cloth.plan.last_rows_before(cloth.woven) } else { 0 }
-  0 <= towel.index < finished
+  towel.index < finished
     and not @is_second(order, towel)
     and @slips.entered.count_in(:under(order)) < 100_000
 }
@@ -72,28 +72,34 @@ spec fn State.is_closed(self, order: Name) -> Bool {
   @closed_orders.row(order) is not none and @orders.row(order) is none
 }
 
-// Whether the pins are as they were, but for any in the place of a towel that this loom has
-// started.
-spec fn State.has_unpinned_new_towel(self, before: State, session: Session) -> Bool {
-  was = before.orders.row(session.order) else return false
-  index = before.cloth_of(session).plan.towels
-  identical(@slips.entered, before.slips.entered)
-    and if @cloth_of(session).plan.towels == index {
-      identical(@slips.pins, before.slips.pins)
-    } else {
-      @cloth_of(session).plan.towels == index + 1 and every key: TowelKey {
-        is_new = key.0 == session.order
-          and key.1 == session.loom
-          and key.2 == was.cloths_cut(session.loom) + 1
-          and key.3 == index
-        @slips.pins.row(key) == if is_new { none } else { before.slips.pins.row(key) }
-      }
-    }
-}
+// A loom that's fed may start its `next` towel, and then any pin in that place is removed.
+proof fn feeding_keeps_slips(before: State, after: State, session: Session, next: TowelId) {
+  spec was = before.orders.row(session.order)
+  spec key = (session.order, next.loom, next.cloth, next.index)
+  spec added = after.cloth_of(session).plan.towels - next.index
 
-proof fn feeding_keeps_slips(before: State, after: State, session: Session) {
-  require after.differs_only_for(before, session), after.has_unpinned_new_towel(before, session)
+  require after.differs_only_for(before, session),
+    identical(after.slips.entered, before.slips.entered)
+  require was is some(order)
+    and next.loom == session.loom
+    and next.cloth == order.cloths_cut(next.loom) + 1
+  require next.index == before.cloth_of(session).plan.towels
+  require after.orders.row(session.order)?.seconds == was?.seconds
+  require identical(after.slips.pins, before.slips.pins)
+    or (added == 1 and after.slips.pins.differs_only_at(before.slips.pins, key))
+  require added == 0 or (added == 1 and after.slips.pins.row(key) is none)
+
   claim if before.ends_cloths_in_turn() { after.has_same_slips(before) }
+  claim after.keeps_count_of_seconds(before)
+
+  same_towels_have_same_seconds(before, after)
+  if before.ends_cloths_in_turn() {
+    prove after.has_same_pinned_towels(before)
+    prove not before.is_on_cloth(key)
+    prove every name: Name {
+      before.seconds_among(after.slips, name) == before.seconds_among(before.slips, name)
+    }
+  }
 }
 
 spec fn State.has_same_lengths(self, before: State) -> Bool {
@@ -111,4 +117,77 @@ spec fn State.has_ended_cloths_of(self, before: State, name: Name) -> Bool {
         and now is some(towels)
         and towels == before.cloth_length(order, loom, cloth))
   }
+}
+
+// ## Counting seconds
+
+// **Made up once.** An order's towels add up to its quantity and `seconds` more. This says that
+// `seconds` is exactly how many of its towels are seconds.
+spec fn State.counts_its_seconds(self) -> Bool {
+  every name: Name {
+    if @orders.row(name) is some(order) { order.seconds == @seconds_among(@slips, name) }
+  }
+}
+
+spec fn State.keeps_count_of_seconds(self, before: State) -> Bool {
+  if before.ends_cloths_in_turn()
+      and before.slips.counts_pins_correctly()
+      and before.counts_its_seconds() {
+    @counts_its_seconds()
+  }
+}
+
+spec fn State.is_on_cloth(self, key: TowelKey) -> Bool {
+  key.3 < @cloth_length(key.0, key.1, key.2)
+}
+
+spec fn State.seconds_among(self, slips: Slips, order: Name) -> Int {
+  slips.pins.entries().count(pin => pin.0.0 == order and @is_on_cloth(pin.0))
+}
+
+proof fn same_towels_have_same_seconds(before: State, after: State) {
+  claim if after.has_same_pinned_towels(before) {
+    every name: Name {
+      after.seconds_among(after.slips, name) == before.seconds_among(after.slips, name)
+    }
+  }
+}
+
+spec fn State.has_same_pinned_towels(self, before: State) -> Bool {
+  every key: TowelKey {
+    @slips.pins.row(key) is none or @is_on_cloth(key) == before.is_on_cloth(key)
+  }
+}
+
+// Whether the only cloth whose length has changed had `end` towels, and now ends before `first`.
+spec fn State.has_shortened(self, before: State, order: Name, first: TowelId, end: Int) -> Bool {
+  first.index <= end
+    and before.cloth_length(order, first.loom, first.cloth) == end
+    and every name: Name, loom: Name, cloth: ClothNumber {
+      is_shortened = name == order and loom == first.loom and cloth == first.cloth
+      @cloth_length(name, loom, cloth)
+        == if is_shortened { first.index } else { before.cloth_length(name, loom, cloth) }
+    }
+}
+
+proof fn shorter_cloth_loses_seconds(
+  before: State,
+  after: State,
+  order: Name,
+  first: TowelId,
+  end: Int,
+) {
+  require identical(after.slips, before.slips)
+  require if before.ends_cloths_in_turn() { after.has_shortened(before, order, first, end) }
+  claim if before.ends_cloths_in_turn() {
+    every name: Name {
+      lost = if name == order { before.slips.pins_between(order, first, end) } else { 0 }
+      after.seconds_among(after.slips, name) == before.seconds_among(before.slips, name) - lost
+    }
+  }
+}
+
+proof fn new_order_has_no_seconds(state: State, name: Name) {
+  require state.orders.row(name) is none and state.closed_orders.row(name) is none
+  claim if state.ends_cloths_in_turn() { state.seconds_among(state.slips, name) == 0 }
 }

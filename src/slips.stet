@@ -2,12 +2,12 @@
 // loom's requests, so these are kept beside it, where their number doesn't matter to the looms.
 import server/store
 import ./refusal { Refusal }
-import ./units { ClothNumber, Name }
+import ./units { ClothNumber, Name, TowelCount, TowelIndex }
 
-// One of an order's towels. `index` is the number of towels before it on its cloth.
-pub data TowelId { loom: Name, cloth: ClothNumber, index: Int }
+// One of an order's towels.
+pub data TowelId { loom: Name, cloth: ClothNumber, index: TowelIndex }
 
-pub type TowelKey = (Name, Name, ClothNumber, Int)
+pub type TowelKey = (Name, Name, ClothNumber, TowelIndex)
 
 fn key_of(order: Name, towel: TowelId) -> TowelKey { (order, towel.loom, towel.cloth, towel.index) }
 
@@ -38,11 +38,26 @@ pub fn Slips.pinned_at(self, order: Name, towel: TowelId) -> Name? {
 
 // Counts the pins on one cloth, from the towel `first` up to the index `end`, without visiting
 // them.
-pub fn Slips.count_pins(self, order: Name, first: TowelId, end: Int) -> Size {
-  @pins.all()
-    .from(key_of(order, first))
-    .before(key_of(order, TowelId { ..first, index: end }))
-    .count()
+pub fn Slips.count_pins(self, order: Name, first: TowelId, end: TowelCount) -> Int {
+  after_last = TowelId { ..first, index: end }
+  @pins.all().from(key_of(order, first)).before(key_of(order, after_last)).count()
+}
+
+pub spec fn Slips.pins_between(self, order: Name, first: TowelId, end: Int) -> Int {
+  @pins.entries().count(
+    pin => pin.0.0 == order
+      and pin.0.1 == first.loom
+      and pin.0.2 == first.cloth
+      and first.index <= pin.0.3 < end
+  )
+}
+
+// The prover doesn't know how the store orders keys of more than two parts. So this is only tested,
+// and the proofs that need it say so.
+pub spec fn Slips.counts_pins_correctly(self) -> Bool {
+  every order: Name, first: TowelId, end: TowelCount {
+    @count_pins(order, first, end) == @pins_between(order, first, end)
+  }
 }
 
 // The slip has to be new, and its towel mustn't be a second yet.

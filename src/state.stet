@@ -191,6 +191,8 @@ pub fn State.add_revision(edit self, name: Name, revision: Revision, pattern: Pa
       and saved.threads == pattern.threads
   }
 
+  claim @keeps_count_of_seconds(old self)
+
   if @patterns.read((name, revision), saved => saved.has_same_rows(pattern)) is some(is_same) {
     if not is_same { fail Refusal.conflict }
     return
@@ -206,6 +208,7 @@ pub fn State.add_revision(edit self, name: Name, revision: Revision, pattern: Pa
 
 pub fn State.discard_design(edit self, name: Name) {
   claim identical(self, State { ..old self, patterns: @patterns })
+  claim @keeps_count_of_seconds(old self)
   claim if succeeds { not @is_ordered(name) }
   claim every revision: Revision { fails or @patterns.row((name, revision)) is none }
   claim every key: (Name, Revision) {
@@ -253,6 +256,8 @@ pub fn State.closed_order(self, name: Name) -> Tally? {
 
 // Adding the same order again changes nothing, so this is safe to repeat.
 pub fn State.add_order(edit self, name: Name, design: Name, quantity: Quantity) {
+  claim @keeps_count_of_seconds(old self)
+
   if @closed_orders.has(name) { fail Refusal.conflict }
   if @orders.get(name) is some(order) {
     if order.design != design or order.quantity != quantity { fail Refusal.conflict }
@@ -261,6 +266,8 @@ pub fn State.add_order(edit self, name: Name, design: Name, quantity: Quantity) 
 
   if @design(design) is none { fail Refusal.missing }
   @orders.insert(name, Order(design, quantity))
+  proof same_towels_have_same_seconds(old self, self)
+  proof new_order_has_no_seconds(old self, name)
 }
 
 pub fn State.cut(edit self, order: Name, loom: Name, cloth: ClothNumber) {
@@ -272,6 +279,7 @@ pub fn State.cut(edit self, order: Name, loom: Name, cloth: ClothNumber) {
   }
 
   claim if succeeds { @keeps_count_and_other_cloths(old self, order, loom) }
+  claim @keeps_count_of_seconds(old self)
 
   // **Repeating a cut.** It changes nothing, whatever the loom has done since.
   claim if is_repeat { succeeds and identical(self, old self) }
@@ -279,11 +287,12 @@ pub fn State.cut(edit self, order: Name, loom: Name, cloth: ClothNumber) {
   var found = @order(order)
   if cloth < found.cloth_number(loom) { return }
   finished = found.cloth(loom).finished()
-  gone = @slips.count_pins(order, found.towel_on(loom, finished), found.cloth(loom).plan.towels)
+  (first_unfinished, towels) = (found.towel_on(loom, finished), found.cloth(loom).plan.towels)
   found.cut(loom, cloth)
-  found.remove_seconds(gone)
+  found.remove_seconds(@slips.count_pins(order, first_unfinished, towels))
   @end_cloth(order, loom, cloth, finished)
   @orders.put(order, found)
+  proof shorter_cloth_loses_seconds(old self, self, order, first_unfinished, towels)
 }
 
 fn State.end_cloth(edit self, order: Name, loom: Name, cloth: ClothNumber, towels: TowelCount) {
@@ -301,7 +310,7 @@ pub fn State.close_order(edit self, name: Name) -> Tally {
 
   // Every cloth keeps its length, so every slip keeps its state.
   claim identical(@slips, old @slips) and @has_same_lengths(old self)
-  claim @has_ended_cloths_of(old self, name)
+  claim @has_ended_cloths_of(old self, name) and @keeps_count_of_seconds(old self)
 
   if @closed_order(name) is some(closed) { return closed }
   order = @order(name)
@@ -319,6 +328,7 @@ pub fn State.close_order(edit self, name: Name) -> Tally {
 
   @orders.remove(name)
   @closed_orders.insert(name, tally)
+  proof same_towels_have_same_seconds(old self, self)
   tally
 }
 
@@ -339,6 +349,8 @@ pub fn State.reject(edit self, order: Name, slip: Name, towel: TowelId) {
       and @has_added_seconds(old self, order, 1)
   }
 
+  claim @keeps_count_of_seconds(old self)
+
   // **Repeating a slip.** It changes nothing, whatever has become of the slip or its towel.
   claim if was is some(used) { succeeds == (is_open and used.towel == towel) }
   claim if was is not none or fails { identical(self, old self) }
@@ -354,6 +366,7 @@ pub fn State.reject(edit self, order: Name, slip: Name, towel: TowelId) {
   @slips.enter(order, slip, towel)
   found.add_second()
   @orders.put(order, found)
+  proof same_towels_have_same_seconds(old self, self)
 }
 
 // Makes a second an ordinary towel again. Passing the same slip again changes nothing.
@@ -365,6 +378,7 @@ pub fn State.pass(edit self, order: Name, slip: Name) {
     == ((old @orders).row(order) is some(open)
       and (was == :passed or (was == :second and open.unstarted > 0)))
   claim if succeeds { @state_of(order, slip) == :passed }
+  claim @keeps_count_of_seconds(old self)
   claim if succeeds and was == :second {
     @has_added_seconds(old self, order, -1)
   } else {
@@ -380,6 +394,7 @@ pub fn State.pass(edit self, order: Name, slip: Name) {
       found.pass_second()
       @slips.pass(order, slip, entered)
       @orders.put(order, found)
+      proof same_towels_have_same_seconds(old self, self)
     }
   }
 }
@@ -407,7 +422,7 @@ fn State.slip_on(self, order: Name, towel: TowelId) -> Name? {
 }
 
 fn State.is_finished(self, order: Name, towel: TowelId) -> Bool {
-  0 <= towel.index < @measure_cloth(order, towel, cloth => cloth.finished())
+  towel.index < @measure_cloth(order, towel, cloth => cloth.finished())
 }
 
 // The length that this towel's cloth ended with, or else its `measure` if it's on a loom, or 0.
@@ -441,10 +456,12 @@ pub fn State.begin_session(edit self, loom: Name, order: Name) -> Session {
   claim if succeeds { @cloth_of(result) == (old self).cloth_of(result) }
   claim if succeeds and (old @sessions).row(loom) is some(last) { result.number > last.number }
   claim if succeeds { @keeps_count_and_other_cloths(old self, order, loom) }
+  claim @keeps_count_of_seconds(old self)
 
   if not @orders.update(order, found => found.join(loom)) { fail Refusal.missing }
   session = Session { loom, order, number: (@sessions.get(loom)?.number else 0) + 1 }
   @sessions.put(loom, session)
+  proof same_towels_have_same_seconds(old self, self)
   session
 }
 
@@ -465,14 +482,16 @@ pub fn State.report(edit self, session: Session, woven: Pick) -> Progress {
   }
 
   claim if succeeds { @cloth_of(session).plan == was.plan }
-  claim identical(@slips, old @slips)
+  claim identical(@slips, old @slips) and @keeps_count_of_seconds(old self)
   claim if succeeds { @is_progress_of(session, result) }
   claim if succeeds { @differs_only_for(old self, session) } else { identical(self, old self) }
   claim if (old self).is_valid() { @is_valid() }
 
   var order = @order_for(session)
   order.report(session.loom, woven)
-  @save_progress(session, order)
+  progress = @save_progress(session, order)
+  proof same_towels_have_same_seconds(old self, self)
+  progress
 }
 
 pub fn State.back_up(edit self, session: Session, pick: Pick) -> Progress {
@@ -483,7 +502,7 @@ pub fn State.back_up(edit self, session: Session, pick: Pick) -> Progress {
   }
 
   claim if succeeds { @cloth_of(session).plan.agrees_with(was.plan, pick) }
-  claim identical(@slips, old @slips)
+  claim identical(@slips, old @slips) and @keeps_count_of_seconds(old self)
   claim if succeeds { @is_progress_of(session, result) }
   claim if succeeds { @differs_only_for(old self, session) } else { identical(self, old self) }
   claim if (old self).is_valid() { @is_valid() }
@@ -493,7 +512,9 @@ pub fn State.back_up(edit self, session: Session, pick: Pick) -> Progress {
   order.back_up(session.loom, pick)
   first_undone = order.towel_on(session.loom, order.cloth(session.loom).plan.towels)
   order.remove_seconds(@slips.count_pins(session.order, first_undone, towels_before))
-  @save_progress(session, order)
+  progress = @save_progress(session, order)
+  proof shorter_cloth_loses_seconds(old self, self, session.order, first_undone, towels_before)
+  progress
 }
 
 fn State.save_progress(edit self, session: Session, take order: Order) -> Progress {
@@ -531,13 +552,14 @@ pub fn State.feed(edit self, session: Session, pick: Pick, free_memory: Size) ->
 
   // A new towel isn't a second, and feeding changes no slip's state.
   claim if (old self).ends_cloths_in_turn() { @has_same_slips(old self) }
+  claim @keeps_count_of_seconds(old self)
   claim if succeeds { @differs_only_for(old self, session) } else { identical(self, old self) }
   claim if (old self).is_valid() { @is_valid() }
 
   var order = @order_for(session)
   design = @design_of(order)
   latest = Towel { revision: design.revision, rows: design.rows }
-  towels_before = order.cloth(session.loom).plan.towels
+  next_towel = order.towel_on(session.loom, order.cloth(session.loom).plan.towels)
   place = order.begin_block(session.loom, pick, latest)
   built = @patterns.read(
     (order.design, place.towel.revision),
@@ -546,11 +568,11 @@ pub fn State.feed(edit self, session: Session, pick: Pick, free_memory: Size) ->
   order.end_block(session.loom, pick + built.rows)
 
   // A new towel is an ordinary one, even if it's in the place of a second that was undone.
-  if order.cloth(session.loom).plan.towels > towels_before {
-    @slips.unpin(session.order, order.towel_on(session.loom, towels_before))
+  if order.cloth(session.loom).plan.towels > next_towel.index {
+    @slips.unpin(session.order, next_towel)
   }
 
   @orders.put(session.order, order)
-  proof feeding_keeps_slips(old self, self, session)
+  proof feeding_keeps_slips(old self, self, session, next_towel)
   (place, built)
 }

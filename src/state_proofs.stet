@@ -11,7 +11,9 @@ spec fn State.is_valid(self) -> Bool {
   }
 }
 
-pub proof fn new_state_is_valid() { claim State {}.is_valid() and State {}.ends_cloths_in_turn() }
+pub proof fn new_state_is_valid() {
+  claim State {}.is_valid() and State {}.ends_cloths_in_turn() and State {}.counts_its_seconds()
+}
 
 spec fn State.has_rows_for(self, order: Order) -> Bool {
   (any revision: Revision { @patterns.row((order.design, revision)) is not none })

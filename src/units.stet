@@ -15,6 +15,7 @@ pub type RowIndex = Int where 0 <= it < max_rows
 pub type Revision = Int where 1 <= it <= 10_000
 pub type Quantity = Int where 1 <= it <= max_quantity
 pub type TowelCount = Int where 0 <= it <= max_towels
+pub type TowelIndex = Int where 0 <= it  // The number of towels that come before one on its cloth.
 pub type SlipCount = Int where 0 <= it <= max_slips
 pub type ClothNumber = Int where 1 <= it  // Each loom's cloths on an order are numbered in turn.
 
