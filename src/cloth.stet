@@ -88,6 +88,7 @@ pub fn Cloth.back_up(edit self, pick: Pick) {
 
   // **Backing up.** The count is what it was when the loom first reached this pick.
   claim if succeeds { @finished() == (old @plan).last_rows_before(pick) }
+  claim if succeeds { @plan.towels <= @finished() + 1 }
 
   if pick > @fed { fail Refusal.ahead }
   @woven = pick

@@ -191,3 +191,53 @@ proof fn new_order_has_no_seconds(state: State, name: Name) {
   require state.orders.row(name) is none and state.closed_orders.row(name) is none
   claim if state.ends_cloths_in_turn() { state.seconds_among(state.slips, name) == 0 }
 }
+
+// ## Leaving seconds out
+
+// **A second never counts.** The count is the finished towels, less each one that's a second.
+pub proof fn count_leaves_out_seconds(state: State, name: Name, order: Order) {
+  require identical(state.orders.row(name), some(order))
+  require state.ends_cloths_in_turn(), state.counts_its_seconds(), state.has_no_later_seconds()
+
+  spec pins = state.slips.pins.entries()
+  claim order.towels_counted(name, state.slips)
+    == order.towels_woven() - pins.count(
+      pin => pin.0.0 == name and state.is_on_cloth(pin.0) and not is_ahead(order, pin.0)
+    )
+
+  spec looms = order.cloths.entry_list()
+  counting.count_fits(
+    pins,
+    pin => pin.0.0 == name and state.is_on_cloth(pin.0) and is_ahead(order, pin.0),
+    pin => pin.0.1,
+    looms,
+    loom => order.is_weaving_second(name, state.slips, loom.key, loom.value),
+    loom => loom.key,
+  )
+  counting.count_fits(
+    looms,
+    loom => order.is_weaving_second(name, state.slips, loom.key, loom.value),
+    loom => loom.key,
+    pins,
+    pin => pin.0.0 == name and state.is_on_cloth(pin.0) and is_ahead(order, pin.0),
+    pin => pin.0.1,
+  )
+}
+
+// Whether this place is on a loom's cloth, and the loom has yet to finish a towel there.
+spec fn is_ahead(order: Order, key: TowelKey) -> Bool {
+  cloth = order.cloths.get(key.1) else return false
+  key.2 == order.cloths_cut(key.1) + 1 and key.3 >= cloth.plan.last_rows_before(cloth.woven)
+}
+
+// **Unfinished seconds.** A loom has no second after the first towel that it has yet to finish.
+spec fn State.has_no_later_seconds(self) -> Bool {
+  every key: TowelKey {
+    if @slips.pins.row(key) is not none
+        and @orders.row(key.0) is some(order)
+        and key.2 == order.cloths_cut(key.1) + 1
+        and order.cloths.get(key.1) is some(cloth) {
+      key.3 <= cloth.plan.last_rows_before(cloth.woven) or key.3 >= cloth.plan.towels
+    }
+  }
+}

@@ -7,6 +7,7 @@ import server/saved_state
 import server/store
 import ./block { Block }
 import ./cloth { Cloth }
+import ./counting
 import ./order { Order, Tally }
 import ./pattern { Pattern }
 import ./plan { Place, Towel }
@@ -138,6 +139,10 @@ pub State is saved_state.Stored {
       proved require after.keeps_cloth_numbers(before)
       proved require if before.ends_cloths_in_turn() {
         after.ends_cloths_in_turn() and after.keeps_final_slips(before)
+      }
+
+      proved require if before.ends_cloths_in_turn() and before.has_no_later_seconds() {
+        after.has_no_later_seconds()
       }
     }
   }

@@ -12,7 +12,10 @@ spec fn State.is_valid(self) -> Bool {
 }
 
 pub proof fn new_state_is_valid() {
-  claim State {}.is_valid() and State {}.ends_cloths_in_turn() and State {}.counts_its_seconds()
+  claim State {}.is_valid()
+    and State {}.ends_cloths_in_turn()
+    and State {}.counts_its_seconds()
+    and State {}.has_no_later_seconds()
 }
 
 spec fn State.has_rows_for(self, order: Order) -> Bool {
