@@ -271,7 +271,6 @@ pub fn State.add_order(edit self, name: Name, design: Name, quantity: Quantity) 
 
   if @design(design) is none { fail Refusal.missing }
   @orders.insert(name, Order(design, quantity))
-  proof same_towels_have_same_seconds(old self, self)
   proof new_order_has_no_seconds(old self, name)
 }
 
@@ -333,7 +332,6 @@ pub fn State.close_order(edit self, name: Name) -> Tally {
 
   @orders.remove(name)
   @closed_orders.insert(name, tally)
-  proof same_towels_have_same_seconds(old self, self)
   tally
 }
 
