@@ -2,6 +2,7 @@
 
 ## Open questions
 - **What does a new slip get for a second that its loom has backed into?** That towel is unfinished, which calls for `ERR missing`, and it's still a second, which calls for `ERR conflict`. Here it gets `ERR conflict`, which tells the office that the towel already has a slip.
+- **Should a new slip get `ERR full` sooner, as `UPLOAD` does?** Here it's accepted for as long as an `ORDER` is, as the ticket says. So slips can take the room that uploads leave for compacting the log. The looms then carry on, but the log keeps growing until memory is freed and the server is restarted. On 128 MB with a design of 16 MiB, that took about 300,000 slips.
 
 ## Rules that must always hold
 1. The blocks that a loom gets expand to exactly the designed rows.
@@ -44,6 +45,7 @@
 - A loom is disconnected after an hour of silence, and the office after a minute. Neither loses anything.
 - Designs are held in memory. When the store is full, `UPLOAD`, `ORDER` and a new slip get `ERR full`, `DISCARD` makes room, and the looms carry on while the store's reserve lasts. Past about 77% of the memory, they get `ERR down`.
 - `CLOSE`, `PASS` and a repeated `REJECT` work when the store is full.
+- `SECONDS` lists the slips as they were when it began. Until it has been read, a design that's discarded meanwhile keeps its room.
 - Slips that are passed or gone still count towards an order's 100,000.
 - `UPLOAD` gets `ERR full` before `ORDER` does: the stored data, with room for three more copies of the largest revision and 64 KiB at most for each open connection, has to fit in 70% of the server's memory (`STET_MEMORY`, or else the machine's). Repeating an upload that was saved still gets `OK`. If the design is discarded during the repeat, its room isn't freed, and the repeat stores it again if it still fits.
 - An upload takes room as its rows arrive, and gives it back as soon as it's refused or abandoned. So a slow or stalled one holds up neither a loom nor another upload for which there's room. One that needs the room of a save in progress waits up to 10 s for it.

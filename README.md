@@ -28,11 +28,16 @@ A request is a line of words. The reply is `OK …`, or `ERR word` (src/refusal.
 | `DESIGN design` | `OK revision width rows` | Describes the latest revision. |
 | `ORDER order design quantity` | `OK` | Places an order. |
 | `STATUS order` | `OK finished quantity unstarted design n` | Then come n lines of `loom finished woven fed cloth`. |
-| `CUT order loom cloth` | `OK` | Says that this cloth was cut off the loom. Its finished towels count for good, its unfinished ones go back to the order, and the loom starts again from pick 0. A cloth that's already cut gets `OK` too, and nothing changes. One that hasn't begun gets `ERR missing`. |
+| `CUT order loom cloth` | `OK` | Says that this cloth was cut off the loom. Its finished towels can't be undone now, its unfinished ones go back to the order, and the loom starts again from pick 0. A cloth that's already cut gets `OK` too, and nothing changes. One that hasn't begun gets `ERR missing`. |
+| `REJECT order slip loom cloth towel` | `OK` | Makes a finished towel a *second*, whether its cloth is on the loom or cut off, and adds one to `unstarted` to make it up. `slip` names the inspector's slip, and `towel` counts from 0 as in `FEED`'s reply. The same slip for the same towel gets `OK` again, and nothing changes. A used slip for another towel gets `ERR conflict`, and so does a new slip for a second. Otherwise, a towel that isn't finished gets `ERR missing`. |
+| `PASS order slip` | `OK` | Makes that second an ordinary towel again, and takes one from `unstarted`, or gets `ERR done` if that's 0. A slip that's already passed gets `OK`, and one that's unknown or gone gets `ERR missing`. |
+| `SECONDS order` | `OK n` | Then come n lines of `slip loom cloth towel state`, in byte order of slip, even for a closed order. The state is `second`, `passed` or `gone`. |
 | `CLOSE order` | `OK finished quantity unstarted design n closed` | Ends an order, complete or not. The n lines follow as for `STATUS`. Every later `CLOSE` or `STATUS` gets the same reply, and any `ORDER` with its name gets `ERR conflict`. |
 | `DISCARD design` | `OK` | Removes a design that no open order is for. |
 
 A loom's cloths on an order are numbered from 1. The next begins when the loom signs in after a cut.
+
+Every `finished` leaves out the seconds. A second is *gone* once it's undone to its first row or cut off unfinished, and isn't made up again.
 
 A *pick* is one pass across the cloth. A loom counts its picks on an order from 0, and the count runs on from one towel to the next. It counts down as it undoes weaving.
 
@@ -54,7 +59,7 @@ A block is these big-endian fields, so the smallest takes 18 bytes and one row. 
 | 2, 2, rows × width | One or more loops: the number of repeats, the number of rows, and the rows |
 | 4 | The CRC-32 of all the bytes before it, as zlib works it out |
 
-Names are 1 to 64 of `a-z`, `0-9` and `-`. A revision can have 65,535 rows, of up to 4,096 bytes each and 32 MiB in all. A design can have 10,000 revisions, an order a million towels, and a block 1 MiB.
+Names are 1 to 64 of `a-z`, `0-9` and `-`. A revision can have 65,535 rows, of up to 4,096 bytes each and 32 MiB in all. A design can have 10,000 revisions, an order a million towels and 100,000 slips, and a block 1 MiB. A slip past that gets `ERR full`.
 
 ## What's proved
 **Blocks**
@@ -68,37 +73,50 @@ Names are 1 to 64 of `a-z`, `0-9` and `-`. A revision can have 65,535 rows, of u
 - A new towel begins at the first row of the design's latest revision.
 
 **Counts**
-- A loom's count is the number of towels whose last row is in its cloth. An order's count, which the looms and the office are told, is its looms' counts and its towels cut off.
-- A report adds just the towels whose last rows it passes, and a back-up takes off just those whose last rows were undone. So a towel that's woven again counts once. A back-up to a pick past the last report also counts as a report of that pick. Signing in, starting a towel and cutting off a cloth don't change the count.
+- A loom's finished towels are those whose last row is in its cloth. An order's count, which the looms and the office are told, is its looms' finished towels and its towels cut off, less the seconds among them.
+- A report finishes just the towels whose last rows it passes, and a back-up takes off just those whose last rows were undone. So a towel that's woven again is finished once. A back-up to a pick past the last report also counts as a report of that pick. Signing in, starting a towel and cutting off a cloth don't change the number of finished towels.
 - A working loom's report is accepted exactly when it's from `woven` to `fed`, and its back-up exactly when it's no further than `fed`.
 - Feeding, reporting and backing up leave the other looms' cloths, the towels cut off, the other orders and the designs as they were. If they're refused, they change nothing. A loom that signs in finds its cloth as it left it, and a cut takes only the cloth that it names.
-- The towels that are cut off, on a loom or still to start always add up to the order, and the finished count never exceeds it.
+- The towels that are cut off, on a loom or still to start always add up to the order and one more for each second, and the count never exceeds the order.
+
+**Seconds**
+- A new slip is accepted exactly when its order is open and has fewer than 100,000, and its towel is finished and isn't a second. The store may still refuse it for want of room. It makes that towel a second, and adds one to `unstarted`.
+- A second is passed exactly when its order is open and has a towel to start, and that takes one from `unstarted`.
+- Neither request changes any loom's cloth, or another order's numbers. If they're refused, they change nothing.
+- Feeding a loom changes no slip's state, and nor does closing the order.
+- Each of today's requests keeps an order's number of seconds equal to the number of its towels that are seconds. So each is made up once, and none is counted. This, and what's said of seconds under Counts, takes for granted that the store counts a range of keys correctly, which is only tested.
 
 **Repeats**
 - A cut of a cloth that's already cut changes nothing. It's accepted as long as the order is open.
+- A `REJECT` with a slip that's used changes nothing, and nor does a `PASS` of one that's passed. A true repeat is accepted as long as the order is open.
 - `CLOSE` is accepted for any order that's open or closed, returns the count that's saved, and leaves the other orders alone. A repeat changes nothing.
 
 **Every change to the saved data,** including any that's added later
 - A revision never changes, and is kept while it's on order.
-- Until it's closed, an order keeps its design and its quantity, and its towels cut off never go down.
+- Until it's closed, an order keeps its design and its quantity, and its towels cut off, seconds included, never go down.
 - An order ends only by being closed, which saves its count. What's saved then never changes or goes away, and no new order takes its name.
+- A slip is kept for good, and keeps its towel. It's only entered or passed while its order is open.
+- An order's number of seconds only goes up by as many as its new slips.
 - Every open order's design is stored, and every towel on a loom has exactly as many rows as its stored revision.
 - A row that a loom was sent never changes, until it's undone or cut off, or the order is closed.
+- A slip that's passed or gone stays so, and a closed order's slips all keep their states.
 - A loom's cloth number on an open order goes up by one when its cloth is cut off, and at no other time.
 
-The first three of those are also checked as the server runs, and a change that broke one wouldn't be saved. The fourth is proved from an empty store, and isn't checked of data that's already on disk.
+The first five of those are also checked as the server runs, and a change that broke one wouldn't be saved. The sixth, and what's said of the seconds' number and the slips' states, are proved from an empty store, and aren't checked of data that's already on disk.
 
 **Where the proofs stop.** They begin at a request that has been parsed, and end at the block and the numbers that go into its reply. They don't rule out a panic, which would fail that request and save nothing, and they say nothing of time or memory. They assume that Stet's store does what its authors say.
 
 ## What's only tested
 - Reading requests and uploads, passing each to the right function, writing replies, and the checksum.
-- That a repeated upload has the same rows, and the looms' lines in `STATUS` and `CLOSE`.
+- That a repeated upload has the same rows, the looms' lines in `STATUS` and `CLOSE`, and which slips `SECONDS` lists, in what order.
 - Checking tokens, at startup and at sign-in, and that a stranger learns nothing from a refusal. Timing isn't tested.
 - When `UPLOAD`, `ORDER`, a first `CUT` and `DISCARD` are accepted, that `ORDER` acts on the order that it names, and which word each refusal has.
 - That a design's revisions are numbered in order and have one width, and that a towel that's undone to its first row goes back to the order.
+- Just which seconds a back-up or a cut makes gone, and how many towels a cut records for later slips. Both are compared with a plain model.
+- That 100,000 slips don't slow a loom, that a full store refuses only new slips, and that data from before there were slips still opens.
 - That what's confirmed survives crashes, power cuts and disk faults, and requests that arrive at the same time.
 - That requests stay quick with 10,000 orders and revisions, and that a store whose memory is full still feeds the looms, discards designs and compacts its log.
 - That looms keep their connections through crowds of uploads, which upload is told `full` or `busy`, and that an abandoned one gives its room back. What an upload needs was found by measuring Stet's runtime and store.
 - Finding the repeats, though a mistake there couldn't change the rows that are woven. Folding is greedy, and loops don't nest.
 
-test/mill.py runs the built server with the largest designs and 40 looms at once, test/uploads.py with up to 500 uploads at once on little memory, and test/tokens.py with odd tokens. The `Loom` class in test/clients.py is a small example of a client.
+test/mill.py runs the built server with the largest designs and 40 looms at once, test/uploads.py with up to 500 uploads at once on little memory, test/seconds.py with 100,000 slips, and test/tokens.py with odd tokens. slow/one_cloth.py, which the gate doesn't run, puts all the slips on one cloth. The `Loom` class in test/clients.py is a small example of a client.
