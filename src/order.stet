@@ -93,6 +93,9 @@ pub fn Order.counted(self, name: Name, slips: Slips) -> Int {
     next < cloth.plan.towels and slips.pinned_at(name, @towel_on(loom, next)) is not none
   })
 
+  // Without this step, the proof takes a minute to find.
+  prove unfinished_seconds
+    == @cloths.entry_list().count(entry => @is_weaving_second(name, slips, entry.key, entry.value))
   @finished() - (@seconds - unfinished_seconds)
 }
 
