@@ -1,8 +1,7 @@
 # Notes
 
 ## Open questions
-- **What does a new slip get for a second that its loom has backed into?** That towel is unfinished, which calls for `ERR missing`, and it's still a second, which calls for `ERR conflict`. Here it gets `ERR conflict`, which tells the office that the towel already has a slip.
-- **Should a new slip get `ERR full` sooner, as `UPLOAD` does?** Here it's accepted for as long as an `ORDER` is, as the ticket says. So slips can take the room that uploads leave for compacting the log. The looms then carry on, but the log keeps growing until memory is freed and the server is restarted. On 128 MB with a design of 16 MiB, that took about 300,000 slips.
+- **What should `AMEND` do when the looms have already started more towels than the new quantity?** The ticket gives `OK` for any quantity from 1 to 1,000,000, but here `unstarted` would go below 0, which breaks rules 6 and 11, and `AMEND` may not take a towel off a loom. So it gets `ERR done`, as `PASS` does when there's no unstarted towel to take, and nothing changes. The lowest quantity that's accepted is `quantity` less `unstarted` in `STATUS`, or 1. To go lower, the office can first `CUT` the unfinished towels, or it can `CLOSE` the order.
 
 ## Rules that must always hold
 1. The blocks that a loom gets expand to exactly the designed rows.
@@ -10,7 +9,7 @@
 3. After a broken thread, a back-up or a restart, the loom carries on at the right row.
 4. Backing up never counts a towel twice. The count is the number of whole towels that have been woven and not undone, and aren't seconds.
 5. A revised design takes effect only at the start of a towel, so no towel mixes two revisions.
-6. The looms are never given more towels than were ordered, apart from one to make up each second.
+6. The looms never have more towels than the order's quantity as it is now, apart from one to make up each second.
 7. What the server has confirmed survives a crash or a power cut.
 8. Repeating a `CUT` or a `CLOSE` that took effect changes nothing, whatever has happened since.
 9. A closed order's count and its list of seconds are never lost and never change.
@@ -21,6 +20,9 @@
 14. A towel that's cut off stops counting only by being rejected.
 15. A slip that's passed or gone stays so.
 16. Many slips don't slow the looms.
+17. An order's quantity changes only by `AMEND`, and never once it's closed.
+18. `AMEND` changes no finished count, no slip, no loom's place and no row that was sent.
+19. However many slips are entered, the log can still be compacted.
 
 ## Other rules
 - The server has a protocol of its own, so a loom needs firmware for it, or an adapter.
@@ -31,23 +33,26 @@
 - A loom can have two unfinished towels: the one it's weaving and the next. For a third it gets `ERR early`.
 - A towel that's undone to its first row goes back to the order. Any loom may start it, with the latest revision.
 - A second that's undone to its first row, or cut off unfinished, is gone, and doesn't go back to the order again. A towel that's later woven in its place is an ordinary one.
+- A new slip for a second gets `ERR conflict`, even if its loom has backed into it.
 - A second that's passed while it's unfinished counts once its last row is woven.
 - A cloth that was cut before there were slips has left no record, so `REJECT` gets `ERR missing` for its towels.
 - After a `CUT`, a loom's finished towels can't be undone, but can still be rejected. Only `CLOSE` makes the count final.
-- `ERR done` isn't final, since a back-up, a `CUT` or a `REJECT` may give a towel back to the order. A loom finds out only by asking again.
+- `ERR done` isn't final, since a back-up, a `CUT`, a `REJECT` or an `AMEND` may give the order another towel to start. A loom finds out only by asking again.
 - A loom that disconnects keeps its unfinished towels until it returns or the office sends `CUT`. After a `CUT`, it gets `ERR missing` until it signs in again.
 - A cloth that was saved before cloths had numbers is number 1. An order that was closed before counts were kept has left no trace, so its name is free.
 - A loom's newest sign-in replaces its older ones. It keeps its place on each order that it has worked on.
 - Every revision of a design has the same width. The number of rows may change.
-- An order always follows its design's latest revision, and its quantity can't be changed.
-- Looms and `CUT` get `ERR missing` for a closed order, even for a cloth that was already cut. So do `REJECT` and `PASS`, even as repeats.
+- An order always follows its design's latest revision.
+- The last `AMEND` to arrive wins, even if it's a repeat of an older one.
+- Looms and `CUT` get `ERR missing` for a closed order, even for a cloth that was already cut. So do `REJECT`, `PASS` and `AMEND`, even as repeats.
 - Closed orders are kept for good, in memory, with their slips and the number of towels on each cloth that was cut. Nothing gives that room back.
 - A loom is disconnected after an hour of silence, and the office after a minute. Neither loses anything.
 - Designs are held in memory. When the store is full, `UPLOAD`, `ORDER` and a new slip get `ERR full`, `DISCARD` makes room, and the looms carry on while the store's reserve lasts. Past about 77% of the memory, they get `ERR down`.
-- `CLOSE`, `PASS` and a repeated `REJECT` work when the store is full.
+- `AMEND`, `CLOSE`, `PASS` and a repeated `REJECT` work when the store is full.
 - `SECONDS` lists the slips as they were when it began. Until it has been read, a design that's discarded meanwhile keeps its room.
 - Slips that are passed or gone still count towards an order's 100,000.
 - `UPLOAD` gets `ERR full` before `ORDER` does: the stored data, with room for three more copies of the largest revision and 64 KiB at most for each open connection, has to fit in 70% of the server's memory (`STET_MEMORY`, or else the machine's). Repeating an upload that was saved still gets `OK`. If the design is discarded during the repeat, its room isn't freed, and the repeat stores it again if it still fits.
+- A new slip also gets `ERR full` before `ORDER` does. It has to leave the same room as an upload, beside the rows that uploads in progress hold. If it needs the room of a save in progress, it waits up to 10 s for it.
 - An upload takes room as its rows arrive, and gives it back as soon as it's refused or abandoned. So a slow or stalled one holds up neither a loom nor another upload for which there's room. One that needs the room of a save in progress waits up to 10 s for it.
 - The server takes one connection for each 256 KiB of its memory. Any more get `ERR busy`, and are closed.
 - A request that finds no memory, or whose turn it is to compact the log when there's none, is tried again for up to five minutes before its connection is closed.
