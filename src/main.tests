@@ -131,6 +131,12 @@ test "a malformed request closes the connection, and the lines after it aren't r
       "HELLO",
       "ORDER hotel bath 0",
       "ORDER hotel bath 1000001",
+      "AMEND hotel 0",
+      "AMEND hotel 1000001",
+      "AMEND hotel -1",
+      "AMEND hotel",
+      "AMEND hotel 1 1",
+      "AMEND Hotel 1",
       "CUT hotel a",
       "CUT hotel a 0",
       "REJECT hotel s2 a 0 0",
@@ -244,7 +250,7 @@ test "a loom can't do the office's work" {
   with_server(() => {
     place_order("ab", 1)
     expect open_loom("a") == "OK 0 0 1"
-    expect send("a", "ORDER spa bath 1") == "ERR bad"
+    expect send("a", each("ORDER spa bath 1", "AMEND hotel 2")) == "ERR bad"
   })
 }
 
@@ -905,6 +911,116 @@ test "when a second is passed as a loom asks to make it up, only one of them suc
       () => tasks.all(() => send("office", "PASS hotel s1"), () => feed("a", 10)),
     )
     expect (passed, rows) == ("OK", "ERR done") or (passed, rows) == ("ERR done", "0123456789")
+  })
+}
+
+// ## Amending
+
+test "an order's quantity goes up and down as its looms weave, through a crash, until it's closed" {
+  with_server(() => {
+    open_office("office")
+    expect upload_numbered(1, 0) == "OK"
+    expect send("office", "ORDER hotel bath 2") == "OK"
+    _ = open_loom("a")
+    expect weave("a", 0, 2) == "OK 2 2"
+    expect feed("a", 20, 100) == "ERR done"
+    exchange("office", [
+      ("AMEND hotel 5", "OK"),
+      ("AMEND hotel 5", "OK"),
+      ("STATUS hotel", "OK 2 5 3 bath 1\na 2 20 20 1"),
+    ])
+
+    expect feed_numbered("a", 20) == ("OK 28 10 2 0 1", "00010203040506070809")
+    expect send("a", "WOVEN 30") == "OK 3 5"
+    exchange("office", [
+      ("AMEND hotel 9", "OK"),
+      ("AMEND hotel 4", "OK"),
+      ("STATUS hotel", "OK 3 4 1 bath 1\na 3 30 30 1"),
+    ])
+
+    _ = open_loom("b")
+    expect feed_numbered("b", 0) == ("OK 28 10 0 0 1", "00010203040506070809")
+    exchange("b", [("WOVEN 10", "OK 4 4"), ("FEED 10 100", "ERR done")])
+    exchange("office", [
+      ("ORDER hotel bath 4", "OK"),
+      ("ORDER hotel bath 2", "ERR conflict"),
+      ("AMEND spa 4", "ERR missing"),
+    ])
+
+    for request in ["AMEND hotel 0", "AMEND hotel 1000001", "AMEND hotel"] {
+      expect send("office", request) == "ERR bad"
+      close("office")
+      open_office("office")
+    }
+
+    looms = "a 2 30 30 1\nb 1 10 10 1"
+    exchange("office", [
+      ("REJECT hotel s1 a 1 0", "OK"),
+      ("AMEND hotel 1000000", "OK"),
+      ("STATUS hotel", "OK 3 1000000 999997 bath 2\n{looms}"),
+      ("AMEND hotel 6", "OK"),
+    ])
+
+    restart_and_open_office()
+    final_count = "OK 4 6 2 bath 2 closed\na 3 30 30 1\nb 1 10 10 1"
+    exchange("office", [
+      ("STATUS hotel", "OK 3 6 3 bath 2\n{looms}"),
+      ("SECONDS hotel", "OK 1\ns1 a 1 0 second"),
+      ("PASS hotel s1", "OK"),
+      ("CLOSE hotel", final_count),
+      ("AMEND hotel 6", "ERR missing"),
+      ("AMEND hotel 7", "ERR missing"),
+      ("STATUS hotel", final_count),
+    ])
+  })
+}
+
+test "a quantity can't go below the towels that are started, until some are given back" {
+  with_server(() => {
+    weave_into_second_cloth()
+    exchange("office", [
+      ("AMEND hotel 2", "ERR done"),
+      ("STATUS hotel", "OK 2 5 2 bath 1\na 0 9 10 2"),
+      ("AMEND hotel 3", "OK"),
+      ("STATUS hotel", "OK 2 3 0 bath 1\na 0 9 10 2"),
+    ])
+
+    exchange("a-again", [("FEED 10 100", "ERR done"), ("BACK 0", "OK 2 3")])
+    exchange("office", [
+      ("AMEND hotel 1", "ERR done"),
+      ("AMEND hotel 2", "OK"),
+      ("STATUS hotel", "OK 2 2 0 bath 1\na 0 0 0 2"),
+    ])
+  })
+}
+
+test "a lower quantity may take the towel that was to make up a second, which then stays one" {
+  with_server(() => {
+    place_order("0123456789", 2)
+    _ = open_loom("a")
+    expect weave("a", 0, 2) == "OK 2 2"
+    exchange("office", [
+      ("REJECT hotel s1 a 1 1", "OK"),
+      ("AMEND hotel 1", "OK"),
+      ("PASS hotel s1", "ERR done"),
+      ("STATUS hotel", "OK 1 1 0 bath 1\na 1 20 20 1"),
+    ])
+
+    exchange("a", [("BACK 10", "OK 1 1"), ("FEED 10 100", "ERR done")])
+    expect send("office", "STATUS hotel") == "OK 1 1 0 bath 1\na 1 10 10 1"
+  })
+}
+
+test "a quantity can be changed when the store is full" {
+  with_server(() => {
+    weave_into_second_cloth()
+    runtime.simulate_memory_shortage(true)
+    exchange("office", [
+      ("ORDER spa bath 1", "ERR full"),
+      ("AMEND hotel 3", "OK"),
+      ("AMEND hotel 1000000", "OK"),
+      ("STATUS hotel", "OK 2 1000000 999997 bath 1\na 0 9 10 2"),
+    ])
   })
 }
 

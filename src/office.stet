@@ -27,6 +27,10 @@ pub fn respond(edit connection: listener.Connection, line: [u8]) -> Text {
       shortage.outlast(_ => change_if_room(state => state.add_order(name, design, quantity)))
       "OK\n"
     }
+    :amend(order, quantity) => {
+      shortage.outlast(_ => change(state => state.amend(order, quantity)))
+      "OK\n"
+    }
     :show_order(name) => {
       saved = database.state()
       if saved.closed_order(name) is some(tally) { return describe(tally, is_closed: true) }

@@ -151,6 +151,22 @@ pub fn Order.cloth_with(self, towel: TowelId) -> read Cloth? {
   if towel.cloth == @cloth_number(towel.loom) { @cloths.get(towel.loom) } else { none }
 }
 
+// Only the towels that haven't been started can be taken off the order.
+pub fn Order.amend(edit self, quantity: Quantity) {
+  unstarted = @unstarted + quantity - @quantity
+  if unstarted < 0 { fail Refusal.done }
+  @unstarted = unstarted
+  @quantity = quantity
+}
+
+// Whether no towel has been started, woven, undone, cut off, rejected or passed since `before`.
+pub fn Order.has_same_towels(self, before: Order) -> Bool {
+  @cloths == before.cloths
+    and @cut_off == before.cut_off
+    and @last_cuts == before.last_cuts
+    and @seconds == before.seconds
+}
+
 // A loom that has joined before keeps its place.
 pub fn Order.join(edit self, loom: Name) {
   claim @cloths.get(loom) == ((old @cloths).get(loom) else Cloth())

@@ -15,6 +15,7 @@ pub type OfficeRequest =
   | upload(Upload)
   | show_design(design: Name)
   | add_order(order: Name, design: Name, quantity: Quantity)
+  | amend(order: Name, quantity: Quantity)
   | show_order(order: Name)
   | cut(order: Name, loom: Name, cloth: ClothNumber)
   | reject(order: Name, slip: Name, towel: TowelId)
@@ -38,6 +39,7 @@ pub fn office_request(line: [u8]) -> OfficeRequest {
     ["UPLOAD", design, revision, width, rows] => :upload(upload(design, revision, width, rows))
     ["DESIGN", design] => :show_design(name(design))
     ["ORDER", order, design, towels] => :add_order(name(order), name(design), quantity(towels))
+    ["AMEND", order, towels] => :amend(name(order), quantity(towels))
     ["STATUS", order] => :show_order(name(order))
     ["CUT", order, loom, cloth] => :cut(name(order), name(loom), cloth_number(cloth))
     ["REJECT", order, slip, loom, cloth, index] =>

@@ -13,5 +13,5 @@ pub type Refusal =
   | ahead     // The pick is past the rows that the loom has been sent.
   | behind    // The pick is before the loom's last report, and it hasn't backed up.
   | early     // The loom has to finish a towel before it starts another.
-  | done      // Every towel in the order has been started.
+  | done      // The order has too few towels that haven't been started.
   | replaced  // The loom has signed in again on another connection.

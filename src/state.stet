@@ -84,11 +84,13 @@ pub State is saved_state.Stored {
     orders_are_fixed = after.orders.all_changes(before.orders, (_, old_order, new_order) => {
       was = old_order else return true
       now = new_order else return true
-      now.design == was.design and now.quantity == was.quantity and now.cut_off >= was.cut_off
+      now.design == was.design
+        and now.cut_off >= was.cut_off
+        and (now.quantity == was.quantity or now.has_same_towels(was))
     })
 
     kept_orders = tx.keeps_rule(
-      "an order keeps its design, its quantity and the towels cut off",
+      "an order keeps its design and the towels cut off, and a new quantity moves no towel",
       orders_are_fixed,
     )
     proved require kept_orders
@@ -272,6 +274,13 @@ pub fn State.add_order(edit self, name: Name, design: Name, quantity: Quantity) 
   if @design(design) is none { fail Refusal.missing }
   @orders.insert(name, Order(design, quantity))
   proof new_order_has_no_seconds(old self, name)
+}
+
+pub fn State.amend(edit self, name: Name, quantity: Quantity) {
+  var order = @order(name)
+  if order.quantity == quantity { return }
+  order.amend(quantity)
+  @orders.put(name, order)
 }
 
 pub fn State.cut(edit self, order: Name, loom: Name, cloth: ClothNumber) {

@@ -37,18 +37,27 @@ test "a revision can't be changed, or be removed while it's on order" {
   expect not is_allowed(state => state.patterns.remove(("bath", 1)))
 }
 
-test "an order can be placed or closed, but keeps its design, its quantity and its towels cut off" {
+test "an order can be placed or closed, but keeps its design and its towels cut off" {
   expect is_allowed(state => state.add_order("spa", "hand", 1))
   expect is_allowed(state => _ = state.begin_session("a", "hotel"))
   expect is_allowed(state => _ = state.close_order("hotel"))
-  for altered in [
-    order_with_a_towel_cut_off("hand", 2),
-    order_with_a_towel_cut_off("bath", 1),
-    order_with_a_towel_cut_off("bath", 3),
-    Order("bath", 2),
-  ] {
+  for altered in [order_with_a_towel_cut_off("hand", 2), Order("bath", 2)] {
     expect not is_allowed(state => state.orders.put("hotel", altered))
   }
+}
+
+test "a change to an order's quantity can't change its cloths or its seconds too" {
+  quantity: Quantity = each(1, 3)
+  expect is_allowed(state => state.amend("hotel", quantity))
+  expect not is_allowed(state => {
+    state.amend("hotel", quantity)
+    _ = state.begin_session("a", "hotel")
+  })
+
+  expect not is_allowed(state => {
+    state.amend("motel", quantity)
+    state.pass("motel", "s1")
+  })
 }
 
 test "an order can't end without its count, and a closed one can't be altered or placed again" {
