@@ -1024,6 +1024,44 @@ test "a quantity can be changed when the store is full" {
   })
 }
 
+test "when a quantity is lowered as a loom asks for the last towel, only one of them succeeds" {
+  with_server(() => {
+    place_order("0123456789", 2)
+    _ = open_loom("a")
+    expect weave("a", 0, 1) == "OK 1 2"
+    (amended, rows) = simulate(
+      only: [],
+      () => tasks.all(() => send("office", "AMEND hotel 1"), () => feed("a", 10)),
+    )
+    expect (amended, rows, send("office", "STATUS hotel"))
+      == if amended == "OK" {
+        ("OK", "ERR done", "OK 1 1 0 bath 1\na 1 10 10 1")
+      } else {
+        ("ERR done", "0123456789", "OK 1 2 0 bath 1\na 1 10 20 1")
+      }
+  })
+}
+
+test "when two clerks amend an order as it's closed, it ends with a quantity that was confirmed" {
+  with_server(() => {
+    place_order("rows", 2)
+    for clerk in ["bo", "cy"] { open_office(clerk) }
+    replies =
+      send_at_once([("bo", "AMEND hotel 3"), ("office", "CLOSE hotel"), ("cy", "AMEND hotel 4")])
+
+    quantities: List<Int> = match (replies[0], replies[2]) {
+      ("OK", "OK") => [3, 4]
+      ("OK", "ERR missing") => [3]
+      ("ERR missing", "OK") => [4]
+      ("ERR missing", "ERR missing") => [2]
+      else => panic("the clerks were told {replies}")
+    }
+
+    expect quantities.any(quantity => replies[1] == "OK 0 {quantity} {quantity} bath 0 closed")
+    expect send("office", "STATUS hotel") == replies[1]
+  })
+}
+
 // ## Crashes and disk faults
 
 // Each of these runs many times, with a different crash, power cut or disk fault in `simulate`.
@@ -1133,5 +1171,19 @@ test "whatever fails, a slip and the count are saved together, and a repeat take
     found = [send("later", "STATUS hotel"), send("later", "SECONDS hotel")]
     expect found == done or (found == not_done and reply != "OK")
     exchange("later", [(request, "OK"), ("STATUS hotel", done[0]), ("SECONDS hotel", done[1])])
+  })
+}
+
+test "whatever fails, a confirmed quantity is kept, and a repeat moves unstarted only once" {
+  with_server(() => {
+    weave_into_second_cloth()
+    (request, counts) = each(("AMEND hotel 9", "OK 2 9 6"), ("AMEND hotel 4", "OK 2 4 1"))
+    reply = simulate(() => send("office", request))
+
+    open_office("later")
+    status = send("later", "STATUS hotel")
+    amended = "{counts} bath 1\na 0 9 10 2"
+    expect status == amended or (status == "OK 2 5 2 bath 1\na 0 9 10 2" and reply != "OK")
+    exchange("later", [(request, "OK"), ("STATUS hotel", amended)])
   })
 }

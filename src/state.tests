@@ -230,9 +230,22 @@ fn check_slip(edit state: State, edit mill: Mill) {
   expect refusal_of(() => state.reject("hotel", slip, towel)) == mill.reject(slip, towel)
 }
 
+// Sends an AMEND for about as many towels as are started, which may be too few.
+fn check_amend(edit state: State, edit mill: Mill) {
+  started = mill.ordinary(mill.started())
+  quantity = max(1, started - 2 + Sim.below(9))
+  if quantity < started {
+    expect state.amend("hotel", quantity) fails Refusal.done
+  } else {
+    state.amend("hotel", quantity)
+    mill.quantity = quantity
+  }
+}
+
 fn check_counts_and_slips(state: State, mill: Mill) {
   tally = state.tally("hotel")
   expect tally.finished == mill.ordinary(mill.finished()) and tally.unstarted == mill.unstarted()
+  expect tally.quantity == mill.quantity
   for loom in mill.looms {
     told = tally.looms.first_where(line => line.name == loom.name)?.finished else 0
     expect told == mill.ordinary(loom.first_towels(loom.finished()))
@@ -249,6 +262,7 @@ fn check_counts_and_slips(state: State, mill: Mill) {
 test "two looms that weave, back up and are cut off while the design changes agree with the model" {
   designs: List<Text> = ["a", "bcd", "efefefefefefefg", "hiiiiiiiiiiiij"]
   has_inspector = each(false, true)
+  is_amended = each(false, true)
   simulate(only: [], () => {
     var state = State {}, revision = 1, cuts = List<(Name, ClothNumber)>()
     var mill = Mill {
@@ -296,6 +310,8 @@ test "two looms that weave, back up and are cut off while the design changes agr
         check_counts_and_slips(state, mill)
         check_slip(edit state, edit mill)
       }
+
+      if is_amended and Sim.below(8) == 0 { check_amend(edit state, edit mill) }
 
       // Any earlier cut may arrive again at any time, and the model takes no notice.
       if not cuts.is_empty() {

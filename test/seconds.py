@@ -83,6 +83,12 @@ def check_old_data():
     with running_server():
         office = Office()
         assert ask_for_list("SECONDS spa") == ask_for_list("SECONDS inn") == ("0", [])
+        assert office.ask("AMEND inn 5") == ["ERR", "missing"]
+        assert office.ask("AMEND spa 1") == ["ERR", "done"]
+        for quantity in [2, 1_000_000, 5]:
+            office.ok(f"AMEND spa {quantity}")
+            counts = f"2 {quantity} {quantity - 2} bath 1"
+            assert ask_for_list("STATUS spa") == (counts, ["a 1 10 10 2"])
         assert office.ask("REJECT spa s1 a 1 0") == ["ERR", "missing"]
         office.ok("REJECT spa s1 a 2 0")
         assert ask_for_list("STATUS spa") == ("1 5 4 bath 1", ["a 0 10 10 2"])
@@ -124,6 +130,10 @@ def check_most_slips(looms):
     loom = Loom(looms[0], ORDER)
     check_speed(loom, share)
     office = Office()
+    assert office.ask(f"AMEND {ORDER} 999") == ["ERR", "done"]
+    for quantity in [1000, 1_000_000]:
+        office.ok(f"AMEND {ORDER} {quantity}")
+    print(f"amending the order takes {office.slowest['AMEND'] * 1e3:.0f} ms")
     office.ok(f"REJECT {ORDER} {slips[0]}")
     office.ok(f"PASS {ORDER} {slips[0].split()[0]}")
     for towel, refusal in [(0, "full"), (1, "conflict"), (share, "full"), (share + 1000, "missing")]:
