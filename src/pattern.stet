@@ -12,7 +12,25 @@ pub type Pattern {
   pub readonly runs: Frozen<List<Run>>,
 } where threads.size == rows * width
 
-pub Pattern is store.Row, Equal
+pub Pattern is Equal
+
+pub Pattern is store.Row {
+  // Fields are saved in the order of their names' hashes, and this name comes last. If anything
+  // followed the threads, the store's buffer would double to hold it, and compacting the log would
+  // take a copy more than room.stet leaves for it.
+  threads as "tail_bytes"
+
+  version = 2
+  fn upgrade(take old: PatternV1) -> Pattern {
+    Pattern { width: old.width, rows: old.rows, threads: old.threads, runs: old.runs }
+  }
+}
+
+// A pattern as it was saved before its threads came last.
+data PatternV1 { width: Width, rows: RowCount, threads: Frozen<List<u8>>, runs: Frozen<List<Run>> }
+  where threads.size == rows * width
+
+pub PatternV1 is store.Row
 
 // This can take a second for the longest patterns, so it makes no copy of their rows.
 pub fn Pattern.new(width: Width, rows: RowCount, threads: Frozen<List<u8>>) -> Pattern {

@@ -80,7 +80,7 @@ def check_old_data():
     """
     with tarfile.open(os.path.join(os.path.dirname(__file__), "before-slips.tar.gz")) as saved:
         saved.extractall()
-    with running_server():
+    with running_server(LOOM_TOKENS=LOOM_TOKENS):
         office = Office()
         assert ask_for_list("SECONDS spa") == ask_for_list("SECONDS inn") == ("0", [])
         assert office.ask("AMEND inn 5") == ["ERR", "missing"]
@@ -95,6 +95,10 @@ def check_old_data():
         for request in ["CUT spa a 1", "CUT spa a 2", "PASS spa s1", "REJECT spa s2 a 2 0"]:
             office.ok(request)
         assert office.ask("REJECT spa s3 a 1 0") == ["ERR", "missing"]
+        assert Loom("b", "spa").feed(0, 100) == BATH
+    with running_server(LOOM_TOKENS=LOOM_TOKENS):
+        Office().upload("bath", 1, BATH)
+        assert Loom("a", "spa").feed(0, 100) == BATH
 
 
 def check_cut_cloths():
