@@ -4,6 +4,7 @@ import server/listener
 import ./order { Tally }
 import ./protocol
 import ./refusal { Refusal }
+import ./room
 import ./shortage
 import ./state { change, change_if_room, database }
 import ./units { Name }
@@ -41,7 +42,12 @@ pub fn respond(edit connection: listener.Connection, line: [u8]) -> Text {
       "OK\n"
     }
     :reject(order, slip, towel) => {
-      shortage.outlast(_ => change_if_room(state => state.reject(order, slip, towel)))
+      shortage.outlast(_ => {
+        // A repeat needs no room, so it doesn't wait for any.
+        has_room = database.state().slips.get(order, slip) is none and room.has_room_for_a_slip()
+        change_if_room(state => state.reject(order, slip, towel, has_room))
+      })
+
       "OK\n"
     }
     :pass(order, slip) => {

@@ -1,5 +1,6 @@
 // Shares the server's memory among the uploads in progress. The runtime's test for room only counts
-// what's stored, so each upload takes its room here before it uses it.
+// what's stored, so each upload takes its room here before it uses it. Slips ask here too, so that
+// they leave the room that uploads do.
 import tasks
 import server/config
 import ./protocol { Upload }
@@ -15,6 +16,9 @@ const bytes_to_fold_a_row = 128
 
 // A connection takes about this much once it has read an upload, even if it kept no rows.
 pub const bytes_per_connection = 32 << 10
+
+// The program itself takes about this much, which the runtime's test for room doesn't count.
+const bytes_of_code = 3 << 20
 
 const max_wait_for_saves = 10s
 const save_ended = tasks.Notify.new()
@@ -37,6 +41,7 @@ pub fn Ledger.new() -> Ledger { Ledger {} }
 internal fn Ledger.connect(edit self, id: tasks.Notify) { @connections.add(id) }
 internal fn Ledger.disconnect(edit self, id: tasks.Notify) { @connections.swap_remove(id) }
 internal fn Ledger.connection_count(self) -> Size { @connections.size }
+internal fn Ledger.used_by_all(self) -> Usage { @total }
 
 internal fn Ledger.used_by_others(self, id: tasks.Notify) -> Usage {
   own = @shares.get(id) else Usage {}
@@ -90,17 +95,36 @@ fn Share.hold(self, usage: Usage) {
 type Outlook = fits | crowded | full | unclear
 
 fn Share.outlook(self) -> Outlook {
-  others = Room.used_by_others(@id)
-  if config.has_memory_for_growth(@needs_beside(others.rows + others.saving)) { return :fits }
+  (size, others) = (@upload.size(), Room.used_by_others(@id))
+  if config.has_memory_for_growth(needs(size, others.rows + others.saving)) { return :fits }
 
   // Some of what a save takes is counted as stored until it ends.
-  if not config.has_memory_for_growth(@needs_beside(0) - others.saving) { return :full }
+  if not config.has_memory_for_growth(needs(size, 0) - others.saving) { return :full }
   if others.saving > 0 { :unclear } else { :crowded }
 }
 
-// The memory that has to be free for this upload, the open connections and `other_uploads` bytes.
-fn Share.needs_beside(self, other_uploads: Int) -> Int {
-  size = @upload.size()
+// Whether a new slip would leave the room for compacting the log. If that depends on the saves in
+// progress, it waits for them.
+pub fn has_room_for_a_slip() -> Bool {
+  _ = save_ended.wait_until(max_wait_for_saves, () => slip_fits() or Room.used_by_all().saving == 0)
+  slip_fits()
+}
+
+// A slip leaves as much room as an upload of nothing would. That sum is rounded down, and slips are
+// small enough to use every byte that they're offered, so they also leave what compacting was
+// measured at, which is a quarter of a copy more.
+fn slip_fits() -> Bool {
+  largest = database.state().largest_revision_size()
+  to_compact = max(needs(0, 0), spare_copies * largest + largest / 4 + bytes_of_code)
+
+  // These get no margin, or an upload that had been given its room could shut out every slip.
+  uploads = Room.used_by_all()
+  config.has_memory_for_growth(to_compact + uploads.rows + uploads.saving)
+}
+
+// The memory that has to be free for an upload of `size` bytes, for compacting the log, and for the
+// open connections and `other_uploads` bytes.
+fn needs(size: Size, other_uploads: Int) -> Int {
   own = size + spare_copies * max(size, database.state().largest_revision_size())
   others = other_uploads + bytes_per_connection * Room.connection_count()
 

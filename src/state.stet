@@ -346,13 +346,14 @@ pub fn State.close_order(edit self, name: Name) -> Tally {
 
 // ## Seconds
 
-// Makes a finished towel a second. Entering the same slip again changes nothing.
-pub fn State.reject(edit self, order: Name, slip: Name, towel: TowelId) {
+// Makes a finished towel a second. Entering the same slip again changes nothing. `has_room` is
+// whether there's memory for a new one.
+pub fn State.reject(edit self, order: Name, slip: Name, towel: TowelId, has_room: Bool) {
   // **Rejecting.** A new slip makes a finished towel a second, and adds one to make it up.
   spec was = (old @slips).entered.row((order, slip))
   spec is_open = (old @orders).row(order) is not none
   claim if was is none {
-    succeeds == (is_open and (old self).may_reject(order, towel))
+    succeeds == (is_open and has_room and (old self).may_reject(order, towel))
   }
 
   claim if succeeds and was is none {
@@ -375,6 +376,7 @@ pub fn State.reject(edit self, order: Name, slip: Name, towel: TowelId) {
 
   if @slip_on(order, towel) is not none { fail Refusal.conflict }
   if not @is_finished(order, towel) { fail Refusal.missing }
+  if not has_room { fail Refusal.full }
   @slips.enter(order, slip, towel)
   found.add_second()
   @orders.put(order, found)

@@ -22,7 +22,7 @@ fn is_allowed(make_edit: fn(edit State)) -> Bool {
   before.closed_orders.put("inn", order_with_a_towel_cut_off("bath", 2).tally("inn", Slips()))
   before.orders.put("motel", order_with_a_towel_cut_off("bath", 2))
   before.end_cloth("motel", "a", 1, 1)
-  before.reject("motel", "s1", TowelId { loom: "a", cloth: 1, index: 0 })
+  before.reject("motel", "s1", TowelId { loom: "a", cloth: 1, index: 0 }, has_room: true)
 
   var after = copy before, tx = saved_state.fake_tx("", Moment.epoch())
   make_edit(edit after)
@@ -150,13 +150,14 @@ fn Mill.mark_gone(edit self) {
   }
 }
 
-fn Mill.reject(edit self, name: Name, towel: TowelId) -> Refusal? {
+fn Mill.reject(edit self, name: Name, towel: TowelId, has_room: Bool) -> Refusal? {
   if @slips.get(name) is some(used) {
     return if used.towel == towel { none } else { :conflict }
   }
 
   if @is_second(towel) { return :conflict }
   if not @finished().has(towel) { return :missing }
+  if not has_room { return :full }
   @slips[name] = ModelSlip { towel, state: :second }
   none
 }
@@ -227,7 +228,9 @@ fn check_slip(edit state: State, edit mill: Mill) {
   }
 
   slip: Name = if Sim.below(2) == 0 { name } else { "s{mill.slips.size}" }
-  expect refusal_of(() => state.reject("hotel", slip, towel)) == mill.reject(slip, towel)
+  has_room = Sim.below(10) < 9
+  expect refusal_of(() => state.reject("hotel", slip, towel, has_room))
+    == mill.reject(slip, towel, has_room)
 }
 
 // Sends an AMEND for about as many towels as are started, which may be too few.

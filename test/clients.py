@@ -8,7 +8,7 @@ import struct
 import subprocess
 import time
 import zlib
-from contextlib import contextmanager
+from contextlib import contextmanager, suppress
 
 PORT = int(os.environ["PORT"])
 LOOMS = [f"loom-{number}" for number in range(40)]
@@ -33,6 +33,14 @@ def running_server(**settings):
             yield server
         finally:
             server.kill()
+
+
+def data_size():
+    size = 0
+    for file in os.scandir("data"):
+        with suppress(FileNotFoundError):  # The store may have just removed it.
+            size += file.stat().st_size
+    return size
 
 
 class Client:

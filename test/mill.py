@@ -6,9 +6,8 @@ import shutil
 import subprocess
 import time
 from concurrent.futures import ThreadPoolExecutor
-from contextlib import suppress
 
-from clients import LOOMS, PORT, Loom, Office, running_server, token
+from clients import LOOMS, PORT, Loom, Office, data_size, running_server, token
 
 
 def towel(rng, width, terry_repeats):
@@ -102,14 +101,6 @@ def check_crowded_mill():
 
     for request, seconds in use_and_discard("worn", [b"a"]).items():
         assert seconds < 2, (request, seconds)
-
-
-def data_size():
-    size = 0
-    for file in os.scandir("data"):
-        with suppress(FileNotFoundError):  # The store may have just removed it.
-            size += file.stat().st_size
-    return size
 
 
 def churn_until_compacted(office, rows):

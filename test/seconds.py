@@ -152,13 +152,15 @@ def check_most_slips(looms):
     assert ask_for_list(f"STATUS {ORDER}")[0] == f"0 1000000 1000000 bath {len(looms)}"
 
 
-def check_full_store(fill_with_designs):
-    """Slips take the last of the store's room, and then the loom undoes all of their towels."""
+def check_full_store(fill_with_designs, finish_with_orders=False):
+    """Slips take all the room that they may, and then the loom undoes all of their towels."""
     place_order(ORDER, 1_000_000)
     if fill_with_designs:
         office, filler = Office(), "\n".join(["ff" * 4096] * 16)
         replies = (office.ask(f"UPLOAD filler-{n} 1 4096 16\n{filler}") for n in range(1000))
         assert next(reply for reply in replies if reply != ["OK"]) == ["ERR", "full"]
+        for number in range(80):  # Slips leave more room than these uploads, so give some back.
+            office.ok(f"DISCARD filler-{number}")
 
     loom, slips, replies, woven = Loom(LOOMS[0], ORDER), [], [], 0
     while "ERR full" not in replies:
@@ -172,6 +174,11 @@ def check_full_store(fill_with_designs):
     assert len(slips) < 100_000
 
     office = Office()
+    if finish_with_orders:
+        replies = (office.ask(f"ORDER {n:064} bath 1") for n in range(100_000))
+        assert next(reply for reply in replies if reply != ["OK"]) == ["ERR", "full"]
+    for quantity in [900_000, 1_000_000]:
+        office.ok(f"AMEND {ORDER} {quantity}")
     office.ok(f"REJECT {ORDER} {slips[0]}")
     office.ok(f"PASS {ORDER} {slips[0].split()[0]}")
     weave(loom, range(woven, woven + 100))

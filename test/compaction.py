@@ -1,0 +1,105 @@
+#!/usr/bin/env python3
+"""Enters slips on a built server that has a large design and little memory, and watches its log."""
+import random
+import threading
+import time
+from concurrent.futures import ThreadPoolExecutor
+
+from clients import Loom, Office, data_size
+from seconds import LOOMS, check_full_store, fresh_server, place_order, weave
+from uploads import LARGEST, Uploader, at_once
+
+MILL = LOOMS[:16]  # Each of these looms has an order of its own name.
+LONGEST_LOG = 250 << 20  # The data takes 25 MB at most, and two logs are kept during a compaction.
+
+
+def reject_towels(name, towels):
+    """Weaves and rejects these towels on one cloth. Returns how far it got before ERR full."""
+    loom, clerk = Loom(name, name), Office()
+    for towel in towels:
+        weave(loom, [towel])
+        reply = clerk.ask(f"REJECT {name} {towel:064} {name} 1 {towel}")
+        if reply != ["OK"]:
+            assert reply == ["ERR", "full"], reply
+            return towel
+    return towels.stop
+
+
+def weave_until_compacted():
+    """The looms share one order, whose long row makes the log grow quickly."""
+    is_over = threading.Event()
+
+    def run_loom(name):
+        loom, towel = Loom(name, "spa"), 0
+        loom.ok("BACK 0")
+        while not is_over.is_set():
+            weave(loom, [towel])
+            towel += 1
+
+    with ThreadPoolExecutor(len(MILL)) as pool:
+        looms, longest = [pool.submit(run_loom, name) for name in MILL], 0
+        try:
+            while (size := data_size()) > longest / 2 and not any(loom.done() for loom in looms):
+                longest = max(longest, size)
+                assert longest < LONGEST_LOG, "the log isn't being compacted"
+                time.sleep(0.01)
+        finally:
+            is_over.set()
+        for loom in looms:
+            loom.result()
+
+
+def check_filling_with_slips():
+    place_order("spa", 1_000_000)
+    rng, office = random.Random(1), Office()
+    pairs = [[rng.randbytes(4096)] * 2 for _ in range(1024)]  # The repeats are saved too.
+    office.upload("beach", 1, [row for pair in pairs for row in pair])
+    for name in MILL:
+        office.ok(f"ORDER {name} bath 1000000")
+
+    # What compacting takes depends on how full the memory is, so it's tried on the way too.
+    for first in range(0, 20_000, 250):
+        ends = at_once(lambda name: reject_towels(name, range(first, first + 250)), MILL)
+        if min(ends) < first + 250:
+            break
+        weave_until_compacted()
+    print(f"ERR full comes after {sum(ends)} slips")
+    assert sum(ends) > 12_000  # There's room for 15,000 to 20,000, by what else is in memory.
+
+    office, name = Office(), MILL[0]
+    assert Office().ok(f"SECONDS {name}") == [str(ends[0])]
+    office.ok(f"REJECT {name} {0:064} {name} 1 0")
+    office.ok(f"PASS {name} {0:064}")
+    office.ok("AMEND spa 900000")
+    weave_until_compacted()
+
+    # The room is still enough once most of the server's 256 connections are taken.
+    idle = [Office() for _ in range(200)]
+    weave_until_compacted()
+    idle[0].ok("DESIGN beach")
+
+
+def check_slips_beside_uploads():
+    """There's room for all of these slips, though not for what a save takes while it lasts."""
+    place_order("spa", 1_000_000)
+    name = MILL[0]
+    Office().ok(f"ORDER {name} bath 1000000")
+    assert Uploader("first", LARGEST).send() == "OK"
+    stalled = Uploader("second", LARGEST)
+    stalled.begin(8000)
+    assert reject_towels(name, range(10)) == 10
+
+    with ThreadPoolExecutor(1) as pool:
+        saved, towel = pool.submit(stalled.finish), 10
+        while not saved.done():
+            assert reject_towels(name, range(towel, towel + 10)) == towel + 10
+            towel += 10
+        assert saved.result() == "OK"
+
+
+with fresh_server(STET_MEMORY="64M"):
+    check_filling_with_slips()
+with fresh_server(STET_MEMORY="256M"):
+    check_slips_beside_uploads()
+with fresh_server(STET_MEMORY="64M"):  # Stet's runtime needs this much if the store is to fill up.
+    check_full_store(fill_with_designs=True, finish_with_orders=True)
