@@ -19,11 +19,17 @@ pub type Order {
   // and there are no others.
   claim @unstarted + @cut_off + @cloths.values().sum(cloth => cloth.plan.towels)
     == @quantity + @seconds
+  claim every method except [amend] { @quantity == old @quantity }
 
 pub Order is store.Row, Equal
 
 pub fn Order.new(design: Name, quantity: Quantity) -> Order {
   Order { design, quantity, unstarted: quantity }
+}
+
+// The towels that are cut off or on a loom, finished or not, and seconds or not.
+pub spec fn Order.towels_started(self) -> Int {
+  @cut_off + @cloths.values().sum(cloth => cloth.plan.towels)
 }
 
 // **Finished towels.** They're those cut off, and one for each last row in a loom's cloth.

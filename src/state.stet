@@ -198,7 +198,7 @@ pub fn State.add_revision(edit self, name: Name, revision: Revision, pattern: Pa
       and saved.threads == pattern.threads
   }
 
-  claim @keeps_count_of_seconds(old self)
+  claim @keeps_count_of_seconds(old self) and @keeps_quantities(old self)
 
   if @patterns.read((name, revision), saved => saved.has_same_rows(pattern)) is some(is_same) {
     if not is_same { fail Refusal.conflict }
@@ -215,7 +215,7 @@ pub fn State.add_revision(edit self, name: Name, revision: Revision, pattern: Pa
 
 pub fn State.discard_design(edit self, name: Name) {
   claim identical(self, State { ..old self, patterns: @patterns })
-  claim @keeps_count_of_seconds(old self)
+  claim @keeps_count_of_seconds(old self) and @keeps_quantities(old self)
   claim if succeeds { not @is_ordered(name) }
   claim every revision: Revision { fails or @patterns.row((name, revision)) is none }
   claim every key: (Name, Revision) {
@@ -263,7 +263,7 @@ pub fn State.closed_order(self, name: Name) -> Tally? {
 
 // Adding the same order again changes nothing, so this is safe to repeat.
 pub fn State.add_order(edit self, name: Name, design: Name, quantity: Quantity) {
-  claim @keeps_count_of_seconds(old self)
+  claim @keeps_count_of_seconds(old self) and @keeps_quantities(old self)
 
   if @closed_orders.has(name) { fail Refusal.conflict }
   if @orders.get(name) is some(order) {
@@ -277,10 +277,28 @@ pub fn State.add_order(edit self, name: Name, design: Name, quantity: Quantity) 
 }
 
 pub fn State.amend(edit self, name: Name, quantity: Quantity) {
+  // **Amending.** An open order takes any quantity that covers the towels that it has started,
+  // leaving out the seconds.
+  spec was = (old @orders).row(name)
+  claim succeeds == (was is some(open) and open.towels_started() - open.seconds <= quantity)
+  claim if succeeds {
+    was is some(open)
+      and @orders.row(name) is some(now)
+      and now.quantity == quantity
+      and now.unstarted - open.unstarted == quantity - open.quantity
+  }
+
+  claim if fails or was?.quantity == quantity { identical(self, old self) }
+
+  // It changes no count, no slip, no loom's place and no row that was sent.
+  claim if succeeds { @differs_only_in_quantity(old self, name) }
+  claim @has_same_slips(old self) and @keeps_count_of_seconds(old self)
+
   var order = @order(name)
   if order.quantity == quantity { return }
   order.amend(quantity)
   @orders.put(name, order)
+  proof same_towels_have_same_seconds(old self, self)
 }
 
 pub fn State.cut(edit self, order: Name, loom: Name, cloth: ClothNumber) {
@@ -292,7 +310,7 @@ pub fn State.cut(edit self, order: Name, loom: Name, cloth: ClothNumber) {
   }
 
   claim if succeeds { @keeps_count_and_other_cloths(old self, order, loom) }
-  claim @keeps_count_of_seconds(old self)
+  claim @keeps_count_of_seconds(old self) and @keeps_quantities(old self)
 
   // **Repeating a cut.** It changes nothing, whatever the loom has done since.
   claim if is_repeat { succeeds and identical(self, old self) }
@@ -324,6 +342,7 @@ pub fn State.close_order(edit self, name: Name) -> Tally {
   // Every cloth keeps its length, so every slip keeps its state.
   claim identical(@slips, old @slips) and @has_same_lengths(old self)
   claim @has_ended_cloths_of(old self, name) and @keeps_count_of_seconds(old self)
+  claim @keeps_quantities(old self)
 
   if @closed_order(name) is some(closed) { return closed }
   order = @order(name)
@@ -362,7 +381,7 @@ pub fn State.reject(edit self, order: Name, slip: Name, towel: TowelId, has_room
       and @has_added_seconds(old self, order, 1)
   }
 
-  claim @keeps_count_of_seconds(old self)
+  claim @keeps_count_of_seconds(old self) and @keeps_quantities(old self)
 
   // **Repeating a slip.** It changes nothing, whatever has become of the slip or its towel.
   claim if was is some(used) { succeeds == (is_open and used.towel == towel) }
@@ -392,7 +411,7 @@ pub fn State.pass(edit self, order: Name, slip: Name) {
     == ((old @orders).row(order) is some(open)
       and (was == :passed or (was == :second and open.unstarted > 0)))
   claim if succeeds { @state_of(order, slip) == :passed }
-  claim @keeps_count_of_seconds(old self)
+  claim @keeps_count_of_seconds(old self) and @keeps_quantities(old self)
   claim if succeeds and was == :second {
     @has_added_seconds(old self, order, -1)
   } else {
@@ -470,7 +489,7 @@ pub fn State.begin_session(edit self, loom: Name, order: Name) -> Session {
   claim if succeeds { @cloth_of(result) == (old self).cloth_of(result) }
   claim if succeeds and (old @sessions).row(loom) is some(last) { result.number > last.number }
   claim if succeeds { @keeps_count_and_other_cloths(old self, order, loom) }
-  claim @keeps_count_of_seconds(old self)
+  claim @keeps_count_of_seconds(old self) and @keeps_quantities(old self)
 
   if not @orders.update(order, found => found.join(loom)) { fail Refusal.missing }
   session = Session { loom, order, number: (@sessions.get(loom)?.number else 0) + 1 }
@@ -497,6 +516,7 @@ pub fn State.report(edit self, session: Session, woven: Pick) -> Progress {
 
   claim if succeeds { @cloth_of(session).plan == was.plan }
   claim identical(@slips, old @slips) and @keeps_count_of_seconds(old self)
+  claim @keeps_quantities(old self)
   claim if succeeds { @is_progress_of(session, result) }
   claim if succeeds { @differs_only_for(old self, session) } else { identical(self, old self) }
   claim if (old self).is_valid() { @is_valid() }
@@ -517,6 +537,7 @@ pub fn State.back_up(edit self, session: Session, pick: Pick) -> Progress {
 
   claim if succeeds { @cloth_of(session).plan.agrees_with(was.plan, pick) }
   claim identical(@slips, old @slips) and @keeps_count_of_seconds(old self)
+  claim @keeps_quantities(old self)
   claim if succeeds { @is_progress_of(session, result) }
   claim if succeeds { @differs_only_for(old self, session) } else { identical(self, old self) }
   claim if (old self).is_valid() { @is_valid() }
@@ -566,7 +587,7 @@ pub fn State.feed(edit self, session: Session, pick: Pick, free_memory: Size) ->
 
   // A new towel isn't a second, and feeding changes no slip's state.
   claim if (old self).ends_cloths_in_turn() { @has_same_slips(old self) }
-  claim @keeps_count_of_seconds(old self)
+  claim @keeps_count_of_seconds(old self) and @keeps_quantities(old self)
   claim if succeeds { @differs_only_for(old self, session) } else { identical(self, old self) }
   claim if (old self).is_valid() { @is_valid() }
 

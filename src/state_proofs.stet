@@ -63,6 +63,31 @@ spec fn State.has_cut(self, order: Name, loom: Name, cloth: ClothNumber) -> Bool
   @orders.row(order) is some(found) and cloth <= found.cloths_cut(loom)
 }
 
+// ## Quantities
+
+// **Only AMEND.** Every other request claims this.
+spec fn State.keeps_quantities(self, before: State) -> Bool {
+  every name: Name {
+    if before.orders.row(name) is some(was) and @orders.row(name) is some(now) {
+      now.quantity == was.quantity
+    }
+  }
+}
+
+// Whether nothing has changed but this order's quantity and its number of towels to start.
+spec fn State.differs_only_in_quantity(self, before: State, name: Name) -> Bool {
+  was = before.orders.row(name) else return false
+  now = @orders.row(name) else return false
+  identical(self, State { ..before, orders: @orders })
+    and @orders.differs_only_at(before.orders, name)
+    and now.design == was.design
+    and now.cut_off == was.cut_off
+    and now.seconds == was.seconds
+    and identical(now.cloths, was.cloths)
+    and identical(now.last_cuts, was.last_cuts)
+    and now.towels_counted(name, @slips) == was.towels_counted(name, before.slips)
+}
+
 // ## A loom's requests
 
 spec fn State.is_latest(self, session: Session, towel: Towel) -> Bool {
