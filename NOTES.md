@@ -2,6 +2,7 @@
 
 ## Open questions
 - **What should `AMEND` do when the looms have already started more towels than the new quantity?** The ticket gives `OK` for any quantity from 1 to 1,000,000, but here `unstarted` would go below 0, which breaks rules 6 and 11, and `AMEND` may not take a towel off a loom. So it gets `ERR done`, as `PASS` does when there's no unstarted towel to take, and nothing changes. The lowest quantity that's accepted is `quantity` less `unstarted` in `STATUS`, or 1. To go lower, the office can first `CUT` the unfinished towels, or it can `CLOSE` the order.
+- **Should `ORDER` get `ERR full` sooner too?** It's still accepted until the store is 75% full, so tens of thousands of orders can take the room that uploads and slips leave for compacting the log. The looms then carry on, but the log keeps growing until the server has more memory. The same goes for a store that slips filled before they were refused sooner.
 
 ## Rules that must always hold
 1. The blocks that a loom gets expand to exactly the designed rows.

@@ -9,6 +9,8 @@ A TCP server that feeds long weaving patterns to looms with tiny memories. It fo
 
 Each variable is a list of `name:token` pairs, with commas between them. A loom is known by its token's name. A token is sent as one word of a line, so if one has white space in it or is 400 bytes or longer, the server says whose it is and exits with code 2. Nothing is encrypted, so keep the server on the mill's own network.
 
+Data from before there was `AMEND` opens as it is, but an earlier build won't start on it afterwards, so copy the folder first if you may go back. Until its log has been compacted, starting takes memory for about two more copies of the largest revision.
+
 In another bash shell, upload a design of 102 rows and order two towels. Then act as a loom with 24 bytes free, whose thread breaks after five picks. Its first block is 50 repeats of `aa 55`, and its second is 47 of `55 aa`.
 
     exec 3<>/dev/tcp/127.0.0.1/7400 4<>/dev/tcp/127.0.0.1/7400
@@ -26,7 +28,8 @@ A request is a line of words. The reply is `OK …`, or `ERR word` (src/refusal.
 | `OFFICE token` | `OK` | Signs in. |
 | `UPLOAD design revision width rows` | `OK` | Each row follows on its own line, as `width` bytes in hex. The rows are one towel, and revisions count from 1. It gets `ERR full` if it wouldn't fit in the server's memory, and `ERR busy` if it would fit alone, but not beside the other uploads in progress. Either comes after the last row, and the connection stays open. |
 | `DESIGN design` | `OK revision width rows` | Describes the latest revision. |
-| `ORDER order design quantity` | `OK` | Places an order. |
+| `ORDER order design quantity` | `OK` | Places an order. A repeat is compared with the order's quantity as it is now. |
+| `AMEND order quantity` | `OK` | Makes that an open order's quantity, and moves `unstarted` by the difference. It gets `ERR done` if that would take `unstarted` below 0. The looms carry on without signing in again. |
 | `STATUS order` | `OK finished quantity unstarted design n` | Then come n lines of `loom finished woven fed cloth`. |
 | `CUT order loom cloth` | `OK` | Says that this cloth was cut off the loom. Its finished towels can't be undone now, its unfinished ones go back to the order, and the loom starts again from pick 0. A cloth that's already cut gets `OK` too, and nothing changes. One that hasn't begun gets `ERR missing`. |
 | `REJECT order slip loom cloth towel` | `OK` | Makes a finished towel a *second*, whether its cloth is on the loom or cut off, and adds one to `unstarted` to make it up. `slip` names the inspector's slip, and `towel` counts from 0 as in `FEED`'s reply. The same slip for the same towel gets `OK` again, and nothing changes. A used slip for another towel gets `ERR conflict`, and so does a new slip for a second. Otherwise, a towel that isn't finished gets `ERR missing`. |
@@ -48,7 +51,7 @@ A *pick* is one pass across the cloth. A loom counts its picks on an order from 
 | `WOVEN picks` | `OK finished quantity` | Reports its progress, and gets the order's. |
 | `BACK picks` | `OK finished quantity` | Says that it has backed up until only this many picks are woven, and has dropped its blocks. |
 
-`FEED` gets `ERR done` when the order has no towel left to start. If a block's checksum is wrong, ask for it again.
+`FEED` gets `ERR done` when the order has no towel left to start, and can be sent again later. If a block's checksum is wrong, ask for it again.
 
 A block is these big-endian fields, so the smallest takes 18 bytes and one row. It never runs past the end of a towel.
 
@@ -59,7 +62,7 @@ A block is these big-endian fields, so the smallest takes 18 bytes and one row. 
 | 2, 2, rows × width | One or more loops: the number of repeats, the number of rows, and the rows |
 | 4 | The CRC-32 of all the bytes before it, as zlib works it out |
 
-Names are 1 to 64 of `a-z`, `0-9` and `-`. A revision can have 65,535 rows, of up to 4,096 bytes each and 32 MiB in all. A design can have 10,000 revisions, an order a million towels and 100,000 slips, and a block 1 MiB. A slip past that gets `ERR full`.
+Names are 1 to 64 of `a-z`, `0-9` and `-`. A revision can have 65,535 rows, of up to 4,096 bytes each and 32 MiB in all. A design can have 10,000 revisions, an order a million towels and 100,000 slips, and a block 1 MiB. A slip past that gets `ERR full`, and so does one that would take the memory that's kept for compacting the log. On 64 MB with a design of 8 MiB, that's after 15,000 to 20,000 slips with the longest names.
 
 ## What's proved
 **Blocks**
@@ -80,20 +83,25 @@ Names are 1 to 64 of `a-z`, `0-9` and `-`. A revision can have 65,535 rows, of u
 - The towels that are cut off, on a loom or still to start always add up to the order and one more for each second, and the count never exceeds the order.
 
 **Seconds**
-- A new slip is accepted exactly when its order is open and has fewer than 100,000, and its towel is finished and isn't a second. The store may still refuse it for want of room. It makes that towel a second, and adds one to `unstarted`.
+- A new slip is accepted exactly when its order is open and has fewer than 100,000, its towel is finished and isn't a second, and the server has found room for it. Finding that room is only tested, and the store may still refuse it. It makes that towel a second, and adds one to `unstarted`.
 - A second is passed exactly when its order is open and has a towel to start, and that takes one from `unstarted`.
 - Neither request changes any loom's cloth, or another order's numbers. If they're refused, they change nothing.
 - Feeding a loom changes no slip's state, and nor does closing the order.
 - Each of today's requests keeps an order's number of seconds equal to the number of its towels that are seconds. So each is made up once, and none is counted. This, and what's said of seconds under Counts, takes for granted that the store counts a range of keys correctly, which is only tested.
 
+**Quantities**
+- `AMEND` is accepted exactly when its order is open, and the new quantity covers the towels that are cut off or on a loom, less the seconds. It sets the quantity, and moves `unstarted` by the difference.
+- It changes nothing else: no count, no slip, no loom's cloth and no other order. If it's refused, or the order already has that quantity, it changes nothing at all.
+- None of today's other requests changes an order's quantity.
+
 **Repeats**
 - A cut of a cloth that's already cut changes nothing. It's accepted as long as the order is open.
-- A `REJECT` with a slip that's used changes nothing, and nor does a `PASS` of one that's passed. A true repeat is accepted as long as the order is open.
+- A `REJECT` with a slip that's used changes nothing, and nor does a `PASS` of one that's passed. A true repeat is accepted as long as the order is open, whether or not there's room.
 - `CLOSE` is accepted for any order that's open or closed, returns the count that's saved, and leaves the other orders alone. A repeat changes nothing.
 
 **Every change to the saved data,** including any that's added later
 - A revision never changes, and is kept while it's on order.
-- Until it's closed, an order keeps its design and its quantity, and its towels cut off, seconds included, never go down.
+- Until it's closed, an order keeps its design, and its towels cut off, seconds included, never go down. A change to its quantity leaves its cloths, its towels cut off and its number of seconds as they were.
 - An order ends only by being closed, which saves its count. What's saved then never changes or goes away, and no new order takes its name.
 - A slip is kept for good, and keeps its towel. It's only entered or passed while its order is open.
 - An order's number of seconds only goes up by as many as its new slips.
@@ -113,10 +121,11 @@ The first five of those are also checked as the server runs, and a change that b
 - When `UPLOAD`, `ORDER`, a first `CUT` and `DISCARD` are accepted, that `ORDER` acts on the order that it names, and which word each refusal has.
 - That a design's revisions are numbered in order and have one width, and that a towel that's undone to its first row goes back to the order.
 - Just which seconds a back-up or a cut makes gone, and how many towels a cut records for later slips. Both are compared with a plain model.
-- That 100,000 slips don't slow a loom, that a full store refuses only new slips, and that data from before there were slips still opens.
+- That 100,000 slips don't slow a loom, that a full store refuses new slips but not repeats, `PASS` or `AMEND`, and that data from before there were slips still opens.
+- That slips leave room for compacting the log. What that takes was found by measuring, on 64 MB and more. On 32 MB, which is less than Stet's runtime asks for, it can fall short while most of the connections are in use.
 - That what's confirmed survives crashes, power cuts and disk faults, and requests that arrive at the same time.
 - That requests stay quick with 10,000 orders and revisions, and that a store whose memory is full still feeds the looms, discards designs and compacts its log.
 - That looms keep their connections through crowds of uploads, which upload is told `full` or `busy`, and that an abandoned one gives its room back. What an upload needs was found by measuring Stet's runtime and store.
 - Finding the repeats, though a mistake there couldn't change the rows that are woven. Folding is greedy, and loops don't nest.
 
-test/mill.py runs the built server with the largest designs and 40 looms at once, test/uploads.py with up to 500 uploads at once on little memory, test/seconds.py with 100,000 slips, and test/tokens.py with odd tokens. slow/one_cloth.py, which the gate doesn't run, puts all the slips on one cloth. The `Loom` class in test/clients.py is a small example of a client.
+test/mill.py runs the built server with the largest designs and 40 looms at once, test/uploads.py with up to 500 uploads at once on little memory, test/seconds.py with 100,000 slips, test/compaction.py with slips until there's no room for more, and test/tokens.py with odd tokens. slow/one_cloth.py, which the gate doesn't run, puts all the slips on one cloth. The `Loom` class in test/clients.py is a small example of a client.
