@@ -263,9 +263,15 @@ fn check_counts_and_slips(state: State, mill: Mill) {
 }
 
 test "two looms that weave, back up and are cut off while the design changes agree with the model" {
+  check_against_model(has_inspector: each(false, true), is_amended: false)
+}
+
+test "they agree with it while the office changes the quantity too" {
+  check_against_model(has_inspector: each(false, true), is_amended: true)
+}
+
+fn check_against_model(has_inspector: Bool, is_amended: Bool) {
   designs: List<Text> = ["a", "bcd", "efefefefefefefg", "hiiiiiiiiiiiij"]
-  has_inspector = each(false, true)
-  is_amended = each(false, true)
   simulate(only: [], () => {
     var state = State {}, revision = 1, cuts = List<(Name, ClothNumber)>()
     var mill = Mill {
