@@ -83,36 +83,39 @@ Names are 1 to 64 of `a-z`, `0-9` and `-`. A revision can have 65,535 rows, of u
 - The towels that are cut off, on a loom or still to start always add up to the order and one more for each second, and the count never exceeds the order.
 
 **Seconds**
-- A new slip is accepted exactly when its order is open and has fewer than 100,000, its towel is finished and isn't a second, and the server has found room for it. Finding that room is only tested, and the store may still refuse it. It makes that towel a second, and adds one to `unstarted`.
+- A new slip makes its towel a second, and adds one to `unstarted`.
+- It's accepted exactly when its order is open and has fewer than 100,000 slips, its towel is finished and isn't a second, and the server has found room for it. Finding that room is only tested. So is the record of which towels were finished on a cloth that's cut off.
 - A second is passed exactly when its order is open and has a towel to start, and that takes one from `unstarted`.
-- Neither request changes any loom's cloth, or another order's numbers. If they're refused, they change nothing.
+- Neither `REJECT` nor `PASS` changes any loom's cloth, or another order's numbers. If they're refused, they change nothing.
 - Feeding a loom changes no slip's state, and nor does closing the order.
-- Each of today's requests keeps an order's number of seconds equal to the number of its towels that are seconds. So each is made up once, and none is counted. This, and what's said of seconds under Counts, takes for granted that the store counts a range of keys correctly, which is only tested.
+- Each second is made up once, and none is counted, whichever of today's requests are made. This, and what's said of seconds under Counts, relies on the store counting a cloth's seconds correctly, which is only tested.
 
 **Quantities**
 - `AMEND` is accepted exactly when its order is open, and the new quantity covers the towels that are cut off or on a loom, less the seconds. It sets the quantity, and moves `unstarted` by the difference.
 - It changes nothing else: no count, no slip, no loom's cloth and no other order. If it's refused, or the order already has that quantity, it changes nothing at all.
-- None of today's other requests changes an order's quantity.
+- None of today's other requests changes an order's quantity. That's proved while the order is open. That `ORDER` sets the quantity that was asked for, and that `CLOSE` saves the one that the order had, is only tested.
 
 **Repeats**
 - A cut of a cloth that's already cut changes nothing. It's accepted as long as the order is open.
 - A `REJECT` with a slip that's used changes nothing, and nor does a `PASS` of one that's passed. A true repeat is accepted as long as the order is open, whether or not there's room.
-- `CLOSE` is accepted for any order that's open or closed, returns the count that's saved, and leaves the other orders alone. A repeat changes nothing.
+- `CLOSE` is accepted for any order that's open or closed, returns what's saved, and leaves the other orders alone. A repeat changes nothing. Of the numbers that it saves, only `finished` is proved to be the order's.
 
 **Every change to the saved data,** including any that's added later
 - A revision never changes, and is kept while it's on order.
 - Until it's closed, an order keeps its design, and its towels cut off, seconds included, never go down. A change to its quantity leaves its cloths, its towels cut off and its number of seconds as they were.
 - An order ends only by being closed, which saves its count. What's saved then never changes or goes away, and no new order takes its name.
 - A slip is kept for good, and keeps its towel. It's only entered or passed while its order is open.
-- An order's number of seconds only goes up by as many as its new slips.
+- An order gains a second only with a new slip.
 - Every open order's design is stored, and every towel on a loom has exactly as many rows as its stored revision.
 - A row that a loom was sent never changes, until it's undone or cut off, or the order is closed.
 - A slip that's passed or gone stays so, and a closed order's slips all keep their states.
 - A loom's cloth number on an open order goes up by one when its cloth is cut off, and at no other time.
 
-The first five of those are also checked as the server runs, and a change that broke one wouldn't be saved. The sixth, and what's said of the seconds' number and the slips' states, are proved from an empty store, and aren't checked of data that's already on disk.
+The first five of those are also checked as the server runs, and a change that broke one wouldn't be saved.
 
-**Where the proofs stop.** They begin at a request that has been parsed, and end at the block and the numbers that go into its reply. They don't rule out a panic, which would fail that request and save nothing, and they say nothing of time or memory. They assume that Stet's store does what its authors say.
+**Where the proofs stop.** They begin at a request that has been parsed, and end at the block and the numbers that go into its reply. They don't rule out a panic, which would fail that request and save nothing. They say nothing of time, memory or the disk, so a request that's called accepted above can still get `ERR full` or `ERR down`. They assume that Stet's store does what its authors say.
+
+Some rules are proved for a store that began empty, and aren't checked of data that's already on disk: that each order's design is stored, that each towel has its revision's number of rows, that seconds are made up once and not counted, and that slips keep their states.
 
 ## What's only tested
 - Reading requests and uploads, passing each to the right function, writing replies, and the checksum.
