@@ -34,3 +34,34 @@ All of it was on the built server, over sockets.
 - Odd numbers, spaces, line ends and bytes, the widest row, tokens of the wrong kind, 300 silent strangers, and a loom that was silent for two minutes.
 - Designs of 65,535 rows, on looms with as little as 19 bytes free. The slowest took 0.5 ms a block.
 - A second server on the same folder, a log that was damaged, emptied or missing, a folder behind a link or replaced while in use, and a write that the disk refused.
+
+## 2027-01-07, of be067dd
+This review looked where the one above didn't, at the same code, so that one's bug and questions still stand. One more bug was found. No wrong row, wrong count, panic or lost work was seen.
+
+### Bug: an upload that's just too large hangs for five minutes, and meanwhile every new slip and upload is refused
+**Input.** Start with `STET_MEMORY=64M` and an empty folder.
+1. Upload `bath` (1 byte wide, the rows `00` to `09`), send `ORDER spa bath 1000000`, and have loom `a` weave a few towels.
+2. Upload a design of 10.5 MiB: `UPLOAD big 1 4096 2688`, with random rows.
+3. While that waits, send `REJECT spa s1 a 1 1` on another connection, and upload a design of ten bytes.
+
+**Right answer.** Step 2 gets `OK` or `ERR full` after its last row. README.md says that an upload "gets `ERR full` if it wouldn't fit in the server's memory". One of 10 MiB gets `OK` at once, and one of 11.25 MiB gets `ERR full` at once. If the design isn't stored, both requests in step 3 get `OK`, as they do before step 2. NOTES.md lets a request that finds no memory be tried for five minutes, but this one was alone on an almost empty server, so there was nothing to wait for.
+
+**What it did.** Step 2 got no reply for 300 s. Then its connection was reset, and the design wasn't stored. README.md tells the office to repeat a request that gets no reply, so it never learns that the design is too large. All that time, each new slip waited 10 s and got `ERR full`, so its faulty towel stayed in the count, and each upload of ten bytes waited 10 s and got `ERR busy`. Both got `OK` once the five minutes were over. The server kept logging `task stopped: Memory: there isn't enough memory left to copy its data`.
+- It lasts just as long if the office disconnects after 3 s. The looms and `ORDER` carried on.
+- On an empty store, it happened with each size tried from 10.1 to 11 MiB on 64M, and from 20.2 to 21.9 MiB on 128M, with wide rows or narrow ones.
+- On a 64M store that was partly full, it happened with designs of 3 to 8 MB that had very many repeats, such as 65,535 rows of 48 bytes, with two different rows in the order of the Fibonacci word.
+- It wasn't seen with a design of 32 MiB, on 176M to 200M, or on 256M and 512M as they filled up.
+
+### For the owner to decide
+- **Should a loom's newest sign-in close its older connections?** They stay open until they speak or have been silent for an hour, so a loom that reconnects without closing can take every place. On 64M, one loom signed in 255 times. The office and the other looms then got `ERR busy` when they connected, and still did 70 s later. A loom that was already connected carried on.
+
+### What else was tried
+All of it was on the built server, over sockets.
+- One folder taken through four earlier builds to this one, with weaving, cuts and closes in each. Full stores from this build and the two before it were reopened on the same memory, from 64M to 256M.
+- About 4,500 random uploads, discards and restarts on 64M and 128M, beside a loom. That's how the bug was found.
+- A store filled with 136,000 orders, which were then all closed. Another was pushed past 77% by sign-ins: a sign-in got `ERR down`, as NOTES.md says, `AMEND`, `CLOSE` and `DISCARD` still worked, and sign-ins did after that.
+- 200 slow looms that took blocks of 1 MiB, on a full 64M store. Also 100 revisions of 32 MiB, which held up a loom for 0.7 s at most, and took 13 s to reopen.
+- 40 looms on one order through 950 revisions. A loom's request slowed from 0.2 ms to 6 ms.
+- Requests sent without waiting for replies, and followed by a bad line, a long one or half of one. Clients that closed their sending side, even before a long `SECONDS`. Tokens that look like HTTP.
+- 30 stops by SIGTERM or SIGINT during weaving and an upload. Every confirmed report and upload was kept.
+- 300 designs with repeats inside repeats, fed from random rows, and the designs whose repeats should be slowest to find. Those took 1.1 s at most.
