@@ -384,6 +384,27 @@ test "a loom's old connection is shut out of every request, even once its order 
   })
 }
 
+// Whether the server has said just this and then closed the connection, without being sent
+// anything.
+fn was_replaced(connection: Str) -> Bool {
+  reply = write_bytes(connection, "", 100ms)
+  reply.bytes() == "ERR replaced\n" and reply.is_closed()
+}
+
+test "a sign-in on any order closes the loom's older connection, unless it's refused" {
+  with_server(() => {
+    place_order("0123456789", 1_000_000)
+    _ = open_loom("a")
+    expect weave("a", 0, 3) == "OK 3 1000000"
+    expect send("a-second", "LOOM {loom_token("a")} nope") == "ERR missing"
+    expect send("a", "WOVEN 30") == "OK 3 1000000"
+
+    expect send("office", "ORDER inn bath 5") == "OK"
+    expect send("a-third", "LOOM {loom_token("a")} inn") == "OK 0 0 1"
+    expect was_replaced("a")
+  })
+}
+
 test "when two looms ask for the last towel at once, only one gets it" {
   with_server(() => {
     place_order("rows", 1)

@@ -48,7 +48,7 @@ class Client:
         self.socket = socket.create_connection(("127.0.0.1", PORT), timeout=60)
         self.input = self.socket.makefile("rb")
         self.slowest = {}
-        self.ok(greeting)
+        self.welcome = self.ok(greeting)
 
     def ask(self, request):
         kind, began = request.partition(" ")[0], time.monotonic()
