@@ -405,6 +405,63 @@ test "a sign-in on any order closes the loom's older connection, unless it's ref
   })
 }
 
+type Visit = sign_in | sign_in_elsewhere | be_refused | report | send_half_a_line
+
+test "whatever the looms do, each is left with just its newest connection" (
+  visits: [(Bool, Visit); 8],
+) {
+  with_server(() => {
+    place_order("ab", 1)
+    expect send("office", "ORDER inn bath 1") == "OK"
+    var newest = Map<Text, Text>()
+    for loom in ["a", "b"] {
+      expect open_loom(loom) == "OK 0 0 1"
+      newest[loom] = loom
+    }
+
+    for index, (is_a, visit) in visits {
+      loom = if is_a { "a" } else { "b" }
+      (older, newer) = (newest.get(loom) else panic("it has signed in"), "{loom}-{index}")
+      match visit {
+        :sign_in | :sign_in_elsewhere => {
+          order = if visit is :sign_in { "hotel" } else { "inn" }
+          expect send(newer, "LOOM {loom_token(loom)} {order}") == "OK 0 0 1"
+          expect was_replaced(older)
+          newest[loom] = newer
+        }
+        :be_refused => expect send(newer, "LOOM {loom_token(loom)} nope") == "ERR missing"
+        :report => expect send(older, "WOVEN 0") == "OK 0 1"
+        :send_half_a_line => _ = write_bytes(older, " ", 100ms)
+      }
+
+      for _, connection in newest {
+        reply = write_bytes(connection, "", 100ms)
+        expect reply.bytes().is_empty() and not reply.is_closed()
+      }
+    }
+  })
+}
+
+test "when a loom signs in twice at once as it reports, just one of its connections is left" {
+  with_server(() => {
+    place_order("ab", 1)
+    _ = open_loom("a")
+    greeting = "LOOM {loom_token("a")} hotel"
+    requests: List<(Str, Str)> = [("a", "WOVEN 0"), ("a-1", greeting), ("a-2", greeting)]
+    replies = send_at_once(requests)
+
+    var left = List<Str>()
+    for index, (connection, _) in requests {
+      if not (replies[index].ends_with("ERR replaced") or was_replaced(connection)) {
+        left.push(connection)
+      }
+    }
+
+    expect left == ["a-1"] or left == ["a-2"]
+    expect send(left[0], "WOVEN 0") == "OK 0 1"
+  })
+}
+
 test "when two looms ask for the last towel at once, only one gets it" {
   with_server(() => {
     place_order("rows", 1)

@@ -1,8 +1,16 @@
 #!/usr/bin/env python3
 """Has looms sign in to a built server again and again, and leave their old connections open."""
+import random
+import time
+from contextlib import suppress
+
 from clients import Loom, Office
 from seconds import ask_for_list
 from small import fresh_mill
+from uploads import Uploader
+
+# What a loom may have sent last. It reads no replies, so the large blocks stall the server's write.
+LAST_WORDS = [b"", b"WOV", b"WOVEN 0\n", b"WOVEN 0\n" * 1000, b"FEED 0 1048576\n" * 20]
 
 
 def check_reconnecting():
@@ -21,5 +29,31 @@ def check_reconnecting():
     assert ask_for_list("STATUS spa") == ("3 1000000 999995 bath 2", ["a 3 30 40 1", "b 0 0 10 1"])
 
 
+def is_closed(loom):
+    """Finds out without reading, which would let a stalled write go on."""
+    deadline = time.monotonic() + 5
+    with suppress(ConnectionError):
+        while time.monotonic() < deadline:
+            loom.socket.send(b" ")
+            time.sleep(0.05)
+        return False
+    return True
+
+
+def check_whatever_was_left(rng):
+    assert Uploader("beach", (4096, 256)).send() == "OK"
+    Office().ok("ORDER inn beach 1")
+    older = Loom("a", "inn")
+    for last_words in rng.sample(LAST_WORDS * 8, 8 * len(LAST_WORDS)):
+        older.socket.sendall(last_words)
+        time.sleep(rng.choice([0, 0.003, 0.2]))
+        newer = Loom("a", "inn")
+        assert is_closed(older), last_words[:20]
+        newer.ok("WOVEN 0")
+        older = newer
+
+
 with fresh_mill():
     check_reconnecting()
+with fresh_mill():
+    check_whatever_was_left(random.Random(1))
