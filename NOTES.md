@@ -24,6 +24,7 @@
 17. An order's quantity changes only by `AMEND`, and never once it's closed.
 18. `AMEND` changes no finished count, no slip, no loom's place and no row that was sent.
 19. However many slips are entered, the log can still be compacted.
+20. A loom's replaced connections never keep anyone out.
 
 ## Other rules
 - The server has a protocol of its own, so a loom needs firmware for it, or an adapter.
@@ -41,7 +42,8 @@
 - `ERR done` isn't final, since a back-up, a `CUT`, a `REJECT` or an `AMEND` may give the order another towel to start. A loom finds out only by asking again.
 - A loom that disconnects keeps its unfinished towels until it returns or the office sends `CUT`. After a `CUT`, it gets `ERR missing` until it signs in again.
 - A cloth that was saved before cloths had numbers is number 1. An order that was closed before counts were kept has left no trace, so its name is free.
-- A loom's newest sign-in replaces its older ones. It keeps its place on each order that it has worked on.
+- A loom keeps its place on each order that it has worked on.
+- A replaced connection has a tenth of a second to take a reply that's on its way, and is then reset.
 - Every revision of a design has the same width. The number of rows may change.
 - An order always follows its design's latest revision.
 - The last `AMEND` to arrive wins, even if it's a repeat of an older one.

@@ -46,7 +46,7 @@ A *pick* is one pass across the cloth. A loom counts its picks on an order from 
 
 | A loom sends | Reply | |
 |-|-|-|
-| `LOOM token order` | `OK woven fed width` | Signs in. `woven` is its last report, and it has been sent the picks before `fed`. It must drop any later ones that it holds. |
+| `LOOM token order` | `OK woven fed width` | Signs in. `woven` is its last report, and it has been sent the picks before `fed`. It must drop any later ones that it holds. Its older connections, on any order, are closed at once, and one that's waiting for a request is first sent `ERR replaced`. A refused sign-in closes none. |
 | `FEED pick free` | `OK size rows towel row revision` | Then come `size` bytes of a block that begins at `pick`, which can be anywhere from `woven` to `fed`. `free` is its free memory in bytes. `towel` and `row` count from 0. |
 | `WOVEN picks` | `OK finished quantity` | Reports its progress, and gets the order's. |
 | `BACK picks` | `OK finished quantity` | Says that it has backed up until only this many picks are woven, and has dropped its blocks. |

@@ -9,6 +9,7 @@ import tasks
 import server/listener
 import server/saved_state
 import ./room
+import ./sign_ins
 import ./state { database }
 import ./talk
 
@@ -25,7 +26,8 @@ fn main() {
   tokens = talk.Tokens.from_env()
   folder: Path = options.data?.path() else "data"
   with saved_state.Store = database.open_in(folder, saved_state.Options {}),
-      room.Room = room.Ledger.new() {
+      room.Room = room.Ledger.new(),
+      sign_ins.SignIns = sign_ins.Register.new() {
     database.upkeep().run(() => listen(options.listen, tokens))
   }
 }

@@ -3,6 +3,7 @@ import error
 import json
 import net
 import settings
+import tasks
 import server/auth_throttle
 import server/config
 import server/listener
@@ -12,7 +13,7 @@ import ./protocol
 import ./refusal { Refusal }
 import ./room
 import ./shortage
-import ./state { Session }
+import ./sign_ins { SignIn }
 import ./units { Name }
 
 const max_line_size = 512
@@ -20,6 +21,7 @@ const max_token_size = 399  // This leaves room on a loom's first line for an or
 
 // A loom says nothing while it weaves, and one small block can hold a long stretch.
 const loom_idle_timeout = 1h
+const last_write_timeout = 100ms  // For a connection that has been replaced.
 
 // The listener lets connections have half of the memory, but the store may have three quarters. So
 // it's told that each takes four times what it does.
@@ -75,21 +77,23 @@ fn tokens_and_owners(list: Str) -> List<(Text, Text)> {
   })
 }
 
-type Caller = stranger | office | loom(Session)
+type Caller = stranger | office | loom(SignIn)
 
 pub fn handle_connection(edit connection: listener.Connection, tokens: Tokens) {
   _seat = room.Seat()
   var caller = Caller.stranger
   loop {
     connection.mark_idle()  // A shutdown doesn't wait for a connection that is between requests.
-    line = connection.read_line(max_line_size)
-    reply = respond(edit connection, edit caller, tokens, line) catch e {
+    reply = respond(edit connection, edit caller, tokens) catch e {
       match e {
         Refusal(reason) => {
-          connection.send("ERR {reason.name}\n")
+          send(edit connection, caller, "ERR {reason.name}\n")
+
+          // Left to the listener, the connection would keep its place for some seconds more.
+          if reason is :replaced { return Net.close(connection.socket) }
 
           // After a malformed line, there's no telling where the next request begins.
-          if reason is :bad | :replaced or caller is :stranger { return }
+          if reason is :bad or caller is :stranger { return }
           continue
         }
         error.Error(failure) => {
@@ -100,21 +104,40 @@ pub fn handle_connection(edit connection: listener.Connection, tokens: Tokens) {
       }
     }
 
-    connection.send(reply)
+    send(edit connection, caller, reply)
   }
 }
 
-fn respond(
-  edit connection: listener.Connection,
-  edit caller: Caller,
-  tokens: Tokens,
-  line: [u8],
-) -> List<u8> {
+// A loom that doesn't read its reply isn't waited for once it has signed in again.
+fn send(edit connection: listener.Connection, caller: Caller, reply: [u8]) {
+  :loom(signed_in) = caller else return connection.send(reply)
+  tasks.cancel_when(
+    () => {
+      connection.send(reply)
+      connection.flush()
+    },
+    () => {
+      if signed_in.replaced.wait_until(() => signed_in.is_replaced()) {
+        _ = tasks.sleep(last_write_timeout)
+      }
+    },
+  )
+}
+
+// Reads a request, and returns the reply.
+fn respond(edit connection: listener.Connection, edit caller: Caller, tokens: Tokens) -> List<u8> {
+  line = read_request(edit connection, caller)
   match caller {
     :stranger => sign_in(edit connection, edit caller, tokens, line).into_bytes()
     :office => office.respond(edit connection, line).into_bytes()
-    :loom(session) => shortage.outlast(_ => loom.respond(session, line))
+    :loom(signed_in) => shortage.outlast(_ => loom.respond(signed_in.session, line))
   }
+}
+
+fn read_request(edit connection: listener.Connection, caller: Caller) -> List<u8> {
+  :loom(signed_in) = caller else return connection.read_line(max_line_size)
+  connection.read_line_or(max_line_size, signed_in.replaced, () => signed_in.is_replaced())
+    else fail Refusal.replaced
 }
 
 fn sign_in(
@@ -132,7 +155,7 @@ fn sign_in(
     :loom(token, order) => {
       name = Name.of(owner_of(connection, token, tokens.looms)) else panic("checked at startup")
       (session, reply) = shortage.outlast(_ => loom.sign_in(name, order))
-      caller = :loom(session)
+      caller = :loom(SignIn(session))
       connection.idle_timeout = loom_idle_timeout
       reply
     }
