@@ -1,6 +1,9 @@
 """Sets up a built server that has little memory, for the scripts that crowd or fill one."""
+import itertools
+import random
 import resource
 import shutil
+import time
 from contextlib import contextmanager
 
 from clients import Loom, running_server, token
@@ -8,6 +11,8 @@ from seconds import place_order, weave
 
 LOOMS = [f"{number:064}" for number in range(250)]
 LOOM_TOKENS = ",".join(f"{loom}:{token(loom)}" for loom in ["a", "b", *LOOMS])
+MIB = 1 << 20
+design_numbers = itertools.count()
 
 _, most_files = resource.getrlimit(resource.RLIMIT_NOFILE)
 resource.setrlimit(resource.RLIMIT_NOFILE, (most_files, most_files))
@@ -25,3 +30,28 @@ def fresh_mill(megabytes=64):
         place_order("spa", 1_000_000)
         weave(Loom("a", "spa"), range(3))
         yield server
+
+
+def random_rows(width, rows):
+    return width, random.Random(0).randbytes(width * rows)
+
+
+def nested_rows(width, rows):
+    """A Fibonacci word, which has about as many repeats as rows."""
+    shorter, longer = b"a" * width, b"a" * width + b"b" * width
+    while len(longer) < width * rows:
+        shorter, longer = longer, longer + shorter
+    return width, longer[: width * rows]
+
+
+def try_upload(office, design):
+    """Returns the name that it's stored as, or None after ERR full. Either has to come promptly."""
+    (width, threads), name = design, f"design-{next(design_numbers)}"
+    header = f"UPLOAD {name} 1 {width} {len(threads) // width}\n"
+    office.socket.sendall((header + threads.hex("\n", width) + "\n").encode())
+    sent = time.monotonic()
+    reply = office.input.readline()
+    assert reply in [b"OK\n", b"ERR full\n"] and time.monotonic() - sent < 10, (header, reply)
+    stored = ["OK", *header.split()[2:]] if reply == b"OK\n" else ["ERR", "missing"]
+    assert office.ask(f"DESIGN {name}") == stored
+    return name if reply == b"OK\n" else None
