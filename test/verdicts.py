@@ -1,7 +1,10 @@
 #!/usr/bin/env python3
 """Sends a built server one upload at a time, of about the largest size that it has room for."""
-from clients import Office
-from small import MIB, fresh_mill, nested_rows, random_rows, try_upload
+import random
+import time
+
+from clients import Loom, Office
+from small import LOOMS, MIB, fresh_mill, nested_rows, random_rows, try_upload
 
 
 def check_size(size):
@@ -18,9 +21,45 @@ def check_many_repeats():
             office.ok(f"DISCARD {name}")
 
 
+def check_drawn_designs(rng, megabytes):
+    """Closes in on the size that's just too large, for any shape, as the store fills up."""
+    office, filler = Office(), random_rows(4096, megabytes)
+    for _ in range(6):
+        rows_of, rows = rng.choice([random_rows, nested_rows]), rng.choice([4096, 20_000, 65_535])
+        fits, too_wide = 0, megabytes * MIB // 4 // rows
+        while too_wide - fits > max(1, too_wide // 50):
+            width = (fits + too_wide) // 2
+            if name := try_upload(office, rows_of(min(width, 4096), rows)):
+                office.ok(f"DISCARD {name}")
+                fits = width
+            else:
+                too_wide = width
+        for _ in range(20):
+            try_upload(office, filler)
+
+
+def check_beside_stalled_looms(count):
+    """Each of these looms holds memory for a block that it never reads."""
+    office = Office()
+    office.ok(f"ORDER inn {try_upload(office, random_rows(4096, 256))} 1000")
+    looms = [Loom(name, "inn") for name in LOOMS[:count]]
+    for loom in looms:
+        loom.socket.sendall(b"FEED 0 1048576\n" * 20)
+    time.sleep(1)
+    for design in [random_rows(4096, 1792), nested_rows(1, 65_535)]:
+        try_upload(office, design)
+    assert try_upload(office, random_rows(1, 10))
+
+
 for megabytes in [64, 128]:
     for steps in range(17):
         with fresh_mill(megabytes):
             assert check_size(megabytes * MIB * (32 + steps) // 256) or steps > 0
 with fresh_mill():
     check_many_repeats()
+for megabytes in [64, 80]:
+    with fresh_mill(megabytes):
+        check_drawn_designs(random.Random(megabytes), megabytes)
+for count in [16, 32, 48]:
+    with fresh_mill():
+        check_beside_stalled_looms(count)
