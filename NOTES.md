@@ -25,6 +25,7 @@
 18. `AMEND` changes no finished count, no slip, no loom's place and no row that was sent.
 19. However many slips are entered, the log can still be compacted.
 20. A loom's replaced connections never keep anyone out.
+21. An upload that doesn't fit is told so, and keeps nothing out afterwards.
 
 ## Other rules
 - The server has a protocol of its own, so a loom needs firmware for it, or an adapter.
@@ -58,5 +59,5 @@
 - A new slip also gets `ERR full` before `ORDER` does. It has to leave the same room as an upload, and at least 3 MiB and 3¼ copies of the largest revision, beside the rows that uploads in progress hold. If it needs the room of a save in progress, it waits up to 10 s for it.
 - An upload takes room as its rows arrive, and gives it back as soon as it's refused or abandoned. So a slow or stalled one holds up neither a loom nor another upload for which there's room. One that needs the room of a save in progress waits up to 10 s for it.
 - The server takes one connection for each 256 KiB of its memory. Any more get `ERR busy`, and are closed.
-- A request that finds no memory, or whose turn it is to compact the log when there's none, is tried again for up to five minutes before its connection is closed.
+- A request that finds no memory, or whose turn it is to compact the log when there's none, is tried again for up to five minutes before its connection is closed. An upload is tried for three seconds, and then gets `ERR full`, or `ERR busy` if there are others.
 - Saving a very large revision holds up the looms' replies for a fraction of a second.

@@ -41,6 +41,14 @@ pub fn Pattern.new(width: Width, rows: RowCount, threads: Frozen<List<u8>>) -> P
   Pattern { width, rows, threads, runs: Frozen.of(runs) }
 }
 
+// The memory that the store was measured to take as it saves this, or compacts the log past it. The
+// runs are written first, and their copies are freed before those of the threads are made.
+pub fn Pattern.bytes_to_save(self) -> Int {
+  max(64 * @runs.size, 12 * @runs.size + bytes_to_save_threads(@threads.size))
+}
+
+pub fn bytes_to_save_threads(size: Size) -> Int { 3 * size + size / 4 }
+
 pub fn Pattern.has_same_rows(self, other: Pattern) -> Bool {
   @width == other.width and @threads == other.threads
 }

@@ -3,13 +3,11 @@
 // they leave the room that uploads do.
 import tasks
 import server/config
+import ./pattern { Pattern }
 import ./protocol { Upload }
 import ./refusal { Refusal }
+import ./shortage
 import ./state { database }
-
-// Saving a revision takes memory for this many more copies of it, and so does compacting the log.
-// Without that, the request that's doing the work is stopped, even if it's a loom's.
-const spare_copies = 3
 
 // Finding the repeats takes about this much for each row, however narrow it is.
 const bytes_to_fold_a_row = 128
@@ -74,20 +72,34 @@ pub unique type Share { id: tasks.Notify, upload: Upload } cleanup Room.release(
 pub fn Share.new(upload: Upload) -> Share { Share { id: tasks.Notify.new(), upload } }
 
 // These two fail with :full or :busy unless the whole upload would fit, as things stand.
-pub fn Share.hold_rows(self, bytes: Size) { @hold(Usage { rows: bytes }) }
+pub fn Share.hold_rows(self, bytes: Size) { @hold(Usage { rows: bytes }, needed_now: bytes) }
 
 pub fn Share.hold_for_saving(self) {
-  size = @upload.size()
-  @hold(Usage { rows: size, saving: spare_copies * size + bytes_to_fold_a_row * @upload.rows })
+  (size, to_fold) = (@upload.size(), bytes_to_fold_a_row * @upload.rows)
+  usage = Usage { rows: size, saving: pattern.bytes_to_save_threads(size) + to_fold }
+  @hold(usage, needed_now: size + to_fold)
 }
 
-fn Share.hold(self, usage: Usage) {
+fn Share.hold(self, usage: Usage, needed_now: Int) {
   _ = save_ended.wait_until(max_wait_for_saves, () => @outlook() is not :unclear)
   match @outlook() {
     :fits => Room.hold(@id, usage)
     :full => fail Refusal.full
     :crowded | :unclear => fail Refusal.busy
   }
+
+  if not shortage.can_allocate(needed_now) { fail @refusal() }
+}
+
+// The repeats take room too, which isn't known until they've been found. By then the pattern counts
+// as stored.
+pub fn Share.check_fit(self, folded: Pattern) {
+  if not config.has_memory_for_growth(needs(0, folded.bytes_to_save(), 0)) { fail @refusal() }
+}
+
+// What the upload is told if it turns out not to fit after all.
+pub fn Share.refusal(self) -> Refusal {
+  if Room.used_by_others(@id).rows > 0 { :busy } else { :full }
 }
 
 // It's :unclear if that depends on the saves in progress. They don't wait for any client, so it's
@@ -96,10 +108,13 @@ type Outlook = fits | crowded | full | unclear
 
 fn Share.outlook(self) -> Outlook {
   (size, others) = (@upload.size(), Room.used_by_others(@id))
-  if config.has_memory_for_growth(needs(size, others.rows + others.saving)) { return :fits }
+  to_save = pattern.bytes_to_save_threads(size)
+  if config.has_memory_for_growth(needs(size, to_save, others.rows + others.saving)) {
+    return :fits
+  }
 
   // Some of what a save takes is counted as stored until it ends.
-  if not config.has_memory_for_growth(needs(size, 0) - others.saving) { return :full }
+  if not config.has_memory_for_growth(needs(size, to_save, 0) - others.saving) { return :full }
   if others.saving > 0 { :unclear } else { :crowded }
 }
 
@@ -110,25 +125,19 @@ pub fn has_room_for_a_slip() -> Bool {
   slip_fits()
 }
 
-// A slip leaves as much room as an upload of nothing would. That sum is rounded down, and slips are
-// small enough to use every byte that they're offered, so they also leave what compacting was
-// measured at, which is a quarter of a copy more.
+// A slip leaves as much room as an upload of nothing would, and at least what the code takes.
 fn slip_fits() -> Bool {
-  largest = database.state().largest_revision_size()
-  to_compact = max(needs(0, 0), spare_copies * largest + largest / 4 + bytes_of_code)
+  to_compact = max(needs(0, 0, 0), database.state().bytes_to_compact() + bytes_of_code)
 
   // These get no margin, or an upload that had been given its room could shut out every slip.
   uploads = Room.used_by_all()
   config.has_memory_for_growth(to_compact + uploads.rows + uploads.saving)
 }
 
-// The memory that has to be free for an upload of `size` bytes, for compacting the log, and for the
-// open connections and `other_uploads` bytes.
-fn needs(size: Size, other_uploads: Int) -> Int {
-  own = size + spare_copies * max(size, database.state().largest_revision_size())
+// The memory that has to be free for an upload of `size` bytes, for saving it or compacting the
+// log, and for the open connections and `other_uploads` bytes.
+fn needs(size: Size, to_save: Int, other_uploads: Int) -> Int {
+  own = size + max(to_save, database.state().bytes_to_compact())
   others = other_uploads + bytes_per_connection * Room.connection_count()
-
-  // The runtime lets a lone request fill the free memory, but keeps a margin if it has company.
-  // That was measured at as much as the others hold, up to nearly a fifth of what they all hold.
-  own + others + min(others, (own + others) / 5)
+  own + others + shortage.margin(others, own)
 }

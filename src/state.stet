@@ -30,11 +30,11 @@ pub type State {
 
 pub State is store.Tables
 
-data PatternIndexes { size: store.Index<Int> }
+data PatternIndexes { bytes_to_save: store.Index<Int> }
 
 PatternIndexes is store.Indexes<(Name, Revision), Pattern> {
   fn add_keys(edit self, _key: (Name, Revision), pattern: Pattern) {
-    @size.add(pattern.threads.size)
+    @bytes_to_save.add(pattern.bytes_to_save())
   }
 }
 
@@ -182,11 +182,11 @@ pub fn State.pattern(self, name: Name, revision: Revision) -> Pattern? {
   @patterns.get((name, revision))
 }
 
-// In bytes, or 0 if there are no designs.
-pub fn State.largest_revision_size(self) -> Size {
-  var largest_first = @patterns.all_by(it => it.size).reversed()
+// The log is compacted a row at a time, so it takes what the largest revision does.
+pub fn State.bytes_to_compact(self) -> Int {
+  var largest_first = @patterns.all_by(it => it.bytes_to_save).reversed()
   largest = largest_first.next() else return 0
-  largest.value().threads.size
+  largest.value().bytes_to_save()
 }
 
 // Adding the same revision again changes nothing, so an upload is safe to repeat.

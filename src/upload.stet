@@ -11,6 +11,7 @@ import ./state { change_if_room, database }
 import ./units
 
 const first_capacity = 2 * units.max_width
+const max_wait_for_memory = 3s
 
 pub fn receive(edit connection: listener.Connection, upload: Upload) {
   if saved_pattern(upload) is some(saved) { return receive_again(edit connection, upload, saved) }
@@ -32,7 +33,8 @@ fn receive_new(edit connection: listener.Connection, upload: Upload, edit rows_l
 
   // The looms are still served while the repeats are found.
   pattern = cores.compute(() => Pattern(upload.width, upload.rows, threads)) else fail Refusal.busy
-  save(upload, pattern)
+  share.check_fit(pattern)
+  save(upload, pattern, share)
 }
 
 fn read_threads(
@@ -69,7 +71,7 @@ fn receive_again(edit connection: listener.Connection, upload: Upload, saved: Pa
   // If the design was discarded meanwhile, it's stored again.
   share = Share(upload)
   if saved_pattern(upload) is none { share.hold_for_saving() }
-  save(upload, saved)
+  save(upload, saved, share)
 }
 
 // Returns the stored revision, if this upload could be a repeat of it.
@@ -82,8 +84,15 @@ fn read_row(edit connection: listener.Connection, upload: Upload) -> List<u8> {
   protocol.row(connection.read_line(2 * units.max_width), upload.width)
 }
 
-fn save(upload: Upload, pattern: Pattern) {
-  shortage.outlast(_ => {
-    change_if_room(state => state.add_revision(upload.design, upload.revision, pattern))
+fn save(upload: Upload, pattern: Pattern, share: Share) {
+  began = Clock.monotonic()
+  shortage.outlast(is_repeat => {
+    is_too_late = is_repeat and Clock.monotonic() - began > max_wait_for_memory
+    refusal = share.refusal()
+    change_if_room(state => {
+      // Only a change can tell whether a try that was stopped took effect.
+      if is_too_late and state.pattern(upload.design, upload.revision) is none { fail refusal }
+      state.add_revision(upload.design, upload.revision, pattern)
+    })
   })
 }
