@@ -1,16 +1,14 @@
 #!/usr/bin/env python3
 """Enters slips on a built server that has a large design and little memory, and watches its log."""
 import random
-import threading
-import time
 from concurrent.futures import ThreadPoolExecutor
 
-from clients import Loom, Office, data_size
+from clients import Loom, Office
 from seconds import LOOMS, check_full_store, fresh_server, place_order, weave
+from small import weave_until_compacted
 from uploads import LARGEST, Uploader, at_once
 
 MILL = LOOMS[:16]  # Each of these looms has an order of its own name.
-LONGEST_LOG = 250 << 20  # The data takes 25 MB at most, and two logs are kept during a compaction.
 
 
 def reject_towels(name, towels):
@@ -23,30 +21,6 @@ def reject_towels(name, towels):
             assert reply == ["ERR", "full"], reply
             return towel
     return towels.stop
-
-
-def weave_until_compacted():
-    """The looms share one order, whose long row makes the log grow quickly."""
-    is_over = threading.Event()
-
-    def run_loom(name):
-        loom, towel = Loom(name, "spa"), 0
-        loom.ok("BACK 0")
-        while not is_over.is_set():
-            weave(loom, [towel])
-            towel += 1
-
-    with ThreadPoolExecutor(len(MILL)) as pool:
-        looms, longest = [pool.submit(run_loom, name) for name in MILL], 0
-        try:
-            while (size := data_size()) > longest / 2 and not any(loom.done() for loom in looms):
-                longest = max(longest, size)
-                assert longest < LONGEST_LOG, "the log isn't being compacted"
-                time.sleep(0.01)
-        finally:
-            is_over.set()
-        for loom in looms:
-            loom.result()
 
 
 def check_filling_with_slips():
@@ -62,7 +36,7 @@ def check_filling_with_slips():
         ends = at_once(lambda name: reject_towels(name, range(first, first + 250)), MILL)
         if min(ends) < first + 250:
             break
-        weave_until_compacted()
+        weave_until_compacted(MILL)
     print(f"ERR full comes after {sum(ends)} slips")
     assert sum(ends) > 12_000  # There's room for 15,000 to 20,000, by what else is in memory.
 
@@ -71,11 +45,11 @@ def check_filling_with_slips():
     office.ok(f"REJECT {name} {0:064} {name} 1 0")
     office.ok(f"PASS {name} {0:064}")
     office.ok("AMEND spa 900000")
-    weave_until_compacted()
+    weave_until_compacted(MILL)
 
     # The room is still enough once most of the server's 256 connections are taken.
     idle = [Office() for _ in range(200)]
-    weave_until_compacted()
+    weave_until_compacted(MILL)
     idle[0].ok("DESIGN beach")
 
 

@@ -3,10 +3,12 @@ import itertools
 import random
 import resource
 import shutil
+import threading
 import time
+from concurrent.futures import ThreadPoolExecutor
 from contextlib import contextmanager
 
-from clients import Loom, running_server, token
+from clients import Loom, Office, data_size, running_server, token
 from seconds import place_order, weave
 
 LOOMS = [f"{number:064}" for number in range(250)]
@@ -55,3 +57,40 @@ def try_upload(office, design):
     stored = ["OK", *header.split()[2:]] if reply == b"OK\n" else ["ERR", "missing"]
     assert office.ask(f"DESIGN {name}") == stored
     return name if reply == b"OK\n" else None
+
+
+def fill_with_designs(designs):
+    """Uploads each of these again and again, until it gets ERR full."""
+    office = Office()
+    for design in designs:
+        while try_upload(office, design):
+            pass
+
+
+def weave_until_compacted(names, times=1, megabytes=64):
+    """The looms share the order spa, whose long row makes the log grow quickly."""
+    longest_log = 250 * MIB * megabytes // 64  # Two logs are kept during a compaction.
+    is_over, all_here = threading.Event(), threading.Barrier(len(names) + 1, timeout=60)
+
+    def run_loom(name):
+        loom, towel = Loom(name, "spa"), 0
+        loom.ok("BACK 0")
+        all_here.wait()
+        while not is_over.is_set():
+            weave(loom, [towel])
+            towel += 1
+
+    with ThreadPoolExecutor(len(names)) as pool:
+        looms = [pool.submit(run_loom, name) for name in names]
+        try:
+            all_here.wait()
+            for _ in range(times):
+                longest = 0
+                while (size := data_size()) > longest / 2 and not any(l.done() for l in looms):
+                    longest = max(longest, size)
+                    assert longest < longest_log, "the log isn't being compacted"
+                    time.sleep(0.01)
+        finally:
+            is_over.set()
+        for loom in looms:
+            loom.result()

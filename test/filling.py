@@ -1,0 +1,20 @@
+#!/usr/bin/env python3
+"""Fills a built server that has little memory, and checks what it still has room for."""
+from clients import Office
+from small import LOOMS, fill_with_designs, fresh_mill, random_rows, small_server, try_upload
+from small import weave_until_compacted
+
+LARGE, SMALL = random_rows(4096, 2048), random_rows(4096, 16)
+
+
+def check_designs(designs, beside_a_large_one):
+    with fresh_mill():
+        assert not beside_a_large_one or try_upload(Office(), LARGE)
+        fill_with_designs(designs)
+        weave_until_compacted(LOOMS[:32], times=2)
+    with small_server():
+        weave_until_compacted(LOOMS[:32], times=2)
+
+
+check_designs([SMALL], beside_a_large_one=True)
+check_designs([random_rows(336, rows) for rows in [3600, 600, 60]], beside_a_large_one=False)
