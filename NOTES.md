@@ -55,9 +55,10 @@
 - `AMEND`, `CLOSE`, `PASS` and a repeated `REJECT` work when the store is full.
 - `SECONDS` lists the slips as they were when it began. Until it has been read, a design that's discarded meanwhile keeps its room.
 - Slips that are passed or gone still count towards an order's 100,000.
-- `UPLOAD` gets `ERR full` before `ORDER` does: the stored data, with room for three more copies of the largest revision and 64 KiB at most for each open connection, has to fit in 70% of the server's memory (`STET_MEMORY`, or else the machine's). Repeating an upload that was saved still gets `OK`. If the design is discarded during the repeat, its room isn't freed, and the repeat stores it again if it still fits.
-- A new slip also gets `ERR full` before `ORDER` does. It has to leave the same room as an upload, and at least 3 MiB and 3¼ copies of the largest revision, beside the rows that uploads in progress hold. If it needs the room of a save in progress, it waits up to 10 s for it.
+- What's stored has to fit in 75% of the server's memory (`STET_MEMORY`, or else the machine's), along with 4 MiB for the program, 22 KiB for each connection that the server would take, and the room for compacting. That's 3¼ copies of the largest revision and a little for its repeats, or 64 bytes a repeat if that's more. A server that has been busy counts a few MB of its buffers as stored, so it refuses sooner than a fresh one.
+- Repeating an upload that was saved still gets `OK`. If the design is discarded during the repeat, its room isn't freed, and the repeat stores it again if it still fits.
+- A new slip has to fit beside the rows that uploads in progress hold. If it needs the room of a save in progress, it waits up to 10 s for it.
 - An upload takes room as its rows arrive, and gives it back as soon as it's refused or abandoned. So a slow or stalled one holds up neither a loom nor another upload for which there's room. One that needs the room of a save in progress waits up to 10 s for it.
-- The server takes one connection for each 256 KiB of its memory. Any more get `ERR busy`, and are closed.
+- The server takes one connection for each 256 KiB of its memory. Any more get `ERR busy`, and are closed. It works on one change for each 4 MiB, and the rest wait their turn.
 - A request that finds no memory, or whose turn it is to compact the log when there's none, is tried again for up to five minutes before its connection is closed. An upload is tried for three seconds, and then gets `ERR full`, or `ERR busy` if there are others.
 - Saving a very large revision holds up the looms' replies for a fraction of a second.

@@ -42,12 +42,9 @@ pub fn respond(edit connection: listener.Connection, line: [u8]) -> Text {
       "OK\n"
     }
     :reject(order, slip, towel) => {
-      shortage.outlast(_ => {
-        // A repeat needs no room, so it doesn't wait for any.
-        has_room = database.state().slips.get(order, slip) is none and room.has_room_for_a_slip()
-        change_if_room(state => state.reject(order, slip, towel, has_room))
-      })
-
+      // A repeat needs no room, so it doesn't wait for any.
+      has_room = database.state().slips.get(order, slip) is none and room.has_room_for_a_slip()
+      shortage.outlast(_ => change_if_room(state => state.reject(order, slip, towel, has_room)))
       "OK\n"
     }
     :pass(order, slip) => {

@@ -1,8 +1,6 @@
-// Shares the server's memory among the uploads in progress. The runtime's test for room only counts
-// what's stored, so each upload takes its room here before it uses it. Slips ask here too, so that
-// they leave the room that uploads do.
+// Decides what the server has memory for. Whatever is stored has to leave room for compacting the
+// log, even with every connection in use. An upload takes its room here before it uses it.
 import tasks
-import server/config
 import ./pattern { Pattern }
 import ./protocol { Upload }
 import ./refusal { Refusal }
@@ -12,11 +10,13 @@ import ./state { database }
 // Finding the repeats takes about this much for each row, however narrow it is.
 const bytes_to_fold_a_row = 128
 
-// A connection takes about this much once it has read an upload, even if it kept no rows.
-pub const bytes_per_connection = 32 << 10
+// The server takes one connection for each this much of its memory.
+pub const memory_per_place = 256 << 10
 
-// The program itself takes about this much, which the runtime's test for room doesn't count.
-const bytes_of_code = 3 << 20
+// These two were measured with a weaving loom in every place. The second is for the program's code
+// and the store's buffers.
+const bytes_per_connection = 22 << 10
+const bytes_to_run = 4 << 20
 
 const max_wait_for_saves = 10s
 const save_ended = tasks.Notify.new()
@@ -26,19 +26,12 @@ data Usage { rows: Int = 0, saving: Int = 0 }
 
 pub shared port Room = Ledger
 
-pub port type Ledger {
-  connections: Set<tasks.Notify> = Set(),
-  shares: Map<tasks.Notify, Usage> = Map(),
-  total: Usage = Usage {},
-}
+pub port type Ledger { shares: Map<tasks.Notify, Usage> = Map(), total: Usage = Usage {} }
   claim @total.rows == @shares.values().sum(usage => usage.rows)
   claim @total.saving == @shares.values().sum(usage => usage.saving)
 
 pub fn Ledger.new() -> Ledger { Ledger {} }
 
-internal fn Ledger.connect(edit self, id: tasks.Notify) { @connections.add(id) }
-internal fn Ledger.disconnect(edit self, id: tasks.Notify) { @connections.swap_remove(id) }
-internal fn Ledger.connection_count(self) -> Size { @connections.size }
 internal fn Ledger.used_by_all(self) -> Usage { @total }
 
 internal fn Ledger.used_by_others(self, id: tasks.Notify) -> Usage {
@@ -55,15 +48,6 @@ internal fn Ledger.hold(edit self, id: tasks.Notify, usage: Usage) {
 internal fn Ledger.release(edit self, id: tasks.Notify) {
   @total = @used_by_others(id)
   if @shares.swap_remove(id) is some(usage) and usage.saving > 0 { save_ended.wake_all() }
-}
-
-// A connection is counted for as long as its task has one of these.
-pub unique type Seat { id: tasks.Notify } cleanup Room.disconnect(id)
-
-pub fn Seat.new() -> Seat {
-  id = tasks.Notify.new()
-  Room.connect(id)
-  Seat { id }
 }
 
 // One upload's room, which is given back when this is dropped, however the upload ends.
@@ -94,7 +78,7 @@ fn Share.hold(self, usage: Usage, needed_now: Int) {
 // The repeats take room too, which isn't known until they've been found. By then the pattern counts
 // as stored.
 pub fn Share.check_fit(self, folded: Pattern) {
-  if not config.has_memory_for_growth(needs(0, folded.bytes_to_save(), 0)) { fail @refusal() }
+  if spare() < to_save_or_compact(folded.bytes_to_save()) { fail @refusal() }
 }
 
 // What the upload is told if it turns out not to fit after all.
@@ -108,13 +92,12 @@ type Outlook = fits | crowded | full | unclear
 
 fn Share.outlook(self) -> Outlook {
   (size, others) = (@upload.size(), Room.used_by_others(@id))
-  to_save = pattern.bytes_to_save_threads(size)
-  if config.has_memory_for_growth(needs(size, to_save, others.rows + others.saving)) {
-    return :fits
-  }
+  own = size + to_save_or_compact(pattern.bytes_to_save_threads(size))
+  held = others.rows + others.saving
+  if spare() >= own + held + shortage.margin(held, own) { return :fits }
 
   // Some of what a save takes is counted as stored until it ends.
-  if not config.has_memory_for_growth(needs(size, to_save, 0) - others.saving) { return :full }
+  if spare() < own - others.saving { return :full }
   if others.saving > 0 { :unclear } else { :crowded }
 }
 
@@ -125,19 +108,18 @@ pub fn has_room_for_a_slip() -> Bool {
   slip_fits()
 }
 
-// A slip leaves as much room as an upload of nothing would, and at least what the code takes.
 fn slip_fits() -> Bool {
-  to_compact = max(needs(0, 0, 0), database.state().bytes_to_compact() + bytes_of_code)
-
   // These get no margin, or an upload that had been given its room could shut out every slip.
   uploads = Room.used_by_all()
-  config.has_memory_for_growth(to_compact + uploads.rows + uploads.saving)
+  spare() >= database.state().bytes_to_compact() + uploads.rows + uploads.saving
 }
 
-// The memory that has to be free for an upload of `size` bytes, for saving it or compacting the
-// log, and for the open connections and `other_uploads` bytes.
-fn needs(size: Size, to_save: Int, other_uploads: Int) -> Int {
-  own = size + max(to_save, database.state().bytes_to_compact())
-  others = other_uploads + bytes_per_connection * Room.connection_count()
-  own + others + shortage.margin(others, own)
+// Compacting will take as much as the save, or more if there's a larger revision.
+fn to_save_or_compact(to_save: Int) -> Int { max(to_save, database.state().bytes_to_compact()) }
+
+// The memory that's left for more data and for compacting. What the open connections have taken is
+// counted twice, since it can't be told from the data.
+fn spare() -> Int {
+  for_connections = shortage.memory_limit() / memory_per_place * bytes_per_connection
+  shortage.ceiling() - shortage.lasting() - for_connections - bytes_to_run
 }

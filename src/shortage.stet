@@ -4,13 +4,20 @@
 import runtime
 import tasks
 import server/listener
+import server/slots
 
 const pause = 100ms
 const max_wait = 5m
 const small_allocation = 64 << 10  // The runtime allows this much even when memory is short.
 
+// A request in progress takes several times what an idle connection does. So the server runs one
+// for each this much of its memory, and the others wait their turn.
+const memory_per_turn = 4 << 20
+
+pub fn memory_limit() -> Int { runtime.read(:memory_limit) else Size.largest() }
+
 // The runtime stops a task whose large allocation would take the memory in use past this.
-pub fn ceiling() -> Int { (runtime.read(:memory_limit) else Size.largest()) / 4 * 3 }
+pub fn ceiling() -> Int { memory_limit() / 4 * 3 }
 
 // The memory that outlasts the requests in progress, which is mostly the store's.
 pub fn lasting() -> Int { runtime.read(:memory_long_lived) else 0 }
@@ -32,7 +39,7 @@ pub fn outlast<R: Copy + Owned, E: Copy>(request: concurrent fn(Bool) -> R fails
   began = Clock.monotonic()
   var is_repeat = false
   loop {
-    return tasks.isolated(() => request(is_repeat)) catch tasks.StopReport(report) {
+    return in_turn(() => request(is_repeat)) catch tasks.StopReport(report) {
       is_worth_waiting = report.reason is :memory and Clock.monotonic() - began < max_wait
       if not (is_worth_waiting and tasks.sleep(pause) is :woke) {
         fail listener.EndReason.stopped(report.reason)
@@ -42,4 +49,11 @@ pub fn outlast<R: Copy + Owned, E: Copy>(request: concurrent fn(Bool) -> R fails
       continue
     }
   }
+}
+
+fn in_turn<R: Copy + Owned, E: Copy>(request: concurrent fn() -> R fails E) -> R
+    fails E | tasks.StopReport | listener.EndReason {
+  turns = memory_limit().ceil_div(memory_per_turn)
+  slots.run_when_free("requests", () => turns, forever, () => tasks.isolated(request))
+    else fail listener.EndReason.aborted
 }

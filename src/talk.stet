@@ -23,12 +23,10 @@ const max_token_size = 399  // This leaves room on a loom's first line for an or
 const loom_idle_timeout = 1h
 const last_write_timeout = 100ms  // For a connection that has been replaced.
 
-// The listener lets connections have half of the memory, but the store may have three quarters. So
-// it's told that each takes four times what it does.
 pub const options: listener.Options = listener.Options {
   read_timeout: 60s,
   shutdown_timeout: 4s,
-  memory_per_connection: 4 * room.bytes_per_connection,
+  memory_per_connection: room.memory_per_place / 2,  // The listener shares out half of the memory.
 }
 
 pub type Tokens { office: config.Tokens, looms: config.Tokens }
@@ -80,7 +78,6 @@ fn tokens_and_owners(list: Str) -> List<(Text, Text)> {
 type Caller = stranger | office | loom(SignIn)
 
 pub fn handle_connection(edit connection: listener.Connection, tokens: Tokens) {
-  _seat = room.Seat()
   var caller = Caller.stranger
   loop {
     connection.mark_idle()  // A shutdown doesn't wait for a connection that is between requests.

@@ -32,13 +32,13 @@ def check_filling_with_slips():
         office.ok(f"ORDER {name} bath 1000000")
 
     # What compacting takes depends on how full the memory is, so it's tried on the way too.
-    for first in range(0, 20_000, 250):
-        ends = at_once(lambda name: reject_towels(name, range(first, first + 250)), MILL)
-        if min(ends) < first + 250:
+    for first in range(0, 20_000, 60):
+        ends = at_once(lambda name: reject_towels(name, range(first, first + 60)), MILL)
+        if min(ends) < first + 60:
             break
         weave_until_compacted(MILL)
     print(f"ERR full comes after {sum(ends)} slips")
-    assert sum(ends) > 12_000  # There's room for 15,000 to 20,000, by what else is in memory.
+    assert sum(ends) > 2000  # There's room for 3,000 to 6,000, by what else is in memory.
 
     office, name = Office(), MILL[0]
     assert Office().ok(f"SECONDS {name}") == [str(ends[0])]
@@ -73,7 +73,7 @@ def check_slips_beside_uploads():
 
 with fresh_server(STET_MEMORY="64M"):
     check_filling_with_slips()
-with fresh_server(STET_MEMORY="256M"):
+with fresh_server(STET_MEMORY="288M"):
     check_slips_beside_uploads()
 with fresh_server(STET_MEMORY="64M"):  # Stet's runtime needs this much if the store is to fill up.
     check_full_store(fill_with_designs=True, finish_with_orders=True)

@@ -198,7 +198,7 @@ if __name__ == "__main__":
             assert "OK" in check_at_once(count, LARGEST)
     with weaving_mill("256M"):
         check_repeats_at_once()
-    with weaving_mill("256M"):
+    with weaving_mill("288M"):
         check_busy()
     with weaving_mill("512M"):
         check_stalled_uploads()
