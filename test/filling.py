@@ -1,8 +1,8 @@
 #!/usr/bin/env python3
 """Fills a built server that has little memory, and checks what it still has room for."""
 from clients import Office
-from small import LOOMS, fill_with_designs, fresh_mill, random_rows, small_server, try_upload
-from small import weave_until_compacted
+from small import LOOMS, fill_with_designs, fill_with_orders, fresh_mill, random_rows
+from small import small_server, try_upload, weave_until_compacted
 
 LARGE, SMALL = random_rows(4096, 2048), random_rows(4096, 16)
 
@@ -16,5 +16,15 @@ def check_designs(designs, beside_a_large_one):
         weave_until_compacted(LOOMS[:32], times=2)
 
 
+def check_orders():
+    with fresh_mill():
+        assert try_upload(Office(), LARGE)
+        first, office = fill_with_orders()[0], Office()
+        for request in [f"ORDER {first} bath 1000", "AMEND spa 900000", f"CLOSE {first}"]:
+            office.ok(request)
+        weave_until_compacted(LOOMS[:32], times=2)
+
+
 check_designs([SMALL], beside_a_large_one=True)
 check_designs([random_rows(336, rows) for rows in [3600, 600, 60]], beside_a_large_one=False)
+check_orders()

@@ -10,6 +10,7 @@ from contextlib import contextmanager
 
 from clients import Loom, Office, data_size, running_server, token
 from seconds import place_order, weave
+from uploads import at_once
 
 LOOMS = [f"{number:064}" for number in range(250)]
 LOOM_TOKENS = ",".join(f"{loom}:{token(loom)}" for loom in ["a", "b", *LOOMS])
@@ -65,6 +66,20 @@ def fill_with_designs(designs):
     for design in designs:
         while try_upload(office, design):
             pass
+
+
+def fill_with_orders():
+    """Places orders with the longest names until one gets ERR full. Returns those accepted."""
+
+    def run_clerk(number):
+        clerk, names = Office(), []
+        for name in (f"{number:02}{count:062}" for count in itertools.count()):
+            if (reply := clerk.ask(f"ORDER {name} bath 1000")) != ["OK"]:
+                assert reply == ["ERR", "full"], reply
+                return names
+            names.append(name)
+
+    return [name for names in at_once(run_clerk, range(8)) for name in names]
 
 
 def weave_until_compacted(names, times=1, megabytes=64):
