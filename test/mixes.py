@@ -3,12 +3,15 @@
 
 The seeds may be given as arguments, to try more than the gate does.
 """
+import itertools
 import random
 import sys
 
-from clients import Office
-from small import LOOMS, MIB, fill_with_designs, fresh_mill, nested_rows, random_rows, try_upload
-from small import weave_until_compacted
+from clients import Loom, Office
+from seconds import weave
+from small import LOOMS, MIB, fill_with_designs, fill_with_orders, fresh_mill, nested_rows
+from small import random_rows, try_upload, weave_until_compacted
+from uploads import at_once
 
 
 def draw_design(rng, largest):
@@ -25,16 +28,50 @@ def add_designs(rng, megabytes):
             office.ok(f"DISCARD {name}")
 
 
+def fill_with_woven_orders():
+    """Each takes more room as its loom signs in and its cloth is cut, which can't be refused."""
+    orders = fill_with_orders()
+
+    def run_loom(number):
+        name, clerk = LOOMS[number], Office()
+        for order in orders[number::16]:
+            weave(Loom(name, order), [0])
+            clerk.ok(f"CUT {order} {name} 1")
+
+    at_once(run_loom, range(16))
+
+
+def fill_with_slips():
+    def run_loom(name):
+        loom, clerk = Loom(name, "spa"), Office()
+        for towel in itertools.count():
+            weave(loom, [towel])
+            if (reply := clerk.ask(f"REJECT spa {name[-2:]}{towel:062} {name} 1 {towel}")) != ["OK"]:
+                assert reply == ["ERR", "full"], reply
+                return
+
+    at_once(run_loom, LOOMS[:8])
+
+
+def fill_with_small_designs():
+    fill_with_designs([random_rows(4096, rows) for rows in [64, 4]])
+
+
 def check_mix(seed):
     rng = random.Random(seed)
-    megabytes = [64, 64, 96][seed % 3]
-    print(f"seed {seed}, on {megabytes} MB", flush=True)
+    fill = [fill_with_small_designs, fill_with_woven_orders, fill_with_slips][seed % 3]
+    megabytes = [64, 96][seed // 3 % 2]
+    print(f"seed {seed}: {fill.__name__} on {megabytes} MB", flush=True)
     with fresh_mill(megabytes):
         for _ in range(3):
             add_designs(rng, megabytes)
-        fill_with_designs([random_rows(4096, rows) for rows in [64, 4]])
+
+        # Orders and slips are slow to fill the memory, so they get just the last 4 MiB or so.
+        for name in fill_with_designs([random_rows(4096, 256)])[:4]:
+            Office().ok(f"DISCARD {name}")
+        fill()
         weave_until_compacted(LOOMS, times=2, megabytes=megabytes)
 
 
-for seed in sys.argv[1:] or range(3):
+for seed in sys.argv[1:] or range(4):
     check_mix(int(seed))

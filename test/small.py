@@ -61,11 +61,12 @@ def try_upload(office, design):
 
 
 def fill_with_designs(designs):
-    """Uploads each of these again and again, until it gets ERR full."""
-    office = Office()
+    """Uploads each of these again and again, until it gets ERR full. Returns those accepted."""
+    office, names = Office(), []
     for design in designs:
-        while try_upload(office, design):
-            pass
+        while name := try_upload(office, design):
+            names.append(name)
+    return names
 
 
 def fill_with_orders():
