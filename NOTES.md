@@ -2,7 +2,6 @@
 
 ## Open questions
 - **What should `AMEND` do when the looms have already started more towels than the new quantity?** The ticket gives `OK` for any quantity from 1 to 1,000,000, but here `unstarted` would go below 0, which breaks rules 6 and 11, and `AMEND` may not take a towel off a loom. So it gets `ERR done`, as `PASS` does when there's no unstarted towel to take, and nothing changes. The lowest quantity that's accepted is `quantity` less `unstarted` in `STATUS`, or 1. To go lower, the office can first `CUT` the unfinished towels, or it can `CLOSE` the order.
-- **Should `ORDER` get `ERR full` sooner too?** It's still accepted until the store is 75% full, so tens of thousands of orders can take the room that uploads and slips leave for compacting the log. The looms then carry on, but the log keeps growing until the server has more memory. The same goes for a store that slips filled before they were refused sooner.
 
 ## Rules that must always hold
 1. The blocks that a loom gets expand to exactly the designed rows.
@@ -23,7 +22,7 @@
 16. Many slips don't slow the looms.
 17. An order's quantity changes only by `AMEND`, and never once it's closed.
 18. `AMEND` changes no finished count, no slip, no loom's place and no row that was sent.
-19. However many slips are entered, the log can still be compacted.
+19. Whatever designs, orders and slips the server accepts, its log can still be compacted.
 20. A loom's replaced connections never keep anyone out.
 21. An upload that doesn't fit is told so, and keeps nothing out afterwards.
 
@@ -55,9 +54,9 @@
 - `AMEND`, `CLOSE`, `PASS` and a repeated `REJECT` work when the store is full.
 - `SECONDS` lists the slips as they were when it began. Until it has been read, a design that's discarded meanwhile keeps its room.
 - Slips that are passed or gone still count towards an order's 100,000.
-- What's stored has to fit in 75% of the server's memory (`STET_MEMORY`, or else the machine's), along with 4 MiB for the program, 22 KiB for each connection that the server would take, and the room for compacting. That's 3¼ copies of the largest revision and a little for its repeats, or 64 bytes a repeat if that's more. A server that has been busy counts a few MB of its buffers as stored, so it refuses sooner than a fresh one.
+- What's stored has to fit in 75% of the server's memory (`STET_MEMORY`, or else the machine's), along with 4 MiB for the program, 22 KiB for each connection that the server would take, 512 bytes for each open order's first loom, and the room for compacting. That's 3¼ copies of the largest revision and a little for its repeats, or 64 bytes a repeat if that's more. A server that has been busy counts a few MB of its buffers as stored, so it refuses sooner than a fresh one.
 - Repeating an upload that was saved still gets `OK`. If the design is discarded during the repeat, its room isn't freed, and the repeat stores it again if it still fits.
-- A new slip has to fit beside the rows that uploads in progress hold. If it needs the room of a save in progress, it waits up to 10 s for it.
+- A new order or slip has to fit beside the rows that uploads in progress hold. If it needs the room of a save in progress, it waits up to 10 s for it.
 - An upload takes room as its rows arrive, and gives it back as soon as it's refused or abandoned. So a slow or stalled one holds up neither a loom nor another upload for which there's room. One that needs the room of a save in progress waits up to 10 s for it.
 - The server takes one connection for each 256 KiB of its memory. Any more get `ERR busy`, and are closed. It works on one change for each 4 MiB, and the rest wait their turn.
 - A request that finds no memory, or whose turn it is to compact the log when there's none, is tried again for up to five minutes before its connection is closed. An upload is tried for three seconds, and then gets `ERR full`, or `ERR busy` if there are others.

@@ -18,6 +18,9 @@ pub const memory_per_place = 256 << 10
 const bytes_per_connection = 22 << 10
 const bytes_to_run = 4 << 20
 
+// An order grows by about this much as a loom signs in and its cloth is cut, which aren't refused.
+const bytes_to_weave_an_order = 512
+
 const max_wait_for_saves = 10s
 const save_ended = tasks.Notify.new()
 
@@ -101,14 +104,14 @@ fn Share.outlook(self) -> Outlook {
   if others.saving > 0 { :unclear } else { :crowded }
 }
 
-// Whether a new slip would leave the room for compacting the log. If that depends on the saves in
-// progress, it waits for them.
-pub fn has_room_for_a_slip() -> Bool {
-  _ = save_ended.wait_until(max_wait_for_saves, () => slip_fits() or Room.used_by_all().saving == 0)
-  slip_fits()
+// Whether a new order or slip would leave the room for compacting the log. If that depends on the
+// saves in progress, it waits for them.
+pub fn has_room_for_a_row() -> Bool {
+  _ = save_ended.wait_until(max_wait_for_saves, () => row_fits() or Room.used_by_all().saving == 0)
+  row_fits()
 }
 
-fn slip_fits() -> Bool {
+fn row_fits() -> Bool {
   // These get no margin, or an upload that had been given its room could shut out every slip.
   uploads = Room.used_by_all()
   spare() >= database.state().bytes_to_compact() + uploads.rows + uploads.saving
@@ -121,5 +124,6 @@ fn to_save_or_compact(to_save: Int) -> Int { max(to_save, database.state().bytes
 // counted twice, since it can't be told from the data.
 fn spare() -> Int {
   for_connections = shortage.memory_limit() / memory_per_place * bytes_per_connection
-  shortage.ceiling() - shortage.lasting() - for_connections - bytes_to_run
+  for_orders = database.state().open_order_count() * bytes_to_weave_an_order
+  shortage.ceiling() - shortage.lasting() - for_connections - for_orders - bytes_to_run
 }

@@ -261,8 +261,22 @@ pub fn State.closed_order(self, name: Name) -> Tally? {
   @closed_orders.get(name)
 }
 
-// Adding the same order again changes nothing, so this is safe to repeat.
-pub fn State.add_order(edit self, name: Name, design: Name, quantity: Quantity) {
+pub fn State.has_order(self, name: Name) -> Bool { @orders.has(name) or @closed_orders.has(name) }
+
+pub fn State.open_order_count(self) -> Size { @orders.size() }
+
+// Adding the same order again changes nothing, so this is safe to repeat. `has_room` is whether
+// there's memory for a new one.
+pub fn State.add_order(edit self, name: Name, design: Name, quantity: Quantity, has_room: Bool) {
+  // **Ordering.** A new order needs room, and a repeat doesn't.
+  claim if not has_room { identical(self, old self) }
+  claim succeeds == match (old @orders).row(name) {
+    some(open) =>
+      open.design == design and open.quantity == quantity and (old @closed_orders).row(name) is none
+    none =>
+      has_room and (old @closed_orders).row(name) is none and (old self).design(design) is not none
+  }
+
   claim @keeps_count_of_seconds(old self) and @keeps_quantities(old self)
 
   if @closed_orders.has(name) { fail Refusal.conflict }
@@ -272,6 +286,7 @@ pub fn State.add_order(edit self, name: Name, design: Name, quantity: Quantity) 
   }
 
   if @design(design) is none { fail Refusal.missing }
+  if not has_room { fail Refusal.full }
   @orders.insert(name, Order(design, quantity))
   proof new_order_has_no_seconds(old self, name)
 }
@@ -434,7 +449,7 @@ pub fn State.pass(edit self, order: Name, slip: Name) {
 
 // Fails unless there's such an order, open or closed.
 pub fn State.slip_count(self, order: Name) -> Int {
-  if not @orders.has(order) and not @closed_orders.has(order) { fail Refusal.missing }
+  if not @has_order(order) { fail Refusal.missing }
   @slips.count(order)
 }
 

@@ -38,7 +38,7 @@ test "a revision can't be changed, or be removed while it's on order" {
 }
 
 test "an order can be placed or closed, but keeps its design and its towels cut off" {
-  expect is_allowed(state => state.add_order("spa", "hand", 1))
+  expect is_allowed(state => state.add_order("spa", "hand", 1, has_room: true))
   expect is_allowed(state => _ = state.begin_session("a", "hotel"))
   expect is_allowed(state => _ = state.close_order("hotel"))
   for altered in [order_with_a_towel_cut_off("hand", 2), Order("bath", 2)] {
@@ -281,7 +281,7 @@ fn check_against_model(has_inspector: Bool, is_amended: Bool) {
     }
 
     state.add_revision("bath", revision, pattern_of(mill.design))
-    state.add_order("hotel", "bath", mill.quantity)
+    state.add_order("hotel", "bath", mill.quantity, has_room: true)
     for _ in 0..200 {
       index = Sim.below(2)
       session = state.begin_session(["a", "b"][index], "hotel")
