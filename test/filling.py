@@ -1,8 +1,9 @@
 #!/usr/bin/env python3
 """Fills a built server that has little memory, and checks what it still has room for."""
 from clients import Office
+from seconds import ORDER
 from small import LOOMS, fill_with_designs, fill_with_orders, fresh_mill, random_rows
-from small import small_server, try_upload, weave_until_compacted
+from small import reject_a_thousand, small_server, try_upload, weave_until_compacted
 
 LARGE, SMALL = random_rows(4096, 2048), random_rows(4096, 16)
 
@@ -25,6 +26,17 @@ def check_orders():
         weave_until_compacted(LOOMS[:32], times=2)
 
 
+def check_room_for_slips(fill):
+    with fresh_mill():
+        Office().ok(f"ORDER {ORDER} bath 1000000")
+        assert try_upload(Office(), LARGE)
+        fill()
+        reject_a_thousand(ORDER)
+        weave_until_compacted(LOOMS[:40])
+
+
 check_designs([SMALL], beside_a_large_one=True)
 check_designs([random_rows(336, rows) for rows in [3600, 600, 60]], beside_a_large_one=False)
 check_orders()
+check_room_for_slips(lambda: fill_with_designs([SMALL]))
+check_room_for_slips(fill_with_orders)

@@ -83,6 +83,20 @@ def fill_with_orders():
     return [name for names in at_once(run_clerk, range(8)) for name in names]
 
 
+def reject_a_thousand(order):
+    """Has 40 looms weave 25 towels each, and rejects them all, with the longest names."""
+
+    def run_loom(name):
+        loom = Loom(name, order)
+        weave(loom, range(25))
+        return loom
+
+    looms, office = at_once(run_loom, LOOMS[:40]), Office()
+    for name in LOOMS[: len(looms)]:
+        for towel in range(25):
+            office.ok(f"REJECT {order} {random.randbytes(32).hex()} {name} 1 {towel}")
+
+
 def weave_until_compacted(names, times=1, megabytes=64):
     """The looms share the order spa, whose long row makes the log grow quickly."""
     longest_log = 250 * MIB * megabytes // 64  # Two logs are kept during a compaction.

@@ -11,6 +11,7 @@ def check_size(size):
     office = Office()
     is_stored = try_upload(office, random_rows(4096, size // 4096)) is not None
     assert is_stored or try_upload(office, random_rows(1, 10))
+    office.ok("REJECT spa s1 a 1 1")
     return is_stored
 
 
