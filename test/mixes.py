@@ -1,16 +1,18 @@
 #!/usr/bin/env python3
 """Gives a built server all that it will take of a drawn mix, and then as many looms as it will.
 
+The log has to be compacted, and 1,000 slips have to fit, unless it was slips that filled it.
 The seeds may be given as arguments, to try more than the gate does.
 """
 import itertools
 import random
 import sys
+from contextlib import ExitStack
 
 from clients import Loom, Office
-from seconds import weave
+from seconds import ORDER, weave
 from small import LOOMS, MIB, fill_with_designs, fill_with_orders, fresh_mill, nested_rows
-from small import random_rows, try_upload, weave_until_compacted
+from small import random_rows, reject_a_thousand, small_server, try_upload, weave_until_compacted
 from uploads import at_once
 
 
@@ -62,7 +64,9 @@ def check_mix(seed):
     fill = [fill_with_small_designs, fill_with_woven_orders, fill_with_slips][seed % 3]
     megabytes = [64, 96][seed // 3 % 2]
     print(f"seed {seed}: {fill.__name__} on {megabytes} MB", flush=True)
-    with fresh_mill(megabytes):
+    with ExitStack() as servers:
+        servers.enter_context(fresh_mill(megabytes))
+        Office().ok(f"ORDER {ORDER} bath 1000000")
         for _ in range(3):
             add_designs(rng, megabytes)
 
@@ -70,7 +74,13 @@ def check_mix(seed):
         for name in fill_with_designs([random_rows(4096, 256)])[:4]:
             Office().ok(f"DISCARD {name}")
         fill()
-        weave_until_compacted(LOOMS, times=2, megabytes=megabytes)
+        weave_until_compacted(LOOMS, megabytes=megabytes)
+        if rng.random() < 0.5:
+            servers.close()
+            servers.enter_context(small_server(megabytes))
+        if fill is not fill_with_slips:
+            reject_a_thousand(ORDER)
+        weave_until_compacted(LOOMS, megabytes=megabytes)
 
 
 for seed in sys.argv[1:] or range(4):
