@@ -25,6 +25,7 @@
 19. Whatever designs, orders and slips the server accepts, its log can still be compacted.
 20. A loom's replaced connections never keep anyone out.
 21. An upload that doesn't fit is told so, and keeps nothing out afterwards.
+22. A design or an order that's accepted leaves room for 1,000 more slips with the longest names, even once 40 looms have connected.
 
 ## Other rules
 - The server has a protocol of its own, so a loom needs firmware for it, or an adapter.

@@ -25,7 +25,7 @@ pub fn respond(edit connection: listener.Connection, line: [u8]) -> Text {
       "OK {design.revision} {design.width} {design.rows}\n"
     }
     :add_order(name, design, quantity) => {
-      has_room = not database.state().has_order(name) and room.has_room_for_a_row()
+      has_room = not database.state().has_order(name) and room.has_room_for_an_order()
       shortage.outlast(
         _ => change_if_room(state => state.add_order(name, design, quantity, has_room))
       )
@@ -46,7 +46,7 @@ pub fn respond(edit connection: listener.Connection, line: [u8]) -> Text {
     }
     :reject(order, slip, towel) => {
       // A repeat needs no room, so it doesn't wait for any.
-      has_room = database.state().slips.get(order, slip) is none and room.has_room_for_a_row()
+      has_room = database.state().slips.get(order, slip) is none and room.has_room_for_a_slip()
       shortage.outlast(_ => change_if_room(state => state.reject(order, slip, towel, has_room)))
       "OK\n"
     }

@@ -1,5 +1,6 @@
 // Decides what the server has memory for. Whatever is stored has to leave room for compacting the
-// log, even with every connection in use. An upload takes its room here before it uses it.
+// log, even with every connection in use, and designs and orders also leave room for slips. An
+// upload takes its room here before it uses it.
 import tasks
 import ./pattern { Pattern }
 import ./protocol { Upload }
@@ -21,6 +22,10 @@ const bytes_to_run = 4 << 20
 // An order grows by about this much as a loom signs in and its cloth is cut, which aren't refused.
 const bytes_to_weave_an_order = 512
 
+const slips_kept_for = 1_000
+const bytes_per_slip = 600  // With the longest names.
+const bytes_kept_for_slips = slips_kept_for * bytes_per_slip
+
 const max_wait_for_saves = 10s
 const save_ended = tasks.Notify.new()
 
@@ -29,12 +34,18 @@ data Usage { rows: Int = 0, saving: Int = 0 }
 
 pub shared port Room = Ledger
 
-pub port type Ledger { shares: Map<tasks.Notify, Usage> = Map(), total: Usage = Usage {} }
+pub port type Ledger {
+  shares: Map<tasks.Notify, Usage> = Map(),
+  total: Usage = Usage {},
+  slips_promised: Int = 0,  // There is room for this many, counting those that are already entered.
+}
   claim @total.rows == @shares.values().sum(usage => usage.rows)
   claim @total.saving == @shares.values().sum(usage => usage.saving)
 
 pub fn Ledger.new() -> Ledger { Ledger {} }
 
+internal fn Ledger.promise(edit self, slips: Int) { @slips_promised = max(@slips_promised, slips) }
+internal fn Ledger.is_promised(self, slips: Int) -> Bool { slips <= @slips_promised }
 internal fn Ledger.used_by_all(self) -> Usage { @total }
 
 internal fn Ledger.used_by_others(self, id: tasks.Notify) -> Usage {
@@ -81,7 +92,8 @@ fn Share.hold(self, usage: Usage, needed_now: Int) {
 // The repeats take room too, which isn't known until they've been found. By then the pattern counts
 // as stored.
 pub fn Share.check_fit(self, folded: Pattern) {
-  if spare() < to_save_or_compact(folded.bytes_to_save()) { fail @refusal() }
+  if spare() < room_to_leave(folded.bytes_to_save()) { fail @refusal() }
+  promise_slips()
 }
 
 // What the upload is told if it turns out not to fit after all.
@@ -95,7 +107,7 @@ type Outlook = fits | crowded | full | unclear
 
 fn Share.outlook(self) -> Outlook {
   (size, others) = (@upload.size(), Room.used_by_others(@id))
-  own = size + to_save_or_compact(pattern.bytes_to_save_threads(size))
+  own = size + room_to_leave(pattern.bytes_to_save_threads(size))
   held = others.rows + others.saving
   if spare() >= own + held + shortage.margin(held, own) { return :fits }
 
@@ -104,21 +116,44 @@ fn Share.outlook(self) -> Outlook {
   if others.saving > 0 { :unclear } else { :crowded }
 }
 
-// Whether a new order or slip would leave the room for compacting the log. If that depends on the
-// saves in progress, it waits for them.
-pub fn has_room_for_a_row() -> Bool {
-  _ = save_ended.wait_until(max_wait_for_saves, () => row_fits() or Room.used_by_all().saving == 0)
-  row_fits()
+// What a design or an order has to leave free. Compacting takes what the largest save did.
+fn room_to_leave(to_save: Int) -> Int {
+  max(to_save, database.state().bytes_to_compact()) + bytes_kept_for_slips
 }
 
-fn row_fits() -> Bool {
-  // These get no margin, or an upload that had been given its room could shut out every slip.
+pub fn has_room_for_an_order() -> Bool {
+  has_room = fits_beside_uploads(() => room_to_leave(0))
+  if has_room { promise_slips() }
+  has_room
+}
+
+pub fn has_room_for_a_slip() -> Bool {
+  Room.is_promised(database.state().slips.entered.size() + 1)
+    or fits_beside_uploads(() => database.state().bytes_to_compact())
+}
+
+// Busy looms make `spare` fall by more than was kept for slips, though they've stored almost
+// nothing. So slips are promised their room when it's seen to be there, and aren't asked again.
+pub fn promise_slips() {
+  saved = database.state()
+  more = min(slips_kept_for, (spare() - saved.bytes_to_compact()) / bytes_per_slip)
+  Room.promise(saved.slips.entered.size() + more)
+}
+
+// If that depends on the saves in progress, it waits for them. Uploads get no margin here, or one
+// that had been given its room could shut out every slip.
+fn fits_beside_uploads(needed: nonblocking fn() -> Int) -> Bool {
+  _ = save_ended.wait_until(max_wait_for_saves, () => {
+    spare() - held_by_uploads() >= needed() or Room.used_by_all().saving == 0
+  })
+
+  spare() - held_by_uploads() >= needed()
+}
+
+fn held_by_uploads() -> Int {
   uploads = Room.used_by_all()
-  spare() >= database.state().bytes_to_compact() + uploads.rows + uploads.saving
+  uploads.rows + uploads.saving
 }
-
-// Compacting will take as much as the save, or more if there's a larger revision.
-fn to_save_or_compact(to_save: Int) -> Int { max(to_save, database.state().bytes_to_compact()) }
 
 // The memory that's left for more data and for compacting. What the open connections have taken is
 // counted twice, since it can't be told from the data.

@@ -70,7 +70,11 @@ fn receive_again(edit connection: listener.Connection, upload: Upload, saved: Pa
 
   // If the design was discarded meanwhile, it's stored again.
   share = Share(upload)
-  if saved_pattern(upload) is none { share.hold_for_saving() }
+  if saved_pattern(upload) is none {
+    share.hold_for_saving()
+    share.check_fit(saved)
+  }
+
   save(upload, saved, share)
 }
 
