@@ -1,7 +1,8 @@
 # Notes
 
 ## Open questions
-- **What should `AMEND` do when the looms have already started more towels than the new quantity?** The ticket gives `OK` for any quantity from 1 to 1,000,000, but here `unstarted` would go below 0, which breaks rules 6 and 11, and `AMEND` may not take a towel off a loom. So it gets `ERR done`, as `PASS` does when there's no unstarted towel to take, and nothing changes. The lowest quantity that's accepted is `quantity` less `unstarted` in `STATUS`, or 1. To go lower, the office can first `CUT` the unfinished towels, or it can `CLOSE` the order.
+- **Should a sign-in or a `CUT` ever get `ERR full`?** Each new cloth takes about 400 bytes for good, and a loom's cloth takes a little more for each revision that it weaves. None of that is refused, and only an order's first cloth has room kept for it. So on a store that's already full, some thousands more cloths can take the room for compacting.
+- **Should blocks be smaller on a small server?** Compacting is put off while the memory is taken by blocks on their way to looms, and is tried again later. On a full 64 MB store, 250 looms that take 64 KiB at a time don't hold it up, but 32 that take 1 MiB without a pause do. So do 200 office connections that have each uploaded a design, until they close.
 
 ## Rules that must always hold
 1. The blocks that a loom gets expand to exactly the designed rows.
@@ -47,6 +48,7 @@
 - A replaced connection has a tenth of a second to take a reply that's on its way, and is then reset.
 - Every revision of a design has the same width. The number of rows may change.
 - An order always follows its design's latest revision.
+- The lowest quantity that `AMEND` accepts is `quantity` less `unstarted` in `STATUS`, or 1. To go lower, the office can first `CUT` the unfinished towels.
 - The last `AMEND` to arrive wins, even if it's a repeat of an older one.
 - Looms and `CUT` get `ERR missing` for a closed order, even for a cloth that was already cut. So do `REJECT`, `PASS` and `AMEND`, even as repeats.
 - Closed orders are kept for good, in memory, with their slips and the number of towels on each cloth that was cut. Nothing gives that room back.
@@ -55,9 +57,9 @@
 - `AMEND`, `CLOSE`, `PASS` and a repeated `REJECT` work when the store is full.
 - `SECONDS` lists the slips as they were when it began. Until it has been read, a design that's discarded meanwhile keeps its room.
 - Slips that are passed or gone still count towards an order's 100,000.
-- What's stored has to fit in 75% of the server's memory (`STET_MEMORY`, or else the machine's), along with 4 MiB for the program, 22 KiB for each connection that the server would take, 512 bytes for each open order's first loom, and the room for compacting. That's 3¼ copies of the largest revision and a little for its repeats, or 64 bytes a repeat if that's more. A server that has been busy counts a few MB of its buffers as stored, so it refuses sooner than a fresh one.
+- What's stored has to fit in 75% of the server's memory (`STET_MEMORY`, or else the machine's), along with 4 MiB for the program, 22 KiB for each connection that the server would take, 512 bytes for each open order's first loom, and the room for compacting. That's 3¼ copies of the largest revision and a little for its repeats, or 64 bytes a repeat if that's more. A server that has been busy counts a few MB of its buffers as stored, so it refuses sooner than a fresh one. For up to a second after a step of compacting, it may count a copy of a revision too.
 - Repeating an upload that was saved still gets `OK`. If the design is discarded during the repeat, its room isn't freed, and the repeat stores it again if it still fits.
-- A new order or slip has to fit beside the rows that uploads in progress hold. If it needs the room of a save in progress, it waits up to 10 s for it.
+- A new order has to fit beside the rows that uploads in progress hold, and so does a slip once the 1,000 are used. If it needs the room of a save in progress, it waits up to 10 s for it.
 - An upload takes room as its rows arrive, and gives it back as soon as it's refused or abandoned. So a slow or stalled one holds up neither a loom nor another upload for which there's room. One that needs the room of a save in progress waits up to 10 s for it.
 - The server takes one connection for each 256 KiB of its memory. Any more get `ERR busy`, and are closed. It works on one change for each 4 MiB, and the rest wait their turn.
 - A request that finds no memory, or whose turn it is to compact the log when there's none, is tried again for up to five minutes before its connection is closed. An upload is tried for three seconds, and then gets `ERR full`, or `ERR busy` if there are others.

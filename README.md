@@ -20,15 +20,28 @@ In another bash shell, upload a design of 102 rows and order two towels. Then ac
     printf '%s\n' 'LOOM change-this-loom-token hotel' 'FEED 0 24' 'BACK 5' 'FEED 5 24' >&4
     timeout 1 cat <&4 | od -An -tx1z
 
+## Memory and the data folder
+Everything is held in memory, which `STET_MEMORY=64M` limits, and which is otherwise the machine's. Give it 64 MB or more. The data folder holds a log of every change, which the server compacts as it grows, and that takes memory for over three more copies of the largest revision.
+
+| Memory | 64 MB | 96 MB | 128 MB | 192 MB | 224 MB or more |
+|-|-|-|-|-|-|
+| About the largest design that a fresh server takes | 8 MiB | 13 MiB | 18 MiB | 28 MiB | 32 MiB |
+
+A design, an order or a slip gets `ERR full` before it takes the room for compacting, and a design or an order also leaves room for 1,000 more slips. The largest design leaves little else: beside one of 8 MiB, 64 MB holds about 3 MB of other designs, or 3,000 orders, or 4,000 slips with the longest names. Without it, that's 35 MB of designs or 45,000 orders.
+
+**A store can already be too full to compact,** if an earlier build filled it or it has been given less memory. It still opens and feeds its looms, but its folder keeps growing, where it would usually shrink again at three or four times the size of the data. The server logs `ran out of memory or time while compacting` again and again, and new designs, orders and slips get `ERR full`. It needs more memory or fewer designs. Discarding the largest helps most.
+
+**Stop the server before you copy its folder, and let the copy finish.** A log that was cut short opens with what it holds, so an unfinished copy loses confirmed towels without any error.
+
 ## The protocol
 A request is a line of words. The reply is `OK …`, or `ERR word` (src/refusal.stet explains each word but `down`). A refused request changes nothing. After `ERR down` or no reply it may have taken effect, so connect again and repeat it. The server closes the connection after `bad`, `replaced`, `down` and a failed sign-in.
 
 | The office sends | Reply | |
 |-|-|-|
 | `OFFICE token` | `OK` | Signs in. |
-| `UPLOAD design revision width rows` | `OK` | Each row follows on its own line, as `width` bytes in hex. The rows are one towel, and revisions count from 1. It gets `ERR full` if it wouldn't fit in the server's memory, and `ERR busy` if it would fit alone, but not beside the other uploads in progress. Either comes after the last row, and the connection stays open. |
+| `UPLOAD design revision width rows` | `OK` | Each row follows on its own line, as `width` bytes in hex. The rows are one towel, and revisions count from 1. It gets `ERR full` if it wouldn't fit in the server's memory, and `ERR busy` if it would fit alone, but not beside the other uploads in progress. Either comes after the last row, and the connection stays open. An upload that's alone gets its reply within ten seconds of that row. |
 | `DESIGN design` | `OK revision width rows` | Describes the latest revision. |
-| `ORDER order design quantity` | `OK` | Places an order. A repeat is compared with the order's quantity as it is now. |
+| `ORDER order design quantity` | `OK` | Places an order, or gets `ERR full` if there's no room. A repeat needs none, and is compared with the order's quantity as it is now. |
 | `AMEND order quantity` | `OK` | Makes that an open order's quantity, and moves `unstarted` by the difference. It gets `ERR done` if that would take `unstarted` below 0. The looms carry on without signing in again. |
 | `STATUS order` | `OK finished quantity unstarted design n` | Then come n lines of `loom finished woven fed cloth`. |
 | `CUT order loom cloth` | `OK` | Says that this cloth was cut off the loom. Its finished towels can't be undone now, its unfinished ones go back to the order, and the loom starts again from pick 0. A cloth that's already cut gets `OK` too, and nothing changes. One that hasn't begun gets `ERR missing`. |
@@ -62,7 +75,7 @@ A block is these big-endian fields, so the smallest takes 18 bytes and one row. 
 | 2, 2, rows × width | One or more loops: the number of repeats, the number of rows, and the rows |
 | 4 | The CRC-32 of all the bytes before it, as zlib works it out |
 
-Names are 1 to 64 of `a-z`, `0-9` and `-`. A revision can have 65,535 rows, of up to 4,096 bytes each and 32 MiB in all. A design can have 10,000 revisions, an order a million towels and 100,000 slips, and a block 1 MiB. A slip past that gets `ERR full`, and so does one that would take the memory that's kept for compacting the log. On 64 MB with a design of 8 MiB, that's after 15,000 to 20,000 slips with the longest names.
+Names are 1 to 64 of `a-z`, `0-9` and `-`. A revision can have 65,535 rows, of up to 4,096 bytes each and 32 MiB in all. A design can have 10,000 revisions, an order a million towels and 100,000 slips, and a block 1 MiB. A slip past that gets `ERR full`.
 
 ## What's proved
 **Blocks**
@@ -98,6 +111,7 @@ Names are 1 to 64 of `a-z`, `0-9` and `-`. A revision can have 65,535 rows, of u
 **Repeats**
 - A cut of a cloth that's already cut changes nothing. It's accepted as long as the order is open.
 - A `REJECT` with a slip that's used changes nothing, and nor does a `PASS` of one that's passed. A true repeat is accepted as long as the order is open, whether or not there's room.
+- An `ORDER` that repeats an open order's design and quantity is accepted whether or not there's room. One with a new name is accepted exactly when its design is stored and the server has found room for it. Finding that room is only tested.
 - `CLOSE` is accepted for any order that's open or closed, returns what's saved, and leaves the other orders alone. A repeat changes nothing. Of the numbers that it saves, only `finished` is proved to be the order's.
 
 **Every change to the saved data,** including any that's added later
@@ -121,14 +135,15 @@ Some rules are proved for a store that began empty, and aren't checked of data t
 - Reading requests and uploads, passing each to the right function, writing replies, and the checksum.
 - That a repeated upload has the same rows, the looms' lines in `STATUS` and `CLOSE`, and which slips `SECONDS` lists, in what order.
 - Checking tokens, at startup and at sign-in, and that a stranger learns nothing from a refusal. Timing isn't tested.
-- When `UPLOAD`, `ORDER`, a first `CUT` and `DISCARD` are accepted, that `ORDER` acts on the order that it names, and which word each refusal has.
+- When `UPLOAD`, a first `CUT` and `DISCARD` are accepted, that `ORDER` acts on the order that it names, and which word each refusal has.
 - That a design's revisions are numbered in order and have one width, and that a towel that's undone to its first row goes back to the order.
 - Just which seconds a back-up or a cut makes gone, and how many towels a cut records for later slips. Both are compared with a plain model.
 - That 100,000 slips don't slow a loom, that a full store refuses new slips but not repeats, `PASS` or `AMEND`, and that data from before there were slips still opens.
-- That slips leave room for compacting the log. What that takes was found by measuring, on 64 MB and more. On 32 MB, which is less than Stet's runtime asks for, it can fall short while most of the connections are in use.
+- That designs, orders and slips leave room for compacting the log with 250 looms weaving, and that designs and orders leave room for 1,000 slips. What those take was found by measuring, on 64 MB and more, so a new version of Stet may need new figures in src/room.stet and src/pattern.stet.
+- That a sign-in closes the loom's older connections and no others, whatever they were doing.
 - That what's confirmed survives crashes, power cuts and disk faults, and requests that arrive at the same time.
 - That requests stay quick with 10,000 orders and revisions, and that a store whose memory is full still feeds the looms, discards designs and compacts its log.
-- That looms keep their connections through crowds of uploads, which upload is told `full` or `busy`, and that an abandoned one gives its room back. What an upload needs was found by measuring Stet's runtime and store.
+- That looms keep their connections through crowds of uploads, which upload is told `full` or `busy`, that a lone one is told promptly, and that an abandoned one gives its room back. What an upload needs was found by measuring Stet's runtime and store.
 - Finding the repeats, though a mistake there couldn't change the rows that are woven. Folding is greedy, and loops don't nest.
 
-test/mill.py runs the built server with the largest designs and 40 looms at once, test/uploads.py with up to 500 uploads at once on little memory, test/seconds.py with 100,000 slips, test/compaction.py with slips until there's no room for more, and test/tokens.py with odd tokens. slow/one_cloth.py, which the gate doesn't run, puts all the slips on one cloth. The `Loom` class in test/clients.py is a small example of a client.
+test/mill.py runs the built server with the largest designs and 40 looms at once, test/uploads.py with up to 500 uploads at once on little memory, test/seconds.py with 100,000 slips, test/compaction.py with slips until there's no room for more, test/filling.py and test/mixes.py with designs and orders until there's none, test/verdicts.py with uploads that only just fit or don't, test/sign_ins.py with a loom that keeps reconnecting, and test/tokens.py with odd tokens. slow/one_cloth.py, which the gate doesn't run, puts all the slips on one cloth. The `Loom` class in test/clients.py is a small example of a client.
