@@ -75,5 +75,5 @@ with fresh_server(STET_MEMORY="64M"):
     check_filling_with_slips()
 with fresh_server(STET_MEMORY="288M"):
     check_slips_beside_uploads()
-with fresh_server(STET_MEMORY="64M"):  # Stet's runtime needs this much if the store is to fill up.
+with fresh_server(STET_MEMORY="64M"):
     check_full_store(fill_with_designs=True, finish_with_orders=True)

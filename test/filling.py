@@ -1,7 +1,7 @@
 #!/usr/bin/env python3
 """Fills a built server that has little memory, and checks what it still has room for."""
-from clients import Office
-from seconds import ORDER
+from clients import Loom, Office
+from seconds import ORDER, weave
 from small import LOOMS, fill_with_designs, fill_with_orders, fresh_mill, random_rows
 from small import reject_a_thousand, small_server, try_upload, weave_until_compacted
 
@@ -35,8 +35,29 @@ def check_room_for_slips(fill):
         weave_until_compacted(LOOMS[:40])
 
 
+def check_too_full(designs):
+    """No request can overfill a store, so this one is filled on more memory."""
+    with fresh_mill(80):
+        Office().ok("REJECT spa s1 a 1 1")
+        names = [try_upload(Office(), design) for design in designs] + fill_with_designs([SMALL])
+    with small_server():
+        office = Office()
+        weave(Loom("a", "spa"), range(3, 100))
+        assert not try_upload(office, random_rows(1, 10))
+        for request in ["ORDER inn bath 1", "REJECT spa s2 a 1 2"]:
+            assert office.ask(request) == ["ERR", "full"]
+        for request in ["ORDER spa bath 1000000", "REJECT spa s1 a 1 1", "PASS spa s1"]:
+            office.ok(request)
+        office.ok("AMEND spa 900000")
+        for name in names[:200]:
+            office.ok(f"DISCARD {name}")
+        weave_until_compacted(LOOMS[:32])
+
+
 check_designs([SMALL], beside_a_large_one=True)
 check_designs([random_rows(336, rows) for rows in [3600, 600, 60]], beside_a_large_one=False)
 check_orders()
 check_room_for_slips(lambda: fill_with_designs([SMALL]))
 check_room_for_slips(fill_with_orders)
+check_too_full([LARGE])
+check_too_full([])

@@ -48,7 +48,8 @@ def fill_with_slips():
         loom, clerk = Loom(name, "spa"), Office()
         for towel in itertools.count():
             weave(loom, [towel])
-            if (reply := clerk.ask(f"REJECT spa {name[-2:]}{towel:062} {name} 1 {towel}")) != ["OK"]:
+            reply = clerk.ask(f"REJECT spa {name[-2:]}{towel:062} {name} 1 {towel}")
+            if reply != ["OK"]:
                 assert reply == ["ERR", "full"], reply
                 return
 

@@ -159,7 +159,7 @@ def check_full_store(fill_with_designs, finish_with_orders=False):
         office, filler = Office(), "\n".join(["ff" * 4096] * 16)
         replies = (office.ask(f"UPLOAD filler-{n} 1 4096 16\n{filler}") for n in range(1000))
         assert next(reply for reply in replies if reply != ["OK"]) == ["ERR", "full"]
-        for number in range(80):  # Slips leave more room than these uploads, so give some back.
+        for number in range(80):  # This makes room for more slips than the 1,000 that uploads leave.
             office.ok(f"DISCARD filler-{number}")
 
     loom, slips, replies, woven = Loom(LOOMS[0], ORDER), [], [], 0
