@@ -152,7 +152,10 @@ def check_making_room(rows):
     """There's no memory left for a copy of the design, so any request that made one would fail."""
     assert Office().ask("UPLOAD new 1 1 1\nff") == ["ERR", "full"]
     use_and_discard("beach", rows)
-    Office().ok("ORDER new filler-0 1")
+    office = Office()
+    for number in range(1, 33):  # An order has to leave room for 512 looms as well.
+        office.ok(f"DISCARD filler-{number}")
+    office.ok("ORDER new filler-0 1")
 
 
 def check_bad_tokens():
