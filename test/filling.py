@@ -2,8 +2,8 @@
 """Fills a built server that has little memory, and checks what it still has room for."""
 from clients import Loom, Office
 from seconds import ORDER, weave
-from small import LOOMS, fill_with_designs, fill_with_orders, fresh_mill, random_rows
-from small import reject_a_thousand, small_server, try_upload, weave_until_compacted
+from small import LOOMS, fill_with_designs, fill_with_orders, fill_with_woven_orders, fresh_mill
+from small import random_rows, reject_a_thousand, small_server, try_upload, weave_until_compacted
 
 LARGE, SMALL = random_rows(4096, 2048), random_rows(4096, 16)
 
@@ -35,6 +35,17 @@ def check_room_for_slips(fill):
         weave_until_compacted(LOOMS[:40])
 
 
+def check_slips_after_restart():
+    """The store has grown since its last order, so it no longer looks as if it has room."""
+    with fresh_mill():
+        Office().ok(f"ORDER {ORDER} bath 1000000")
+        assert try_upload(Office(), LARGE)
+        fill_with_woven_orders()
+    with small_server():
+        reject_a_thousand(ORDER)
+        weave_until_compacted(LOOMS)
+
+
 def check_too_full(designs):
     """No request can overfill a store, so this one is filled on more memory."""
     with fresh_mill(80):
@@ -59,5 +70,6 @@ check_designs([random_rows(336, rows) for rows in [3600, 600, 60]], beside_a_lar
 check_orders()
 check_room_for_slips(lambda: fill_with_designs([SMALL]))
 check_room_for_slips(fill_with_orders)
+check_slips_after_restart()
 check_too_full([LARGE])
 check_too_full([])

@@ -11,7 +11,7 @@ from contextlib import ExitStack
 
 from clients import Loom, Office
 from seconds import ORDER, weave
-from small import LOOMS, MIB, fill_with_designs, fill_with_orders, fresh_mill, nested_rows
+from small import LOOMS, MIB, fill_with_designs, fill_with_woven_orders, fresh_mill, nested_rows
 from small import random_rows, reject_a_thousand, small_server, try_upload, weave_until_compacted
 from uploads import at_once
 
@@ -28,19 +28,6 @@ def add_designs(rng, megabytes):
     for name in [try_upload(office, design) for _ in range(rng.choice([1, 2, 10]))][1:]:
         if name and rng.random() < 0.5:
             office.ok(f"DISCARD {name}")
-
-
-def fill_with_woven_orders():
-    """Each takes more room as its loom signs in and its cloth is cut, which can't be refused."""
-    orders = fill_with_orders()
-
-    def run_loom(number):
-        name, clerk = LOOMS[number], Office()
-        for order in orders[number::16]:
-            weave(Loom(name, order), [0])
-            clerk.ok(f"CUT {order} {name} 1")
-
-    at_once(run_loom, range(16))
 
 
 def fill_with_slips():

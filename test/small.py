@@ -83,6 +83,19 @@ def fill_with_orders():
     return [name for names in at_once(run_clerk, range(8)) for name in names]
 
 
+def fill_with_woven_orders():
+    """Each takes more room as its loom signs in and its cloth is cut, which can't be refused."""
+    orders = fill_with_orders()
+
+    def run_loom(number):
+        name, clerk = LOOMS[number], Office()
+        for order in orders[number::16]:
+            weave(Loom(name, order), [0])
+            clerk.ok(f"CUT {order} {name} 1")
+
+    at_once(run_loom, range(16))
+
+
 def reject_a_thousand(order):
     """Has 40 looms weave 25 towels each, and rejects them all, with the longest names."""
 
