@@ -58,6 +58,7 @@
 - `SECONDS` lists the slips as they were when it began. Until it has been read, a design that's discarded meanwhile keeps its room.
 - Slips that are passed or gone still count towards an order's 100,000.
 - What's stored has to fit in 75% of the server's memory (`STET_MEMORY`, or else the machine's), along with 4 MiB for the program, 22 KiB for each connection that the server would take, 512 bytes for each open order's first loom, and the room for compacting. That's 3¼ copies of the largest revision and a little for its repeats, or 64 bytes a repeat if that's more. A server that has been busy counts a few MB of its buffers as stored, so it refuses sooner than a fresh one. For up to a second after a step of compacting, it may count a copy of a revision too.
+- The 1,000 slips that a design or an order left room for are accepted even after a restart on less memory, unless the store has reached 75% of it. Data from an earlier build has no such room until its next design or order, so each slip has to fit.
 - Repeating an upload that was saved still gets `OK`. If the design is discarded during the repeat, its room isn't freed, and the repeat stores it again if it still fits.
 - A new order has to fit beside the rows that uploads in progress hold, and so does a slip once the 1,000 are used. If it needs the room of a save in progress, it waits up to 10 s for it.
 - An upload takes room as its rows arrive, and gives it back as soon as it's refused or abandoned. So a slow or stalled one holds up neither a loom nor another upload for which there's room. One that needs the room of a save in progress waits up to 10 s for it.

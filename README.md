@@ -9,7 +9,7 @@ A TCP server that feeds long weaving patterns to looms with tiny memories. It fo
 
 Each variable is a list of `name:token` pairs, with commas between them. A loom is known by its token's name. A token is sent as one word of a line, so if one has white space in it or is 400 bytes or longer, the server says whose it is and exits with code 2. Nothing is encrypted, so keep the server on the mill's own network.
 
-Data from before there was `AMEND` opens as it is, but an earlier build won't start on it afterwards, so copy the folder first if you may go back. Until its log has been compacted, starting takes memory for about two more copies of the largest revision.
+Data from an earlier build opens as it is, but that build won't start on it afterwards, so copy the folder first if you may go back. If it's from before there was `AMEND`, then until its log has been compacted, starting takes memory for about two more copies of the largest revision.
 
 In another bash shell, upload a design of 102 rows and order two towels. Then act as a loom with 24 bytes free, whose thread breaks after five picks. Its first block is 50 repeats of `aa 55`, and its second is 47 of `55 aa`.
 
@@ -29,7 +29,7 @@ Everything is held in memory, which `STET_MEMORY=64M` limits, and which is other
 
 A design, an order or a slip gets `ERR full` before it takes the room for compacting, and a design or an order also leaves room for 1,000 more slips. The largest design leaves little else: beside one of 8 MiB, 64 MB holds about 3 MB of other designs, or 3,000 orders, or 4,000 slips with the longest names. Without it, that's 35 MB of designs or 45,000 orders.
 
-**A store can already be too full to compact,** if an earlier build filled it or it has been given less memory. It still opens and feeds its looms, but its folder keeps growing, where it would usually shrink again at three or four times the size of the data. The server logs `ran out of memory or time while compacting` again and again, and new designs, orders and slips get `ERR full`. It needs more memory or fewer designs. Discarding the largest helps most.
+**A store can already be too full to compact,** if an earlier build filled it or it has been given less memory. It still opens and feeds its looms, but its folder keeps growing, where it would usually shrink again at three or four times the size of the data. The server logs `ran out of memory or time while compacting` again and again, and new designs and orders get `ERR full`. If orders filled it to the brim, busy looms may get `ERR down` too. It needs more memory or fewer designs. Discarding the largest helps most.
 
 **Stop the server before you copy its folder, and let the copy finish.** A log that was cut short opens with what it holds, so an unfinished copy loses confirmed towels without any error.
 
@@ -98,6 +98,7 @@ Names are 1 to 64 of `a-z`, `0-9` and `-`. A revision can have 65,535 rows, of u
 **Seconds**
 - A new slip makes its towel a second, and adds one to `unstarted`.
 - It's accepted exactly when its order is open and has fewer than 100,000 slips, its towel is finished and isn't a second, and the server has found room for it. Finding that room is only tested. So is the record of which towels were finished on a cloth that's cut off.
+- A new revision or order records that there's room for the next 1,000 slips. That those slips are then given it is only tested.
 - A second is passed exactly when its order is open and has a towel to start, and that takes one from `unstarted`.
 - Neither `REJECT` nor `PASS` changes any loom's cloth, or another order's numbers. If they're refused, they change nothing.
 - Feeding a loom changes no slip's state, and nor does closing the order.

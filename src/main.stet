@@ -28,7 +28,6 @@ fn main() {
   with saved_state.Store = database.open_in(folder, saved_state.Options {}),
       room.Room = room.Ledger.new(),
       sign_ins.SignIns = sign_ins.Register.new() {
-    room.promise_slips()
     database.upkeep().run(() => listen(options.listen, tokens))
   }
 }

@@ -7,6 +7,7 @@ import ./protocol { Upload }
 import ./refusal { Refusal }
 import ./shortage
 import ./state { database }
+import ./units
 
 // Finding the repeats takes about this much for each row, however narrow it is.
 const bytes_to_fold_a_row = 128
@@ -22,9 +23,7 @@ const bytes_to_run = 4 << 20
 // An order grows by about this much as a loom signs in and its cloth is cut, which aren't refused.
 const bytes_to_weave_an_order = 512
 
-const slips_kept_for = 1_000
 const bytes_per_slip = 600  // With the longest names.
-const bytes_kept_for_slips = slips_kept_for * bytes_per_slip
 
 const max_wait_for_saves = 10s
 const save_ended = tasks.Notify.new()
@@ -34,18 +33,12 @@ data Usage { rows: Int = 0, saving: Int = 0 }
 
 pub shared port Room = Ledger
 
-pub port type Ledger {
-  shares: Map<tasks.Notify, Usage> = Map(),
-  total: Usage = Usage {},
-  slips_promised: Int = 0,  // There is room for this many, counting those that are already entered.
-}
+pub port type Ledger { shares: Map<tasks.Notify, Usage> = Map(), total: Usage = Usage {} }
   claim @total.rows == @shares.values().sum(usage => usage.rows)
   claim @total.saving == @shares.values().sum(usage => usage.saving)
 
 pub fn Ledger.new() -> Ledger { Ledger {} }
 
-internal fn Ledger.promise(edit self, slips: Int) { @slips_promised = max(@slips_promised, slips) }
-internal fn Ledger.is_promised(self, slips: Int) -> Bool { slips <= @slips_promised }
 internal fn Ledger.used_by_all(self) -> Usage { @total }
 
 internal fn Ledger.used_by_others(self, id: tasks.Notify) -> Usage {
@@ -93,7 +86,6 @@ fn Share.hold(self, usage: Usage, needed_now: Int) {
 // as stored.
 pub fn Share.check_fit(self, folded: Pattern) {
   if spare() < room_to_leave(folded.bytes_to_save()) { fail @refusal() }
-  promise_slips()
 }
 
 // What the upload is told if it turns out not to fit after all.
@@ -118,26 +110,16 @@ fn Share.outlook(self) -> Outlook {
 
 // What a design or an order has to leave free. Compacting takes what the largest save did.
 fn room_to_leave(to_save: Int) -> Int {
-  max(to_save, database.state().bytes_to_compact()) + bytes_kept_for_slips
+  max(to_save, database.state().bytes_to_compact()) + units.promised_slips * bytes_per_slip
 }
 
-pub fn has_room_for_an_order() -> Bool {
-  has_room = fits_beside_uploads(() => room_to_leave(0))
-  if has_room { promise_slips() }
-  has_room
-}
+pub fn has_room_for_an_order() -> Bool { fits_beside_uploads(() => room_to_leave(0)) }
 
+// Busy looms make `spare` fall by more than was left for slips, though they've stored almost
+// nothing. So the slips that room was left for don't ask again.
 pub fn has_room_for_a_slip() -> Bool {
-  Room.is_promised(database.state().slips.entered.size() + 1)
+  database.state().promised_slips_left() > 0
     or fits_beside_uploads(() => database.state().bytes_to_compact())
-}
-
-// Busy looms make `spare` fall by more than was kept for slips, though they've stored almost
-// nothing. So slips are promised their room when it's seen to be there, and aren't asked again.
-pub fn promise_slips() {
-  saved = database.state()
-  more = min(slips_kept_for, (spare() - saved.bytes_to_compact()) / bytes_per_slip)
-  Room.promise(saved.slips.entered.size() + more)
 }
 
 // If that depends on the saves in progress, it waits for them. Uploads get no margin here, or one

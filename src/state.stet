@@ -26,6 +26,9 @@ pub type State {
   // each that was on a loom when its order was closed.
   ended_cloths: store.Table<(Name, Name, ClothNumber), TowelCount> = store.Table(),
   pub readonly slips: Slips = Slips(),
+
+  // Room has been left for this many slips in all, counting those that are entered.
+  slips_promised: Int = 0,
 }
 
 pub State is store.Tables
@@ -198,6 +201,10 @@ pub fn State.add_revision(edit self, name: Name, revision: Revision, pattern: Pa
       and saved.threads == pattern.threads
   }
 
+  claim if succeeds and (old @patterns).row((name, revision)) is none {
+    @promised_slips_left() == 1_000
+  }
+
   claim @keeps_count_of_seconds(old self) and @keeps_quantities(old self)
 
   if @patterns.read((name, revision), saved => saved.has_same_rows(pattern)) is some(is_same) {
@@ -211,6 +218,7 @@ pub fn State.add_revision(edit self, name: Name, revision: Revision, pattern: Pa
   // The looms are threaded for one width, and go from one revision to the next without stopping.
   if latest is some(design) and design.width != pattern.width { fail Refusal.width }
   @patterns.insert((name, revision), pattern)
+  @promise_slips()
 }
 
 pub fn State.discard_design(edit self, name: Name) {
@@ -277,6 +285,7 @@ pub fn State.add_order(edit self, name: Name, design: Name, quantity: Quantity, 
       has_room and (old @closed_orders).row(name) is none and (old self).design(design) is not none
   }
 
+  claim if succeeds and (old @orders).row(name) is none { @promised_slips_left() == 1_000 }
   claim @keeps_count_of_seconds(old self) and @keeps_quantities(old self)
 
   if @closed_orders.has(name) { fail Refusal.conflict }
@@ -288,6 +297,7 @@ pub fn State.add_order(edit self, name: Name, design: Name, quantity: Quantity, 
   if @design(design) is none { fail Refusal.missing }
   if not has_room { fail Refusal.full }
   @orders.insert(name, Order(design, quantity))
+  @promise_slips()
   proof new_order_has_no_seconds(old self, name)
 }
 
@@ -379,6 +389,13 @@ pub fn State.close_order(edit self, name: Name) -> Tally {
 }
 
 // ## Seconds
+
+// How many more slips the last new design or order left room for. It's negative once that's passed.
+pub fn State.promised_slips_left(self) -> Int { @slips_promised - @slips.entered.size() }
+
+fn State.promise_slips(edit self) {
+  @slips_promised = @slips.entered.size() + units.promised_slips
+}
 
 // Makes a finished towel a second. Entering the same slip again changes nothing. `has_room` is
 // whether there's memory for a new one.

@@ -51,6 +51,7 @@ def check_too_full(designs):
     with fresh_mill(80):
         Office().ok("REJECT spa s1 a 1 1")
         names = [try_upload(Office(), design) for design in designs] + fill_with_designs([SMALL])
+        reject_a_thousand("spa")
     with small_server():
         office = Office()
         weave(Loom("a", "spa"), range(3, 100))
