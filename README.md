@@ -7,7 +7,7 @@ A TCP server that feeds long weaving patterns to looms with tiny memories. It fo
     export OFFICE_TOKENS=ann:change-this-office-token LOOM_TOKENS=loom-1:change-this-loom-token
     tmp/main --listen 127.0.0.1:7400 --data data
 
-Each variable is a list of `name:token` pairs, with commas between them. A loom is known by its token's name. A token is sent as one word of a line, so if one has white space in it or is 400 bytes or longer, the server says whose it is and exits with code 2. Nothing is encrypted, so keep the server on the mill's own network.
+Each variable is a list of `name:token` pairs, with commas between them. A loom is known by its token's name. A token is sent as one word of a line, so if one has white space in it or is 400 bytes or longer, the server says whose it is and exits with code 2. Nothing is encrypted, so keep the server on the mill's own network. It has a protocol of its own, so a loom needs firmware for it, or an adapter.
 
 Data from an earlier build opens as it is, but that build won't start on it afterwards, so copy the folder first if you may go back. If it's from before there was `AMEND`, then until its log has been compacted, starting takes memory for about two more copies of the largest revision.
 
@@ -29,12 +29,18 @@ Everything is held in memory, which `STET_MEMORY=64M` limits, and which is other
 
 A design, an order or a slip gets `ERR full` before it takes the room for compacting, and a design or an order also leaves room for 1,000 more slips. The largest design leaves little else: beside one of 8 MiB, 64 MB holds about 3 MB of other designs, or 3,000 orders, or 4,000 slips with the longest names. Without it, that's 35 MB of designs or 45,000 orders.
 
+**A small, full server has two limits.**
+- A sign-in or a `CUT` never gets `ERR full`. Each new cloth takes about 400 bytes for good, and a little more for each revision that it weaves, but only an order's first cloth has room kept for it. So on a store that's already full, some thousands more cloths can take the room for compacting.
+- A block can be 1 MiB on any server. Compacting is put off while blocks on their way to looms have the memory, and is tried again later. On a full 64 MB store, 250 looms that take 64 KiB at a time don't hold it up, but 32 that take 1 MiB without a pause do. So do 200 office connections that have each uploaded a design, until they close.
+
 **A store can already be too full to compact,** if an earlier build filled it or it has been given less memory. It still opens and feeds its looms, but its folder keeps growing, where it would usually shrink again at three or four times the size of the data. The server logs `ran out of memory or time while compacting` again and again, and new designs and orders get `ERR full`. If orders filled it to the brim, busy looms may get `ERR down` too. It needs more memory or fewer designs. Discarding the largest helps most.
 
 **Stop the server before you copy its folder, and let the copy finish.** A log that was cut short opens with what it holds, so an unfinished copy loses confirmed towels without any error.
 
 ## The protocol
 A request is a line of words. The reply is `OK …`, or `ERR word` (src/refusal.stet explains each word but `down`). A refused request changes nothing. After `ERR down` or no reply it may have taken effect, so connect again and repeat it. The server closes the connection after `bad`, `replaced`, `down` and a failed sign-in.
+
+A loom is disconnected after an hour of silence, and the office after a minute. Neither loses anything. The server takes one connection for each 256 KiB of its memory. Any more get `ERR busy`, and are closed.
 
 | The office sends | Reply | |
 |-|-|-|
@@ -64,7 +70,7 @@ A *pick* is one pass across the cloth. A loom counts its picks on an order from 
 | `WOVEN picks` | `OK finished quantity` | Reports its progress, and gets the order's. |
 | `BACK picks` | `OK finished quantity` | Says that it has backed up until only this many picks are woven, and has dropped its blocks. |
 
-`FEED` gets `ERR done` when the order has no towel left to start, and can be sent again later. If a block's checksum is wrong, ask for it again.
+A loom can have two unfinished towels: the one it's weaving and the next. For a third, `FEED` gets `ERR early`. It gets `ERR done` when the order has no towel left to start. That isn't final, since a back-up, a `CUT`, a `REJECT` or an `AMEND` may give the order another, and a loom finds out only by asking again. If a block's checksum is wrong, ask for it again.
 
 A block is these big-endian fields, so the smallest takes 18 bytes and one row. It never runs past the end of a towel.
 
