@@ -10,11 +10,12 @@ import tempfile
 sys.path.insert(0, os.path.abspath("test"))
 os.environ["PROGRAM"] = os.path.abspath(os.environ["PROGRAM"])
 
-from seconds import LOOMS, check_full_store, check_most_slips, fresh_server
+from helpers.server import LOOMS, fresh_server
+from seconds import check_full_store, check_most_slips
 
 with tempfile.TemporaryDirectory() as folder:
     os.chdir(folder)
-    with fresh_server(STET_MEMORY="64M"):
+    with fresh_server(64):
         check_most_slips(LOOMS[:1])
-    with fresh_server(STET_MEMORY="32M"):
+    with fresh_server(32):
         check_full_store(fill_with_designs=False)

@@ -3,9 +3,10 @@
 import random
 from concurrent.futures import ThreadPoolExecutor
 
-from clients import Loom, Office
-from seconds import LOOMS, check_full_store, fresh_server, place_order, weave
-from small import weave_until_compacted
+from helpers.clients import Loom, Office
+from helpers.server import LOOMS, fresh_server
+from helpers.small import weave_until_compacted
+from seconds import check_full_store, place_order, weave
 from uploads import LARGEST, Uploader, at_once
 
 MILL = LOOMS[:16]  # Each of these looms has an order of its own name.
@@ -71,9 +72,9 @@ def check_slips_beside_uploads():
         assert saved.result() == "OK"
 
 
-with fresh_server(STET_MEMORY="64M"):
+with fresh_server(64):
     check_filling_with_slips()
-with fresh_server(STET_MEMORY="288M"):
+with fresh_server(288):
     check_slips_beside_uploads()
-with fresh_server(STET_MEMORY="64M"):
+with fresh_server(64):
     check_full_store(fill_with_designs=True, finish_with_orders=True)

@@ -1,24 +1,27 @@
 #!/usr/bin/env python3
 """Fills a built server that has little memory, and checks what it still has room for."""
-from clients import Loom, Office
+from helpers.clients import Loom, Office
+from helpers.server import LOOMS, fresh_server, running_server
+from helpers.small import begin_spa, fill_with_designs, fill_with_orders, fill_with_woven_orders
+from helpers.small import random_rows, reject_a_thousand, try_upload, weave_until_compacted
 from seconds import ORDER, weave
-from small import LOOMS, fill_with_designs, fill_with_orders, fill_with_woven_orders, fresh_mill
-from small import random_rows, reject_a_thousand, small_server, try_upload, weave_until_compacted
 
 LARGE, SMALL = random_rows(4096, 2048), random_rows(4096, 16)
 
 
 def check_designs(designs, beside_a_large_one):
-    with fresh_mill():
+    with fresh_server(64):
+        begin_spa()
         assert not beside_a_large_one or try_upload(Office(), LARGE)
         fill_with_designs(designs)
         weave_until_compacted(LOOMS[:32], times=2)
-    with small_server():
+    with running_server(64):
         weave_until_compacted(LOOMS[:32], times=2)
 
 
 def check_orders():
-    with fresh_mill():
+    with fresh_server(64):
+        begin_spa()
         assert try_upload(Office(), LARGE)
         first, office = fill_with_orders()[0], Office()
         for request in [f"ORDER {first} bath 1000", "AMEND spa 900000", f"CLOSE {first}"]:
@@ -27,7 +30,8 @@ def check_orders():
 
 
 def check_room_for_slips(fill):
-    with fresh_mill():
+    with fresh_server(64):
+        begin_spa()
         Office().ok(f"ORDER {ORDER} bath 1000000")
         assert try_upload(Office(), LARGE)
         fill()
@@ -37,22 +41,24 @@ def check_room_for_slips(fill):
 
 def check_slips_after_restart():
     """The store has grown since its last order, so it no longer looks as if it has room."""
-    with fresh_mill():
+    with fresh_server(64):
+        begin_spa()
         Office().ok(f"ORDER {ORDER} bath 1000000")
         assert try_upload(Office(), LARGE)
         fill_with_woven_orders()
-    with small_server():
+    with running_server(64):
         reject_a_thousand(ORDER)
         weave_until_compacted(LOOMS)
 
 
 def check_too_full(designs):
     """No request can overfill a store, so this one is filled on more memory."""
-    with fresh_mill(80):
+    with fresh_server(80):
+        begin_spa()
         Office().ok("REJECT spa s1 a 1 1")
         names = [try_upload(Office(), design) for design in designs] + fill_with_designs([SMALL])
         reject_a_thousand("spa")
-    with small_server():
+    with running_server(64):
         office = Office()
         weave(Loom("a", "spa"), range(3, 100))
         assert not try_upload(office, random_rows(1, 10))

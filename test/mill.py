@@ -1,13 +1,11 @@
 #!/usr/bin/env python3
 """Runs the built server over real sockets, with the largest designs and a shed full of looms."""
-import os
 import random
-import shutil
-import subprocess
 import time
 from concurrent.futures import ThreadPoolExecutor
 
-from clients import LOOMS, PORT, Loom, Office, data_size, running_server, token
+from helpers.clients import Loom, Office
+from helpers.server import LOOMS, data_size, fresh_server, running_server
 
 
 def towel(rng, width, terry_repeats):
@@ -33,7 +31,7 @@ def check_largest_designs(rng):
         office.upload(name, 1, rows)
         uploaded = time.monotonic()
         office.ok(f"ORDER {name} {name} 1")
-        loom = Loom(LOOMS[0], name)
+        loom = Loom("a", name)
         assert loom.weave(free_memory) == rows, name
         assert office.ok(f"STATUS {name}")[0] == "1" and office.input.readline()
         print(
@@ -51,8 +49,8 @@ def check_shared_order(rng):
     def run_loom(name):
         return Loom(name, "hotel").weave(2048, faults=random.Random(name))
 
-    with ThreadPoolExecutor(len(LOOMS)) as pool:
-        cloths = pool.map(run_loom, LOOMS)
+    with ThreadPoolExecutor(40) as pool:
+        cloths = pool.map(run_loom, LOOMS[:40])
         for revision, rows in enumerate(revisions[1:], start=2):
             time.sleep(0.1)
             office.upload("hand", revision, rows)
@@ -72,11 +70,11 @@ def use_and_discard(name, rows):
 
     Returns the longest that each kind took, in seconds.
     """
-    office, loom = Office(), Loom(LOOMS[0], name)
+    office, loom = Office(), Loom("a", name)
     office.ok(f"DESIGN {name}")
     assert loom.weave(256 << 10) == rows
     assert loom.ok("BACK 0") == ["0", "1"]
-    office.ok(f"CUT {name} {LOOMS[0]} 1")
+    office.ok(f"CUT {name} a 1")
     for request in ["STATUS", "CLOSE", "DISCARD"]:
         office.ok(f"{request} {name}")
     assert office.ask(f"DESIGN {name}") == ["ERR", "missing"]
@@ -91,13 +89,13 @@ def check_crowded_mill():
     office.upload("stock", 1, [b"b"])
     office.ok("ORDER worn worn 1")
 
-    def place_orders(loom):
+    def place_orders(desk):
         clerk = Office()
         for number in range(250):
-            clerk.ok(f"ORDER {loom}-{number} stock 5")
+            clerk.ok(f"ORDER desk-{desk}-{number} stock 5")
 
-    with ThreadPoolExecutor(len(LOOMS)) as pool:
-        list(pool.map(place_orders, LOOMS))
+    with ThreadPoolExecutor(40) as pool:
+        list(pool.map(place_orders, range(40)))
 
     for request, seconds in use_and_discard("worn", [b"a"]).items():
         assert seconds < 2, (request, seconds)
@@ -126,7 +124,7 @@ def check_full_store(rng, largest_rows):
     filler = "\n".join([rng.randbytes(4096).hex()] * 64)
     replies = (office.ask(f"UPLOAD filler-{number} 1 4096 64\n{filler}") for number in range(1000))
     assert next(reply for reply in replies if reply != ["OK"]) == ["ERR", "full"]
-    assert Loom(LOOMS[0], "spa").weave(2048) == rows * 20
+    assert Loom("a", "spa").weave(2048) == rows * 20
 
     for number in range(8):
         office.ok(f"DISCARD filler-{number}")
@@ -158,18 +156,7 @@ def check_making_room(rows):
     office.ok("ORDER new filler-0 1")
 
 
-def check_bad_tokens():
-    """A loom that had the office's token could change the designs and the orders."""
-    command = [os.environ["PROGRAM"], "--listen", f"127.0.0.1:{PORT}"]
-    for looms in [f"loom-0:{token('ann')}", f"Loom_0:{token('loom-0')}"]:
-        env = dict(os.environ, OFFICE_TOKENS=f"ann:{token('ann')}", LOOM_TOKENS=looms)
-        run = subprocess.run(command, env=env, capture_output=True, timeout=30)
-        assert run.returncode == 2 and b"a loom" in run.stderr, run
-        assert token("").encode() not in run.stdout + run.stderr
-
-
-check_bad_tokens()
-with running_server():
+with fresh_server():
     check_largest_designs(random.Random(1))
     check_shared_order(random.Random(2))
     check_crowded_mill()
@@ -178,13 +165,11 @@ with running_server() as restarted:
     restarted.terminate()
     assert restarted.wait(30) == 0
 
-for memory, largest_rows in [("256M", 8192), ("128M", 2048), ("128M", 320), ("128M", 64)]:
-    shutil.rmtree("data")
-    with running_server(STET_MEMORY=memory):
+for megabytes, largest_rows in [(256, 8192), (128, 2048), (128, 320), (128, 64)]:
+    with fresh_server(megabytes):
         check_full_store(random.Random(3), largest_rows)
 
-shutil.rmtree("data")
-with running_server():
+with fresh_server():
     beach = stock_up(random.Random(4))
-with running_server(STET_MEMORY="128M"):
+with running_server(128):
     check_making_room(beach)

@@ -9,10 +9,11 @@ import random
 import sys
 from contextlib import ExitStack
 
-from clients import Loom, Office
+from helpers.clients import Loom, Office
+from helpers.server import LOOMS, MIB, fresh_server, running_server
+from helpers.small import begin_spa, fill_with_designs, fill_with_woven_orders, nested_rows
+from helpers.small import random_rows, reject_a_thousand, try_upload, weave_until_compacted
 from seconds import ORDER, weave
-from small import LOOMS, MIB, fill_with_designs, fill_with_woven_orders, fresh_mill, nested_rows
-from small import random_rows, reject_a_thousand, small_server, try_upload, weave_until_compacted
 from uploads import at_once
 
 
@@ -53,7 +54,8 @@ def check_mix(seed):
     megabytes = [64, 96][seed // 3 % 2]
     print(f"seed {seed}: {fill.__name__} on {megabytes} MB", flush=True)
     with ExitStack() as servers:
-        servers.enter_context(fresh_mill(megabytes))
+        servers.enter_context(fresh_server(megabytes))
+        begin_spa()
         Office().ok(f"ORDER {ORDER} bath 1000000")
         for _ in range(3):
             add_designs(rng, megabytes)
@@ -65,7 +67,7 @@ def check_mix(seed):
         weave_until_compacted(LOOMS, megabytes=megabytes)
         if rng.random() < 0.5:
             servers.close()
-            servers.enter_context(small_server(megabytes))
+            servers.enter_context(running_server(megabytes))
         if fill is not fill_with_slips:
             reject_a_thousand(ORDER)
         weave_until_compacted(LOOMS, megabytes=megabytes)

@@ -1,24 +1,17 @@
 #!/usr/bin/env python3
 """Runs the built server with as many slips as it takes, and on data from before there were any."""
 import os
-import shutil
 import statistics
 import tarfile
 import time
 from concurrent.futures import ThreadPoolExecutor
 
-from clients import Loom, Office, running_server, token
+from helpers.clients import Loom, Office
+from helpers.server import LOOMS, fresh_server, running_server
 
 BATH = [bytes([row]) for row in range(10)]
 ORDER = "x" * 64
-LOOMS = [f"{number:064}" for number in range(20)]
-LOOM_TOKENS = ",".join(f"{loom}:{token(loom)}" for loom in ["a", "b", *LOOMS])
 CLERKS = 32
-
-
-def fresh_server(**settings):
-    shutil.rmtree("data", ignore_errors=True)
-    return running_server(LOOM_TOKENS=LOOM_TOKENS, **settings)
 
 
 def place_order(order, quantity):
@@ -80,7 +73,7 @@ def check_old_data():
     """
     with tarfile.open(os.path.join(os.path.dirname(__file__), "before-slips.tar.gz")) as saved:
         saved.extractall()
-    with running_server(LOOM_TOKENS=LOOM_TOKENS):
+    with running_server():
         office = Office()
         assert ask_for_list("SECONDS spa") == ask_for_list("SECONDS inn") == ("0", [])
         assert office.ask("AMEND inn 5") == ["ERR", "missing"]
@@ -96,7 +89,7 @@ def check_old_data():
             office.ok(request)
         assert office.ask("REJECT spa s3 a 1 0") == ["ERR", "missing"]
         assert Loom("b", "spa").feed(0, 100) == BATH
-    with running_server(LOOM_TOKENS=LOOM_TOKENS):
+    with running_server():
         Office().upload("bath", 1, BATH)
         assert Loom("a", "spa").feed(0, 100) == BATH
 
@@ -194,6 +187,6 @@ if __name__ == "__main__":
     with fresh_server():
         check_cut_cloths()
     with fresh_server():
-        check_most_slips(LOOMS)
-    with fresh_server(STET_MEMORY="32M"):
+        check_most_slips(LOOMS[:20])
+    with fresh_server(32):
         check_full_store(fill_with_designs=True)

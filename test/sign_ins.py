@@ -4,9 +4,10 @@ import random
 import time
 from contextlib import suppress
 
-from clients import Loom, Office
+from helpers.clients import Loom, Office
+from helpers.server import fresh_server
+from helpers.small import begin_spa
 from seconds import ask_for_list
-from small import fresh_mill
 from uploads import Uploader
 
 # What a loom may have sent last. It reads no replies, so the large blocks stall the server's write.
@@ -53,7 +54,9 @@ def check_whatever_was_left(rng):
         older = newer
 
 
-with fresh_mill():
+with fresh_server(64):
+    begin_spa()
     check_reconnecting()
-with fresh_mill():
+with fresh_server(64):
+    begin_spa()
     check_whatever_was_left(random.Random(1))

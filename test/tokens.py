@@ -2,11 +2,10 @@
 """Either a token can sign in, or the built server won't start with it, and says whose it is."""
 import itertools
 import json
-import os
 import string
-import subprocess
 
-from clients import PORT, Client, running_server, token
+from helpers.clients import Client
+from helpers.server import command, failed_start, running_server, token
 
 WHITE_SPACE = string.whitespace + "\x85\xa0\u1680\u2000\u200a\u2028\u2029\u202f\u205f\u3000"
 PUNCTUATION = string.punctuation.replace(",", "").replace('"', "")  # Only JSON could hold those.
@@ -23,9 +22,7 @@ def as_json(tokens):
 
 
 def check_refused(owner, bad_token, **settings):
-    env = dict(os.environ, OFFICE_TOKENS=f"ann:{token('ann')}", LOOM_TOKENS=f"a:{token('a')}")
-    command = [os.environ["PROGRAM"], "--listen", f"127.0.0.1:{PORT}"]
-    run = subprocess.run(command, env=env | settings, capture_output=True, text=True, timeout=10)
+    run = failed_start(command(), **settings)
     assert run.returncode == 2 and f"the token of {owner} " in run.stderr, run
     assert not any(word in run.stdout + run.stderr for word in bad_token.split() if len(word) > 8)
 
@@ -38,6 +35,16 @@ def check_signs_in(form, good_token):
         clerk.ok(f"ORDER {LONGEST_ORDER} bath 1")
         Client(f"LOOM {loom} {LONGEST_ORDER}")
 
+
+def check_bad_looms():
+    """A loom that had the office's token could change the designs and the orders."""
+    for looms in [f"loom-0:{token('ann')}", f"Loom_0:{token('loom-0')}"]:
+        run = failed_start(command(), LOOM_TOKENS=looms)
+        assert run.returncode == 2 and "a loom" in run.stderr, run
+        assert token("") not in run.stdout + run.stderr
+
+
+check_bad_looms()
 
 spaced, long = "has a space 0123456789abcdef", "x" * 400
 check_refused("a", spaced, LOOM_TOKENS=f"a:{spaced}")

@@ -1,17 +1,16 @@
 #!/usr/bin/env python3
 """Sends crowds of uploads to a built server that's short of memory, while a loom weaves."""
 import random
-import resource
-import shutil
 import threading
 import time
 from concurrent.futures import ThreadPoolExecutor
 from contextlib import contextmanager
 from functools import cache
 
-from clients import LOOMS, Loom, Office, running_server
+from helpers.clients import Loom, Office
+from helpers.server import fresh_server, running_server
+from seconds import BATH, place_order, weave
 
-BATH = [bytes([row]) for row in range(10)]
 LARGEST = (4096, 8192)  # A shape is a width and a number of rows.
 SHAPES = [LARGEST, (512, 65_535), (4096, 4200), (4096, 1000), (4096, 64), (1, 65_535), (1, 10)]
 VERDICTS = {"OK", "ERR full", "ERR busy"}
@@ -53,23 +52,19 @@ def at_once(work, items):
 
 
 @contextmanager
-def weaving_mill(memory):
-    """Runs a fresh server, on whose one loom's one connection every request has to get OK."""
-    shutil.rmtree("data", ignore_errors=True)
-    with running_server(STET_MEMORY=memory), ThreadPoolExecutor(1) as pool:
-        office, is_over = Office(), threading.Event()
-        office.upload("bath", 1, BATH)
-        office.ok("ORDER hotel bath 1000000")
-        loom = Loom(LOOMS[0], "hotel")
+def loom_weaving():
+    """Has a loom weave meanwhile, on one connection. Each of its requests has to get OK."""
+    place_order("hotel", 1_000_000)
+    loom, is_over = Loom("a", "hotel"), threading.Event()
 
-        def weave():
-            picks = 0
-            while not is_over.wait(0.002):
-                assert loom.feed(picks, 100) == BATH
-                picks += len(BATH)
-                loom.ok(f"WOVEN {picks}")
+    def run_loom():
+        towel = 0
+        while not is_over.wait(0.002):
+            weave(loom, [towel])
+            towel += 1
 
-        weaving = pool.submit(weave)
+    with ThreadPoolExecutor(1) as pool:
+        weaving = pool.submit(run_loom)
         try:
             yield
         finally:
@@ -170,18 +165,17 @@ def check_flooded_full_store():
 
 def check_waiting_out_a_shortage():
     """A loom whose block there's no memory for keeps its connection, and is fed when there is."""
-    shutil.rmtree("data")
     rng = random.Random(1)
     rows = [rng.randbytes(4096) for _ in range(250)]
-    with running_server():
+    with fresh_server():
         office = Office()
         office.upload("beach", 1, rows)
         office.ok("ORDER spa beach 1")
         for number in range(84):
             assert Uploader(f"filler-{number}", (4096, 64)).send() == "OK"
 
-    with running_server(STET_MEMORY="32M"), ThreadPoolExecutor(1) as pool:
-        block = pool.submit(Loom(LOOMS[0], "spa").feed, 0, 1 << 20)
+    with running_server(32), ThreadPoolExecutor(1) as pool:
+        block = pool.submit(Loom("a", "spa").feed, 0, 1 << 20)
         time.sleep(0.5)
         office = Office()
         for number in range(84):
@@ -190,23 +184,20 @@ def check_waiting_out_a_shortage():
 
 
 if __name__ == "__main__":
-    _, most_files = resource.getrlimit(resource.RLIMIT_NOFILE)
-    resource.setrlimit(resource.RLIMIT_NOFILE, (most_files, most_files))
-
-    for memory, count in [("256M", 8), ("512M", 8), ("1G", 32)]:
-        with weaving_mill(memory):
+    for megabytes, count in [(256, 8), (512, 8), (1024, 32)]:
+        with fresh_server(megabytes), loom_weaving():
             assert "OK" in check_at_once(count, LARGEST)
-    with weaving_mill("256M"):
+    with fresh_server(256), loom_weaving():
         check_repeats_at_once()
-    with weaving_mill("288M"):
+    with fresh_server(288), loom_weaving():
         check_busy()
-    with weaving_mill("512M"):
+    with fresh_server(512), loom_weaving():
         check_stalled_uploads()
-    for memory in ["256M", "512M"]:
-        with weaving_mill(memory):
-            check_drawn_crowd(memory, clerks=8, turns=8)
-    with weaving_mill("128M"):
+    for megabytes in [256, 512]:
+        with fresh_server(megabytes), loom_weaving():
+            check_drawn_crowd(f"{megabytes}M", clerks=8, turns=8)
+    with fresh_server(128), loom_weaving():
         assert "OK" in check_at_once(400, (4096, 128))
-    with weaving_mill("128M"):
+    with fresh_server(128), loom_weaving():
         check_flooded_full_store()
     check_waiting_out_a_shortage()

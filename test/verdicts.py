@@ -3,8 +3,9 @@
 import random
 import time
 
-from clients import Loom, Office
-from small import LOOMS, MIB, fresh_mill, nested_rows, random_rows, try_upload
+from helpers.clients import Loom, Office
+from helpers.server import LOOMS, MIB, fresh_server
+from helpers.small import begin_spa, nested_rows, random_rows, try_upload
 
 
 def check_size(size):
@@ -54,13 +55,17 @@ def check_beside_stalled_looms(count):
 
 for megabytes in [64, 128]:
     for steps in range(17):
-        with fresh_mill(megabytes):
+        with fresh_server(megabytes):
+            begin_spa()
             assert check_size(megabytes * MIB * (32 + steps) // 256) or steps > 0
-with fresh_mill():
+with fresh_server(64):
+    begin_spa()
     check_many_repeats()
 for megabytes in [64, 80]:
-    with fresh_mill(megabytes):
+    with fresh_server(megabytes):
+        begin_spa()
         check_drawn_designs(random.Random(megabytes), megabytes)
 for count in [16, 32, 48]:
-    with fresh_mill():
+    with fresh_server(64):
+        begin_spa()
         check_beside_stalled_looms(count)

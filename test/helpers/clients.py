@@ -1,46 +1,13 @@
-"""Starts the built server, and plays the office and the looms, for the scripts in this folder.
+"""Plays the office and the looms, over real sockets.
 
 The loom here is written from README.md, and shares no code with the server.
 """
-import os
 import socket
 import struct
-import subprocess
 import time
 import zlib
-from contextlib import contextmanager, suppress
 
-PORT = int(os.environ["PORT"])
-LOOMS = [f"loom-{number}" for number in range(40)]
-
-
-def token(name):
-    return f"{name}-0123456789abcdef"
-
-
-@contextmanager
-def running_server(**settings):
-    """Starts a server on the folder data, and kills it at the end."""
-    env = dict(
-        os.environ,
-        OFFICE_TOKENS=f"ann:{token('ann')}",
-        LOOM_TOKENS=",".join(f"{loom}:{token(loom)}" for loom in LOOMS),
-    ) | settings
-    command = [os.environ["PROGRAM"], "--listen", f"127.0.0.1:{PORT}"]
-    with subprocess.Popen(command, env=env, stdout=subprocess.PIPE) as server:
-        try:
-            assert server.stdout.readline().startswith(b"listening"), "the server didn't start"
-            yield server
-        finally:
-            server.kill()
-
-
-def data_size():
-    size = 0
-    for file in os.scandir("data"):
-        with suppress(FileNotFoundError):  # The store may have just removed it.
-            size += file.stat().st_size
-    return size
+from helpers.server import PORT, token
 
 
 class Client:
