@@ -18,4 +18,4 @@ with tempfile.TemporaryDirectory() as folder:
     with fresh_server(64):
         check_most_slips(LOOMS[:1])
     with fresh_server(32):
-        check_full_store(fill_with_designs=False)
+        check_full_store(after_designs=False)

@@ -4,10 +4,11 @@ import random
 from concurrent.futures import ThreadPoolExecutor
 
 from helpers.clients import Loom, Office
+from helpers.designs import Design, random_rows
 from helpers.server import LOOMS, fresh_server
 from helpers.small import weave_until_compacted
-from seconds import check_full_store, place_order, weave
-from uploads import LARGEST, Uploader, at_once
+from helpers.work import at_once, place_order, weave
+from seconds import check_full_store
 
 MILL = LOOMS[:16]  # Each of these looms has an order of its own name.
 
@@ -18,8 +19,8 @@ def reject_towels(name, towels):
     for towel in towels:
         weave(loom, [towel])
         reply = clerk.ask(f"REJECT {name} {towel:064} {name} 1 {towel}")
-        if reply != ["OK"]:
-            assert reply == ["ERR", "full"], reply
+        if reply != "OK":
+            assert reply == "ERR full", reply
             return towel
     return towels.stop
 
@@ -28,7 +29,7 @@ def check_filling_with_slips():
     place_order("spa", 1_000_000)
     rng, office = random.Random(1), Office()
     pairs = [[rng.randbytes(4096)] * 2 for _ in range(1024)]  # The repeats are saved too.
-    office.upload("beach", 1, [row for pair in pairs for row in pair])
+    assert office.upload("beach", Design.of_rows([row for pair in pairs for row in pair])) == "OK"
     for name in MILL:
         office.ok(f"ORDER {name} bath 1000000")
 
@@ -59,13 +60,14 @@ def check_slips_beside_uploads():
     place_order("spa", 1_000_000)
     name = MILL[0]
     Office().ok(f"ORDER {name} bath 1000000")
-    assert Uploader("first", LARGEST).send() == "OK"
-    stalled = Uploader("second", LARGEST)
-    stalled.begin(8000)
+    largest = random_rows(4096, 8192)
+    assert Office().upload("first", largest) == "OK"
+    stalled = Office()
+    stalled.begin_upload("second", largest, rows=8000)
     assert reject_towels(name, range(10)) == 10
 
     with ThreadPoolExecutor(1) as pool:
-        saved, towel = pool.submit(stalled.finish), 10
+        saved, towel = pool.submit(stalled.finish_upload), 10
         while not saved.done():
             assert reject_towels(name, range(towel, towel + 10)) == towel + 10
             towel += 10
@@ -77,4 +79,4 @@ with fresh_server(64):
 with fresh_server(288):
     check_slips_beside_uploads()
 with fresh_server(64):
-    check_full_store(fill_with_designs=True, finish_with_orders=True)
+    check_full_store(after_designs=True, finish_with_orders=True)

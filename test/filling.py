@@ -1,10 +1,12 @@
 #!/usr/bin/env python3
 """Fills a built server that has little memory, and checks what it still has room for."""
 from helpers.clients import Loom, Office
+from helpers.designs import random_rows
 from helpers.server import LOOMS, fresh_server, running_server
-from helpers.small import begin_spa, fill_with_designs, fill_with_orders, fill_with_woven_orders
-from helpers.small import random_rows, reject_a_thousand, try_upload, weave_until_compacted
-from seconds import ORDER, weave
+from helpers.small import fill_with_designs, fill_with_orders, fill_with_woven_orders
+from helpers.small import reject_a_thousand, store_if_room, weave_until_compacted
+from helpers.work import begin_spa, weave
+from seconds import ORDER
 
 LARGE, SMALL = random_rows(4096, 2048), random_rows(4096, 16)
 
@@ -12,8 +14,8 @@ LARGE, SMALL = random_rows(4096, 2048), random_rows(4096, 16)
 def check_designs(designs, beside_a_large_one):
     with fresh_server(64):
         begin_spa()
-        assert not beside_a_large_one or try_upload(Office(), LARGE)
-        fill_with_designs(designs)
+        assert not beside_a_large_one or store_if_room(Office(), LARGE)
+        fill_with_designs(Office(), designs)
         weave_until_compacted(LOOMS[:32], times=2)
     with running_server(64):
         weave_until_compacted(LOOMS[:32], times=2)
@@ -22,7 +24,7 @@ def check_designs(designs, beside_a_large_one):
 def check_orders():
     with fresh_server(64):
         begin_spa()
-        assert try_upload(Office(), LARGE)
+        assert store_if_room(Office(), LARGE)
         first, office = fill_with_orders()[0], Office()
         for request in [f"ORDER {first} bath 1000", "AMEND spa 900000", f"CLOSE {first}"]:
             office.ok(request)
@@ -33,7 +35,7 @@ def check_room_for_slips(fill):
     with fresh_server(64):
         begin_spa()
         Office().ok(f"ORDER {ORDER} bath 1000000")
-        assert try_upload(Office(), LARGE)
+        assert store_if_room(Office(), LARGE)
         fill()
         reject_a_thousand(ORDER)
         weave_until_compacted(LOOMS[:40])
@@ -44,7 +46,7 @@ def check_slips_after_restart():
     with fresh_server(64):
         begin_spa()
         Office().ok(f"ORDER {ORDER} bath 1000000")
-        assert try_upload(Office(), LARGE)
+        assert store_if_room(Office(), LARGE)
         fill_with_woven_orders()
     with running_server(64):
         reject_a_thousand(ORDER)
@@ -56,14 +58,15 @@ def check_too_full(designs):
     with fresh_server(80):
         begin_spa()
         Office().ok("REJECT spa s1 a 1 1")
-        names = [try_upload(Office(), design) for design in designs] + fill_with_designs([SMALL])
+        names = [store_if_room(Office(), design) for design in designs]
+        names += fill_with_designs(Office(), [SMALL])
         reject_a_thousand("spa")
     with running_server(64):
         office = Office()
         weave(Loom("a", "spa"), range(3, 100))
-        assert not try_upload(office, random_rows(1, 10))
+        assert not store_if_room(office, random_rows(1, 10))
         for request in ["ORDER inn bath 1", "REJECT spa s2 a 1 2"]:
-            assert office.ask(request) == ["ERR", "full"]
+            assert office.ask(request) == "ERR full"
         for request in ["ORDER spa bath 1000000", "REJECT spa s1 a 1 1", "PASS spa s1"]:
             office.ok(request)
         office.ok("AMEND spa 900000")
@@ -75,7 +78,7 @@ def check_too_full(designs):
 check_designs([SMALL], beside_a_large_one=True)
 check_designs([random_rows(336, rows) for rows in [3600, 600, 60]], beside_a_large_one=False)
 check_orders()
-check_room_for_slips(lambda: fill_with_designs([SMALL]))
+check_room_for_slips(lambda: fill_with_designs(Office(), [SMALL]))
 check_room_for_slips(fill_with_orders)
 check_slips_after_restart()
 check_too_full([LARGE])

@@ -5,37 +5,36 @@ import time
 from concurrent.futures import ThreadPoolExecutor
 
 from helpers.clients import Loom, Office
+from helpers.designs import Design, nested_rows, random_rows
 from helpers.server import LOOMS, data_size, fresh_server, running_server
+from helpers.small import fill_with_designs
+from helpers.work import at_once
 
 
 def towel(rng, width, terry_repeats):
     hem, terry, border, name = ([rng.randbytes(width) for _ in range(n)] for n in (2, 3, 24, 60))
     end = hem * 40 + terry * 50 + border * 6
-    return end + name + terry * terry_repeats + end[::-1]
+    return Design.of_rows(end + name + terry * terry_repeats + end[::-1])
 
 
 def check_largest_designs(rng):
-    a, b = rng.randbytes(512), rng.randbytes(512)
-    shorter, nested = [a], [a, b]
-    while len(nested) < 65_535:  # A Fibonacci word, which has repeats at every scale.
-        shorter, nested = nested, nested + shorter
     office = Office()
-    for name, rows, free_memory in [
-        ("plain", [a] * 65_535, 18 + 512),
-        ("nested", nested[:65_535], 1 << 16),
-        ("widest", [rng.randbytes(4096) for _ in range(8192)], 1 << 40),
-        ("narrow", [rng.randbytes(1) for _ in range(65_535)], 1 << 20),
+    for name, design, free_memory in [
+        ("plain", Design(512, rng.randbytes(512) * 65_535), 18 + 512),
+        ("nested", nested_rows(512, 65_535), 1 << 16),
+        ("widest", random_rows(4096, 8192), 1 << 40),
+        ("narrow", random_rows(1, 65_535), 1 << 20),
         ("bath", towel(rng, 336, 1000), 16 << 10),
     ]:
         began = time.monotonic()
-        office.upload(name, 1, rows)
+        assert office.upload(name, design) == "OK"
         uploaded = time.monotonic()
         office.ok(f"ORDER {name} {name} 1")
         loom = Loom("a", name)
-        assert loom.weave(free_memory) == rows, name
-        assert office.ok(f"STATUS {name}")[0] == "1" and office.input.readline()
+        assert loom.weave(free_memory) == design.rows, name
+        assert office.ok(f"STATUS {name}")[0] == "1" and office.read_line()
         print(
-            f"{name}: {len(rows) * len(rows[0])} bytes uploaded in {uploaded - began:.2f} s,",
+            f"{name}: {len(design.threads)} bytes uploaded in {uploaded - began:.2f} s,",
             f"and fed as {loom.bytes_received} in {time.monotonic() - uploaded:.2f} s",
         )
 
@@ -43,7 +42,7 @@ def check_largest_designs(rng):
 def check_shared_order(rng):
     revisions = [towel(rng, 48, terry_repeats) for terry_repeats in (100, 150, 80)]
     office = Office()
-    office.upload("hand", 1, revisions[0])
+    assert office.upload("hand", revisions[0]) == "OK"
     office.ok("ORDER hotel hand 400")
 
     def run_loom(name):
@@ -51,14 +50,14 @@ def check_shared_order(rng):
 
     with ThreadPoolExecutor(40) as pool:
         cloths = pool.map(run_loom, LOOMS[:40])
-        for revision, rows in enumerate(revisions[1:], start=2):
+        for revision, design in enumerate(revisions[1:], start=2):
             time.sleep(0.1)
-            office.upload("hand", revision, rows)
+            assert office.upload("hand", design, revision) == "OK"
 
     towels = 0
     for cloth in cloths:
         while cloth:
-            matches = [rows for rows in revisions if cloth[: len(rows)] == rows]
+            matches = [each.rows for each in revisions if cloth[: each.row_count] == each.rows]
             assert matches, "a towel matches no revision"
             del cloth[: len(matches[0])]
             towels += 1
@@ -77,7 +76,7 @@ def use_and_discard(name, rows):
     office.ok(f"CUT {name} a 1")
     for request in ["STATUS", "CLOSE", "DISCARD"]:
         office.ok(f"{request} {name}")
-    assert office.ask(f"DESIGN {name}") == ["ERR", "missing"]
+    assert office.ask(f"DESIGN {name}") == "ERR missing"
     return {**office.slowest, **loom.slowest}
 
 
@@ -85,8 +84,8 @@ def check_crowded_mill():
     """Changes take turns, so every loom waits for as long as a slow one runs."""
     office = Office()
     for revision in range(1, 10_001):
-        office.upload("worn", revision, [b"a"])
-    office.upload("stock", 1, [b"b"])
+        assert office.upload("worn", Design(1, b"a"), revision) == "OK"
+    assert office.upload("stock", Design(1, b"b")) == "OK"
     office.ok("ORDER worn worn 1")
 
     def place_orders(desk):
@@ -94,18 +93,16 @@ def check_crowded_mill():
         for number in range(250):
             clerk.ok(f"ORDER desk-{desk}-{number} stock 5")
 
-    with ThreadPoolExecutor(40) as pool:
-        list(pool.map(place_orders, range(40)))
-
+    at_once(place_orders, range(40))
     for request, seconds in use_and_discard("worn", [b"a"]).items():
         assert seconds < 2, (request, seconds)
 
 
-def churn_until_compacted(office, rows):
+def churn_until_compacted(office):
     """Uploads and discards a design until the store has replaced its log with a shorter one."""
-    longest = 0
+    sample, longest = random_rows(4096, 64), 0
     for _ in range(2000):
-        office.upload("sample", 1, rows)
+        assert office.upload("sample", sample) == "OK"
         office.ok("DISCARD sample")
         size = data_size()
         if size < longest / 2:
@@ -116,39 +113,37 @@ def churn_until_compacted(office, rows):
 
 def check_full_store(rng, largest_rows):
     """However large the designs that fill it, nobody is disconnected and the log is compacted."""
-    office, rows = Office(), towel(rng, 48, 100)
-    office.upload("face", 1, rows)
+    office, face, largest = Office(), towel(rng, 48, 100), random_rows(4096, largest_rows)
+    assert office.upload("face", face) == "OK"
     office.ok("ORDER spa face 20")
-    largest = [rng.randbytes(4096) for _ in range(largest_rows)]
-    office.upload("beach", 1, largest)
-    filler = "\n".join([rng.randbytes(4096).hex()] * 64)
-    replies = (office.ask(f"UPLOAD filler-{number} 1 4096 64\n{filler}") for number in range(1000))
-    assert next(reply for reply in replies if reply != ["OK"]) == ["ERR", "full"]
-    assert Loom("a", "spa").weave(2048) == rows * 20
+    assert office.upload("beach", largest) == "OK"
+    row = rng.randbytes(4096)
+    fillers = fill_with_designs(office, [Design(4096, row * 64)])
+    assert Loom("a", "spa").weave(2048) == face.rows * 20
 
     for number in range(8):
-        office.ok(f"DISCARD filler-{number}")
-    churn_until_compacted(office, largest[:64])
+        office.ok(f"DISCARD {fillers[number]}")
+    churn_until_compacted(office)
 
     # An upload that doesn't fit is refused, but one that's already stored is still safe to repeat.
-    assert office.ask("\n".join(["UPLOAD sheet 1 4096 8192"] + [filler] * 128)) == ["ERR", "full"]
-    office.upload("beach", 1, largest)
+    assert office.upload("sheet", Design(4096, row * 8192)) == "ERR full"
+    assert office.upload("beach", largest) == "OK"
 
 
-def stock_up(rng):
+def stock_up():
     """Stores a design of 16 MiB, and just enough others to fill a server that has 128 MiB."""
-    office, rows = Office(), [rng.randbytes(4096) for _ in range(4096)]
-    office.upload("beach", 1, rows)
+    office, beach, filler = Office(), random_rows(4096, 4096), random_rows(4096, 64)
+    assert office.upload("beach", beach) == "OK"
     office.ok("ORDER beach beach 1")
     for number in range(320):
-        office.upload(f"filler-{number}", 1, rows[:64])
-    churn_until_compacted(office, rows[:64])  # so that a compaction isn't due after the restart
-    return rows
+        assert office.upload(f"filler-{number}", filler) == "OK"
+    churn_until_compacted(office)  # so that a compaction isn't due after the restart
+    return beach.rows
 
 
 def check_making_room(rows):
     """There's no memory left for a copy of the design, so any request that made one would fail."""
-    assert Office().ask("UPLOAD new 1 1 1\nff") == ["ERR", "full"]
+    assert Office().upload("new", Design(1, b"\xff")) == "ERR full"
     use_and_discard("beach", rows)
     office = Office()
     for number in range(1, 33):  # An order has to leave room for 512 looms as well.
@@ -170,6 +165,6 @@ for megabytes, largest_rows in [(256, 8192), (128, 2048), (128, 320), (128, 64)]
         check_full_store(random.Random(3), largest_rows)
 
 with fresh_server():
-    beach = stock_up(random.Random(4))
+    beach = stock_up()
 with running_server(128):
     check_making_room(beach)

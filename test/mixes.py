@@ -10,11 +10,12 @@ import sys
 from contextlib import ExitStack
 
 from helpers.clients import Loom, Office
+from helpers.designs import nested_rows, random_rows
 from helpers.server import LOOMS, MIB, fresh_server, running_server
-from helpers.small import begin_spa, fill_with_designs, fill_with_woven_orders, nested_rows
-from helpers.small import random_rows, reject_a_thousand, try_upload, weave_until_compacted
-from seconds import ORDER, weave
-from uploads import at_once
+from helpers.small import fill_with_designs, fill_with_woven_orders, reject_a_thousand
+from helpers.small import store_if_room, weave_until_compacted
+from helpers.work import at_once, begin_spa, weave
+from seconds import ORDER
 
 
 def draw_design(rng, largest):
@@ -26,7 +27,7 @@ def draw_design(rng, largest):
 def add_designs(rng, megabytes):
     """Some are discarded again, which leaves gaps in the memory."""
     office, design = Office(), draw_design(rng, megabytes * MIB // 8)
-    for name in [try_upload(office, design) for _ in range(rng.choice([1, 2, 10]))][1:]:
+    for name in [store_if_room(office, design) for _ in range(rng.choice([1, 2, 10]))][1:]:
         if name and rng.random() < 0.5:
             office.ok(f"DISCARD {name}")
 
@@ -37,15 +38,15 @@ def fill_with_slips():
         for towel in itertools.count():
             weave(loom, [towel])
             reply = clerk.ask(f"REJECT spa {name[-2:]}{towel:062} {name} 1 {towel}")
-            if reply != ["OK"]:
-                assert reply == ["ERR", "full"], reply
+            if reply != "OK":
+                assert reply == "ERR full", reply
                 return
 
     at_once(run_loom, LOOMS[:8])
 
 
 def fill_with_small_designs():
-    fill_with_designs([random_rows(4096, rows) for rows in [64, 4]])
+    fill_with_designs(Office(), [random_rows(4096, rows) for rows in [64, 4]])
 
 
 def check_mix(seed):
@@ -61,7 +62,7 @@ def check_mix(seed):
             add_designs(rng, megabytes)
 
         # Orders and slips are slow to fill the memory, so they get just the last 4 MiB or so.
-        for name in fill_with_designs([random_rows(4096, 256)])[:4]:
+        for name in fill_with_designs(Office(), [random_rows(4096, 256)])[:4]:
             Office().ok(f"DISCARD {name}")
         fill()
         weave_until_compacted(LOOMS, megabytes=megabytes)

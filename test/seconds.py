@@ -3,40 +3,16 @@
 import os
 import statistics
 import tarfile
-import time
 from concurrent.futures import ThreadPoolExecutor
 
 from helpers.clients import Loom, Office
+from helpers.designs import BATH, Design
 from helpers.server import LOOMS, fresh_server, running_server
+from helpers.small import fill_with_designs
+from helpers.work import ask_for_list, place_order, weave
 
-BATH = [bytes([row]) for row in range(10)]
 ORDER = "x" * 64
 CLERKS = 32
-
-
-def place_order(order, quantity):
-    office = Office()
-    office.upload("bath", 1, BATH)
-    office.ok(f"ORDER {order} bath {quantity}")
-
-
-def ask_for_list(request):
-    """Returns the reply to STATUS or SECONDS, as its first line and the lines after it."""
-    office = Office()
-    words = office.ok(request)
-    count = int(words[4 if request.startswith("STATUS") else 0])
-    return " ".join(words), [office.input.readline().decode().strip() for _ in range(count)]
-
-
-def weave(loom, towels):
-    """Weaves this range of a cloth's towels, and returns the time that each took."""
-    times = []
-    for towel in towels:
-        began = time.monotonic()
-        assert loom.feed(10 * towel, 100) == BATH
-        loom.ok(f"WOVEN {10 * towel + 10}")
-        times.append(time.monotonic() - began)
-    return times
 
 
 def ask_all(requests):
@@ -44,7 +20,7 @@ def ask_all(requests):
 
     def ask_share(first):
         clerk = Office()
-        return [" ".join(clerk.ask(request)) for request in requests[first::CLERKS]]
+        return [clerk.ask(request) for request in requests[first::CLERKS]]
 
     with ThreadPoolExecutor(CLERKS) as pool:
         shares = list(pool.map(ask_share, range(CLERKS)))
@@ -76,22 +52,22 @@ def check_old_data():
     with running_server():
         office = Office()
         assert ask_for_list("SECONDS spa") == ask_for_list("SECONDS inn") == ("0", [])
-        assert office.ask("AMEND inn 5") == ["ERR", "missing"]
-        assert office.ask("AMEND spa 1") == ["ERR", "done"]
+        assert office.ask("AMEND inn 5") == "ERR missing"
+        assert office.ask("AMEND spa 1") == "ERR done"
         for quantity in [2, 1_000_000, 5]:
             office.ok(f"AMEND spa {quantity}")
             counts = f"2 {quantity} {quantity - 2} bath 1"
             assert ask_for_list("STATUS spa") == (counts, ["a 1 10 10 2"])
-        assert office.ask("REJECT spa s1 a 1 0") == ["ERR", "missing"]
+        assert office.ask("REJECT spa s1 a 1 0") == "ERR missing"
         office.ok("REJECT spa s1 a 2 0")
         assert ask_for_list("STATUS spa") == ("1 5 4 bath 1", ["a 0 10 10 2"])
         for request in ["CUT spa a 1", "CUT spa a 2", "PASS spa s1", "REJECT spa s2 a 2 0"]:
             office.ok(request)
-        assert office.ask("REJECT spa s3 a 1 0") == ["ERR", "missing"]
-        assert Loom("b", "spa").feed(0, 100) == BATH
+        assert office.ask("REJECT spa s3 a 1 0") == "ERR missing"
+        assert Loom("b", "spa").feed(0, 100) == BATH.rows
     with running_server():
-        Office().upload("bath", 1, BATH)
-        assert Loom("a", "spa").feed(0, 100) == BATH
+        assert Office().upload("bath", BATH) == "OK"
+        assert Loom("a", "spa").feed(0, 100) == BATH.rows
 
 
 def check_cut_cloths():
@@ -127,33 +103,32 @@ def check_most_slips(looms):
     loom = Loom(looms[0], ORDER)
     check_speed(loom, share)
     office = Office()
-    assert office.ask(f"AMEND {ORDER} 999") == ["ERR", "done"]
+    assert office.ask(f"AMEND {ORDER} 999") == "ERR done"
     for quantity in [1000, 1_000_000]:
         office.ok(f"AMEND {ORDER} {quantity}")
     print(f"amending the order takes {office.slowest['AMEND'] * 1e3:.0f} ms")
     office.ok(f"REJECT {ORDER} {slips[0]}")
     office.ok(f"PASS {ORDER} {slips[0].split()[0]}")
-    for towel, refusal in [(0, "full"), (1, "conflict"), (share, "full"), (share + 1000, "missing")]:
-        assert office.ask(f"REJECT {ORDER} new {looms[0]} 1 {towel}") == ["ERR", refusal]
+    for towel, word in [(0, "full"), (1, "conflict"), (share, "full"), (share + 1000, "missing")]:
+        assert office.ask(f"REJECT {ORDER} new {looms[0]} 1 {towel}") == f"ERR {word}"
 
     assert loom.ok("BACK 0") == ["0", "1000000"]
     print(f"undoing {share} seconds takes {loom.slowest['BACK'] * 1e3:.0f} ms")
-    assert office.ask(f"REJECT {ORDER} new {looms[0]} 1 1") == ["ERR", "missing"]
+    assert office.ask(f"REJECT {ORDER} new {looms[0]} 1 1") == "ERR missing"
     states = ["passed"] + ["gone"] * (share - 1) + ["second"] * (100_000 - share)
     lines = [f"{slip} {state}" for slip, state in zip(slips, states)]
     assert ask_for_list(f"SECONDS {ORDER}") == ("100000", lines)
     assert ask_for_list(f"STATUS {ORDER}")[0] == f"0 1000000 1000000 bath {len(looms)}"
 
 
-def check_full_store(fill_with_designs, finish_with_orders=False):
+def check_full_store(after_designs, finish_with_orders=False):
     """Slips take all the room that they may, and then the loom undoes all of their towels."""
     place_order(ORDER, 1_000_000)
-    if fill_with_designs:
-        office, filler = Office(), "\n".join(["ff" * 4096] * 16)
-        replies = (office.ask(f"UPLOAD filler-{n} 1 4096 16\n{filler}") for n in range(1000))
-        assert next(reply for reply in replies if reply != ["OK"]) == ["ERR", "full"]
-        for number in range(80):  # This makes room for more slips than the 1,000 that uploads leave.
-            office.ok(f"DISCARD filler-{number}")
+    if after_designs:
+        office = Office()
+        names = fill_with_designs(office, [Design(4096, b"\xff" * 4096 * 16)])
+        for number in range(80):  # This makes room for more than the 1,000 slips.
+            office.ok(f"DISCARD {names[number]}")
 
     loom, slips, replies, woven = Loom(LOOMS[0], ORDER), [], [], 0
     while "ERR full" not in replies:
@@ -169,7 +144,7 @@ def check_full_store(fill_with_designs, finish_with_orders=False):
     office = Office()
     if finish_with_orders:
         replies = (office.ask(f"ORDER {n:064} bath 1") for n in range(100_000))
-        assert next(reply for reply in replies if reply != ["OK"]) == ["ERR", "full"]
+        assert next(reply for reply in replies if reply != "OK") == "ERR full"
     for quantity in [900_000, 1_000_000]:
         office.ok(f"AMEND {ORDER} {quantity}")
     office.ok(f"REJECT {ORDER} {slips[0]}")
@@ -189,4 +164,4 @@ if __name__ == "__main__":
     with fresh_server():
         check_most_slips(LOOMS[:20])
     with fresh_server(32):
-        check_full_store(fill_with_designs=True)
+        check_full_store(after_designs=True)

@@ -5,10 +5,9 @@ import time
 from contextlib import suppress
 
 from helpers.clients import Loom, Office
+from helpers.designs import random_rows
 from helpers.server import fresh_server
-from helpers.small import begin_spa
-from seconds import ask_for_list
-from uploads import Uploader
+from helpers.work import ask_for_list, begin_spa
 
 # What a loom may have sent last. It reads no replies, so the large blocks stall the server's write.
 LAST_WORDS = [b"", b"WOV", b"WOVEN 0\n", b"WOVEN 0\n" * 1000, b"FEED 0 1048576\n" * 20]
@@ -42,7 +41,7 @@ def is_closed(loom):
 
 
 def check_whatever_was_left(rng):
-    assert Uploader("beach", (4096, 256)).send() == "OK"
+    assert Office().upload("beach", random_rows(4096, 256)) == "OK"
     Office().ok("ORDER inn beach 1")
     older = Loom("a", "inn")
     for last_words in rng.sample(LAST_WORDS * 8, 8 * len(LAST_WORDS)):

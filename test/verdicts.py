@@ -4,22 +4,24 @@ import random
 import time
 
 from helpers.clients import Loom, Office
+from helpers.designs import nested_rows, random_rows
 from helpers.server import LOOMS, MIB, fresh_server
-from helpers.small import begin_spa, nested_rows, random_rows, try_upload
+from helpers.small import store_if_room
+from helpers.work import begin_spa
 
 
 def check_size(size):
     office = Office()
-    is_stored = try_upload(office, random_rows(4096, size // 4096)) is not None
-    assert is_stored or try_upload(office, random_rows(1, 10))
+    is_stored = store_if_room(office, random_rows(4096, size // 4096)) is not None
+    assert is_stored or store_if_room(office, random_rows(1, 10))
     office.ok("REJECT spa s1 a 1 1")
     return is_stored
 
 
 def check_many_repeats():
     office, small, nested = Office(), random_rows(4096, 16), nested_rows(48, 65_535)
-    while all(try_upload(office, small) for _ in range(10)):
-        if name := try_upload(office, nested):
+    while all(store_if_room(office, small) for _ in range(10)):
+        if name := store_if_room(office, nested):
             office.ok(f"DISCARD {name}")
 
 
@@ -31,26 +33,26 @@ def check_drawn_designs(rng, megabytes):
         fits, too_wide = 0, megabytes * MIB // 4 // rows
         while too_wide - fits > max(1, too_wide // 50):
             width = (fits + too_wide) // 2
-            if name := try_upload(office, rows_of(min(width, 4096), rows)):
+            if name := store_if_room(office, rows_of(min(width, 4096), rows)):
                 office.ok(f"DISCARD {name}")
                 fits = width
             else:
                 too_wide = width
         for _ in range(20):
-            try_upload(office, filler)
+            store_if_room(office, filler)
 
 
 def check_beside_stalled_looms(count):
     """Each of these looms holds memory for a block that it never reads."""
     office = Office()
-    office.ok(f"ORDER inn {try_upload(office, random_rows(4096, 256))} 1000")
+    office.ok(f"ORDER inn {store_if_room(office, random_rows(4096, 256))} 1000")
     looms = [Loom(name, "inn") for name in LOOMS[:count]]
     for loom in looms:
         loom.socket.sendall(b"FEED 0 1048576\n" * 20)
     time.sleep(1)
     for design in [random_rows(4096, 1792), nested_rows(1, 65_535)]:
-        try_upload(office, design)
-    assert try_upload(office, random_rows(1, 10))
+        store_if_room(office, design)
+    assert store_if_room(office, random_rows(1, 10))
 
 
 for megabytes in [64, 128]:

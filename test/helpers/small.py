@@ -7,49 +7,33 @@ from concurrent.futures import ThreadPoolExecutor
 
 from helpers.clients import Loom, Office
 from helpers.server import LOOMS, MIB, data_size
-from seconds import place_order, weave
-from uploads import at_once
+from helpers.work import at_once, weave
 
 design_numbers = itertools.count()
 
 
-def begin_spa():
-    """Places the order spa, and has loom a weave three of its towels."""
-    place_order("spa", 1_000_000)
-    weave(Loom("a", "spa"), range(3))
-
-
-def random_rows(width, rows):
-    return width, random.Random(0).randbytes(width * rows)
-
-
-def nested_rows(width, rows):
-    """A Fibonacci word, which has about as many repeats as rows."""
-    shorter, longer = b"a" * width, b"a" * width + b"b" * width
-    while len(longer) < width * rows:
-        shorter, longer = longer, longer + shorter
-    return width, longer[: width * rows]
-
-
-def try_upload(office, design):
+def store_if_room(office, design):
     """Returns the name that it's stored as, or None after ERR full. Either has to come promptly."""
-    (width, threads), name = design, f"design-{next(design_numbers)}"
-    header = f"UPLOAD {name} 1 {width} {len(threads) // width}\n"
-    office.socket.sendall((header + threads.hex("\n", width) + "\n").encode())
-    sent = time.monotonic()
-    reply = office.input.readline()
-    assert reply in [b"OK\n", b"ERR full\n"] and time.monotonic() - sent < 10, (header, reply)
-    stored = ["OK", *header.split()[2:]] if reply == b"OK\n" else ["ERR", "missing"]
+    name = f"design-{next(design_numbers)}"
+    reply = office.upload(name, design)
+    assert reply in ["OK", "ERR full"] and office.slowest["UPLOAD"] < 10, (name, reply)
+    check_stored(office, name, design, reply)
+    return name if reply == "OK" else None
+
+
+def check_stored(office, name, design, reply):
+    """A new design is stored exactly if its upload got OK."""
+    stored = f"OK 1 {design.width} {design.row_count}" if reply == "OK" else "ERR missing"
     assert office.ask(f"DESIGN {name}") == stored
-    return name if reply == b"OK\n" else None
 
 
-def fill_with_designs(designs):
+def fill_with_designs(office, designs):
     """Uploads each of these again and again, until it gets ERR full. Returns those accepted."""
-    office, names = Office(), []
+    names = []
     for design in designs:
-        while name := try_upload(office, design):
+        while name := store_if_room(office, design):
             names.append(name)
+            assert len(names) < 1000, "the store should have been full by now"
     return names
 
 
@@ -59,8 +43,8 @@ def fill_with_orders():
     def run_clerk(number):
         clerk, names = Office(), []
         for name in (f"{number:02}{count:062}" for count in itertools.count()):
-            if (reply := clerk.ask(f"ORDER {name} bath 1000")) != ["OK"]:
-                assert reply == ["ERR", "full"], reply
+            if (reply := clerk.ask(f"ORDER {name} bath 1000")) != "OK":
+                assert reply == "ERR full", reply
                 return names
             names.append(name)
 
