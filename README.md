@@ -153,4 +153,4 @@ Some rules are proved for a store that began empty, and aren't checked of data t
 - That looms keep their connections through crowds of uploads, which upload is told `full` or `busy`, that a lone one is told promptly, and that an abandoned one gives its room back. What an upload needs was found by measuring Stet's runtime and store.
 - Finding the repeats, though a mistake there couldn't change the rows that are woven. Folding is greedy, and loops don't nest.
 
-test/mill.py runs the built server with the largest designs and 40 looms at once, test/uploads.py with up to 500 uploads at once on little memory, test/seconds.py with 100,000 slips, test/compaction.py with slips until there's no room for more, test/filling.py and test/mixes.py with designs and orders until there's none, test/verdicts.py with uploads that only just fit or don't, test/sign_ins.py with a loom that keeps reconnecting, and test/tokens.py with odd tokens. slow/one_cloth.py, which the gate doesn't run, puts all the slips on one cloth. The `Loom` class in test/helpers/clients.py is a small example of a client.
+test/mill.py runs the built server with the largest designs and 40 looms at once, test/uploads.py with up to 500 uploads at once on little memory, test/seconds.py with 100,000 slips, test/full_of_slips.py with slips until there's no room for more, test/full_of_designs_or_orders.py and test/full_of_random_mixes.py with designs and orders until there's none, test/verdicts.py with uploads that only just fit or don't, test/sign_ins.py with a loom that keeps reconnecting, and test/tokens.py with odd tokens. slow/one_cloth.py, which the gate doesn't run, puts all the slips on one cloth. The `Loom` class in test/helpers/clients.py is a small example of a client.

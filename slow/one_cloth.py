@@ -1,5 +1,5 @@
 #!/usr/bin/env python3
-"""Runs test/seconds.py's largest checks with every second on one cloth. It takes a few minutes.
+"""Runs the largest checks of slips with every second on one cloth. It takes a few minutes.
 
 After `stet build`, run it from the project's top: PROGRAM=tmp/main PORT=7400 slow/one_cloth.py
 """
@@ -10,12 +10,15 @@ import tempfile
 sys.path.insert(0, os.path.abspath("test"))
 os.environ["PROGRAM"] = os.path.abspath(os.environ["PROGRAM"])
 
+from helpers.filling import fill_one_cloth_with_slips
 from helpers.server import LOOMS, fresh_server
-from seconds import check_full_store, check_most_slips
+from helpers.slip_checks import check_most_slips, check_undoing_on_full_store
+from helpers.work import LONG_ORDER, place_order
 
 with tempfile.TemporaryDirectory() as folder:
     os.chdir(folder)
     with fresh_server(64):
         check_most_slips(LOOMS[:1])
     with fresh_server(32):
-        check_full_store(after_designs=False)
+        place_order(LONG_ORDER, 1_000_000)
+        check_undoing_on_full_store(*fill_one_cloth_with_slips())

@@ -6,8 +6,8 @@ from concurrent.futures import ThreadPoolExecutor
 
 from helpers.clients import Loom, Office
 from helpers.designs import Design, nested_rows, random_rows
+from helpers.filling import fill_with_designs
 from helpers.server import LOOMS, data_size, fresh_server, running_server
-from helpers.small import fill_with_designs
 from helpers.work import at_once
 
 
@@ -111,7 +111,7 @@ def churn_until_compacted(office):
     raise AssertionError(f"the log has grown to {longest} bytes")
 
 
-def check_full_store(rng, largest_rows):
+def check_serving_when_full(rng, largest_rows):
     """However large the designs that fill it, nobody is disconnected and the log is compacted."""
     office, face, largest = Office(), towel(rng, 48, 100), random_rows(4096, largest_rows)
     assert office.upload("face", face) == "OK"
@@ -162,7 +162,7 @@ with running_server() as restarted:
 
 for megabytes, largest_rows in [(256, 8192), (128, 2048), (128, 320), (128, 64)]:
     with fresh_server(megabytes):
-        check_full_store(random.Random(3), largest_rows)
+        check_serving_when_full(random.Random(3), largest_rows)
 
 with fresh_server():
     beach = stock_up()

@@ -6,10 +6,10 @@ import string
 
 from helpers.clients import Client
 from helpers.server import command, failed_start, running_server, token
+from helpers.work import LONG_ORDER
 
 WHITE_SPACE = string.whitespace + "\x85\xa0\u1680\u2000\u200a\u2028\u2029\u202f\u205f\u3000"
 PUNCTUATION = string.punctuation.replace(",", "").replace('"', "")  # Only JSON could hold those.
-LONGEST_ORDER = "o" * 64
 
 
 def as_pairs(tokens):
@@ -32,8 +32,8 @@ def check_signs_in(form, good_token):
     with running_server(OFFICE_TOKENS=form([("ann", office)]), LOOM_TOKENS=form([("a", loom)])):
         clerk = Client(f"OFFICE {office}")
         clerk.ok("UPLOAD bath 1 1 1\nff")
-        clerk.ok(f"ORDER {LONGEST_ORDER} bath 1")
-        Client(f"LOOM {loom} {LONGEST_ORDER}")
+        clerk.ok(f"ORDER {LONG_ORDER} bath 1")
+        Client(f"LOOM {loom} {LONG_ORDER}")
 
 
 def check_bad_looms():

@@ -9,7 +9,7 @@ from contextlib import contextmanager
 from helpers.clients import Loom, Office
 from helpers.designs import BATH, random_rows
 from helpers.server import fresh_server, running_server
-from helpers.small import check_stored, fill_with_designs
+from helpers.filling import check_stored, fill_with_designs
 from helpers.work import at_once, place_order, weave
 
 LARGEST, FILLER = random_rows(4096, 8192), random_rows(4096, 64)

@@ -6,7 +6,7 @@ import time
 from helpers.clients import Loom, Office
 from helpers.designs import nested_rows, random_rows
 from helpers.server import LOOMS, MIB, fresh_server
-from helpers.small import store_if_room
+from helpers.filling import store_if_room
 from helpers.work import begin_spa
 
 

@@ -5,6 +5,8 @@ from concurrent.futures import ThreadPoolExecutor
 from helpers.clients import Loom, Office
 from helpers.designs import BATH
 
+LONG_ORDER = "x" * 64
+
 
 def at_once(work, items):
     with ThreadPoolExecutor(len(items)) as pool:
@@ -40,3 +42,19 @@ def ask_for_list(request):
     words = office.ok(request)
     count = int(words[4 if request.startswith("STATUS") else 0])
     return " ".join(words), [office.read_line() for _ in range(count)]
+
+
+def longest_slip(loom, towel):
+    """The words that follow the order in a REJECT, for a towel on the loom's first cloth."""
+    return f"{loom[-2:]}{towel:062} {loom} 1 {towel}"
+
+
+def reject_all(order, slips, clerks=32):
+    """Returns the replies. Several clerks send the slips, so they share the waits for the disk."""
+
+    def run_clerk(first):
+        clerk = Office()
+        return [clerk.ask(f"REJECT {order} {slip}") for slip in slips[first::clerks]]
+
+    shares = at_once(run_clerk, range(clerks))
+    return [shares[at % clerks][at // clerks] for at in range(len(slips))]

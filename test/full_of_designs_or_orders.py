@@ -1,12 +1,11 @@
 #!/usr/bin/env python3
-"""Fills a built server that has little memory, and checks what it still has room for."""
+"""Fills a built server with designs or orders, and checks that compacting and slips still fit."""
 from helpers.clients import Loom, Office
 from helpers.designs import random_rows
 from helpers.server import LOOMS, fresh_server, running_server
-from helpers.small import fill_with_designs, fill_with_orders, fill_with_woven_orders
-from helpers.small import reject_a_thousand, store_if_room, weave_until_compacted
-from helpers.work import begin_spa, weave
-from seconds import ORDER
+from helpers.filling import fill_with_designs, fill_with_orders, fill_with_woven_orders
+from helpers.filling import reject_a_thousand, store_if_room, weave_until_compacted
+from helpers.work import LONG_ORDER, begin_spa, weave
 
 LARGE, SMALL = random_rows(4096, 2048), random_rows(4096, 16)
 
@@ -34,10 +33,10 @@ def check_orders():
 def check_room_for_slips(fill):
     with fresh_server(64):
         begin_spa()
-        Office().ok(f"ORDER {ORDER} bath 1000000")
+        Office().ok(f"ORDER {LONG_ORDER} bath 1000000")
         assert store_if_room(Office(), LARGE)
         fill()
-        reject_a_thousand(ORDER)
+        reject_a_thousand(LONG_ORDER)
         weave_until_compacted(LOOMS[:40])
 
 
@@ -45,11 +44,11 @@ def check_slips_after_restart():
     """The store has grown since its last order, so it no longer looks as if it has room."""
     with fresh_server(64):
         begin_spa()
-        Office().ok(f"ORDER {ORDER} bath 1000000")
+        Office().ok(f"ORDER {LONG_ORDER} bath 1000000")
         assert store_if_room(Office(), LARGE)
         fill_with_woven_orders()
     with running_server(64):
-        reject_a_thousand(ORDER)
+        reject_a_thousand(LONG_ORDER)
         weave_until_compacted(LOOMS)
 
 

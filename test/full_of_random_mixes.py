@@ -4,18 +4,16 @@
 The log has to be compacted, and 1,000 slips have to fit, unless it was slips that filled it.
 The seeds may be given as arguments, to try more than the gate does.
 """
-import itertools
 import random
 import sys
 from contextlib import ExitStack
 
-from helpers.clients import Loom, Office
+from helpers.clients import Office
 from helpers.designs import nested_rows, random_rows
 from helpers.server import LOOMS, MIB, fresh_server, running_server
-from helpers.small import fill_with_designs, fill_with_woven_orders, reject_a_thousand
-from helpers.small import store_if_room, weave_until_compacted
-from helpers.work import at_once, begin_spa, weave
-from seconds import ORDER
+from helpers.filling import fill_with_designs, fill_with_woven_orders, reject_a_thousand
+from helpers.filling import reject_until_full, store_if_room, weave_until_compacted
+from helpers.work import LONG_ORDER, at_once, begin_spa
 
 
 def draw_design(rng, largest):
@@ -33,16 +31,7 @@ def add_designs(rng, megabytes):
 
 
 def fill_with_slips():
-    def run_loom(name):
-        loom, clerk = Loom(name, "spa"), Office()
-        for towel in itertools.count():
-            weave(loom, [towel])
-            reply = clerk.ask(f"REJECT spa {name[-2:]}{towel:062} {name} 1 {towel}")
-            if reply != "OK":
-                assert reply == "ERR full", reply
-                return
-
-    at_once(run_loom, LOOMS[:8])
+    at_once(lambda name: reject_until_full("spa", name, range(1_000_000)), LOOMS[:8])
 
 
 def fill_with_small_designs():
@@ -57,7 +46,7 @@ def check_mix(seed):
     with ExitStack() as servers:
         servers.enter_context(fresh_server(megabytes))
         begin_spa()
-        Office().ok(f"ORDER {ORDER} bath 1000000")
+        Office().ok(f"ORDER {LONG_ORDER} bath 1000000")
         for _ in range(3):
             add_designs(rng, megabytes)
 
@@ -70,7 +59,7 @@ def check_mix(seed):
             servers.close()
             servers.enter_context(running_server(megabytes))
         if fill is not fill_with_slips:
-            reject_a_thousand(ORDER)
+            reject_a_thousand(LONG_ORDER)
         weave_until_compacted(LOOMS, megabytes=megabytes)
 
 

@@ -1,4 +1,4 @@
-"""Sets up a built server that has little memory, for the scripts that crowd or fill one."""
+"""Fills a server that has little memory, and tries what it should still have room for."""
 import itertools
 import random
 import threading
@@ -7,7 +7,7 @@ from concurrent.futures import ThreadPoolExecutor
 
 from helpers.clients import Loom, Office
 from helpers.server import LOOMS, MIB, data_size
-from helpers.work import at_once, weave
+from helpers.work import LONG_ORDER, at_once, longest_slip, reject_all, weave
 
 design_numbers = itertools.count()
 
@@ -62,6 +62,35 @@ def fill_with_woven_orders():
             clerk.ok(f"CUT {order} {name} 1")
 
     at_once(run_loom, range(16))
+
+
+def reject_until_full(order, name, towels):
+    """Weaves and rejects these towels on one cloth. Returns how far it got before ERR full."""
+    loom, clerk = Loom(name, order), Office()
+    for towel in towels:
+        weave(loom, [towel])
+        if (reply := clerk.ask(f"REJECT {order} {longest_slip(name, towel)}")) != "OK":
+            assert reply == "ERR full", reply
+            return towel
+    return towels.stop
+
+
+def fill_one_cloth_with_slips():
+    """Has a loom weave LONG_ORDER, and rejects its towels 1,000 at a time until one gets ERR full.
+
+    Returns the loom, the number of towels that it has woven, and the slips that were accepted.
+    """
+    loom, slips, replies, woven = Loom(LOOMS[0], LONG_ORDER), [], [], 0
+    while "ERR full" not in replies:
+        towels, woven = range(woven, woven + 1000), woven + 1000
+        weave(loom, towels)
+        batch = [longest_slip(LOOMS[0], towel) for towel in towels]
+        replies = reject_all(LONG_ORDER, batch)
+        assert set(replies) <= {"OK", "ERR full"}, set(replies)
+        slips += [slip for slip, reply in zip(batch, replies) if reply == "OK"]
+    print(f"the store is full after {len(slips)} slips")
+    assert len(slips) < 100_000
+    return loom, woven, slips
 
 
 def reject_a_thousand(order):
