@@ -1,68 +1,14 @@
 // These tests run the real main on a simulated network, disk and clock.
-import codec
 import runtime
 import tasks
 import server/scenarios { close, kill, power_loss, start, wait, write_bytes }
-import ./firmware
+import ./scenes/mill {
+  exchange, feed, loom_token, numbered_rows, office_token, open_loom, open_office, place_order,
+  restart_and_open_office, send, send_at_once, upload, was_replaced, weave, weave_into_second_cloth,
+  with_server,
+}
 
 with scenarios
-
-const office_token = "office-0123456789abcdef"
-
-fn loom_token(loom: Str) -> Text { "loom-{loom}-0123456789abcdef" }
-
-fn with_server(scenario: fn()) {
-  scenarios.run(
-    main,
-    settings: [
-      "--listen",
-      "127.0.0.1:8090",
-      "OFFICE_TOKENS=ann:{office_token}",
-      "LOOM_TOKENS=a:{loom_token("a")},b:{loom_token("b")}",
-    ],
-    scenario,
-  )
-}
-
-// Sends a request on the named connection, which stays open. Returns the reply, which is empty if
-// there wasn't one.
-fn send(connection: Str, request: Str) -> Text {
-  write_bytes(connection, "{request}\n", 10s).bytes().utf8_lossy().trim_end()
-}
-
-fn open_office(connection: Str) { expect send(connection, "OFFICE {office_token}") == "OK" }
-
-// Builds the upload of a design that's one byte wide, with a row for each letter.
-fn upload(design: Str, revision: Int, rows: Str) -> Text {
-  var request = "UPLOAD {design} {revision} 1 {rows.size}"
-  for row in rows.bytes { request.add("\n{row.hex(2)}") }
-  request
-}
-
-// Uploads the design "bath" and orders it for "hotel".
-fn place_order(rows: Str, quantity: Int) {
-  open_office("office")
-  expect send("office", upload("bath", 1, rows)) == "OK"
-  expect send("office", "ORDER hotel bath {quantity}") == "OK"
-}
-
-// A connection's first letter is the loom that it belongs to.
-fn open_loom(connection: Str) -> Text {
-  send(connection, "LOOM {loom_token(connection[..1])} hotel")
-}
-
-// Asks for a block, and returns the rows that it expands to, or else the reply.
-fn feed(connection: Str, pick: Int, free_memory: Int = 1_000) -> Text {
-  reply = write_bytes(connection, "FEED {pick} {free_memory}\n", 10s).bytes()
-  (line, rest) = reply.cut('\n')
-  ["OK", size, rows, _, _, _] = line.utf8_lossy().words().list()[..] else return line.utf8_lossy()
-
-  block = rest else panic("the line has no end")
-  unpacked = firmware.unpack(block)
-  expect size.to_int() == block.size and block.size <= free_memory
-  expect unpacked.first_pick == pick and rows.to_int() == unpacked.threads().size
-  unpacked.threads().utf8_lossy()
-}
 
 // ## Signing in
 
@@ -223,8 +169,7 @@ test "an upload that runs out of room is read to its end, and the next request i
 test "when two designers upload the same revision at once, one is told" {
   with_server(() => {
     for connection in ["ab", "cd"] { open_office(connection) }
-    replies =
-      simulate(only: [], () => tasks.map(["ab", "cd"], rows => send(rows, upload("bath", 1, rows))))
+    replies = send_at_once([("ab", upload("bath", 1, "ab")), ("cd", upload("bath", 1, "cd"))])
     expect replies.sorted() == ["ERR conflict", "OK"]
   })
 }
@@ -384,13 +329,6 @@ test "a loom's old connection is shut out of every request, even once its order 
   })
 }
 
-// Whether the server has said just this and then closed the connection, without being sent
-// anything.
-fn was_replaced(connection: Str) -> Bool {
-  reply = write_bytes(connection, "", 100ms)
-  reply.bytes() == "ERR replaced\n" and reply.is_closed()
-}
-
 test "a sign-in on any order closes the loom's older connection, unless it's refused" {
   with_server(() => {
     place_order("0123456789", 1_000_000)
@@ -490,20 +428,6 @@ test "when a broken loom's cloth is cut off, another loom weaves the towel that 
   })
 }
 
-// Loom a weaves two towels of five, which are cut off, and 9 of the 10 rows of a third.
-fn weave_into_second_cloth() {
-  place_order("0123456789", 5)
-  _ = open_loom("a")
-  for pick in [0, 10] { expect feed("a", pick) == "0123456789" }
-  expect send("a", "WOVEN 20") == "OK 2 5"
-  expect send("office", "STATUS hotel") == "OK 2 5 3 bath 1\na 2 20 20 1"
-  for _ in 0..2 { expect send("office", "CUT hotel a 1") == "OK" }
-
-  expect open_loom("a-again") == "OK 0 0 1"
-  expect feed("a-again", 0, 100) == "0123456789"
-  expect send("a-again", "WOVEN 9") == "OK 2 5"
-}
-
 test "a repeated cut leaves the loom's next cloth alone, even after a restart" {
   with_server(() => {
     weave_into_second_cloth()
@@ -539,14 +463,12 @@ test "when two clerks cut the same cloth as its loom signs in, only that cloth i
   with_server(() => {
     weave_into_second_cloth()
     open_office("clerk")
-    requests = [
+    requests: List<(Str, Str)> = [
       ("office", "CUT hotel a 2"),
       ("a-new", "LOOM {loom_token("a")} hotel"),
       ("clerk", "CUT hotel a 2"),
     ]
-    replies =
-      simulate(only: [], () => tasks.map(requests, ((from, request)) => send(from, request)))
-
+    replies = send_at_once(requests)
     expect replies == ["OK", "OK 0 0 1", "OK"] or replies == ["OK", "OK 9 10 1", "OK"]
     expect send("office", "STATUS hotel")
       == if replies[1] == "OK 0 0 1" { "OK 2 5 3 bath 1\na 0 0 0 3" } else { "OK 2 5 3 bath 0" }
@@ -559,9 +481,7 @@ test "when a loom reports a towel as its cloth is cut off, the towel counts only
     _ = open_loom("a")
     expect feed("a", 0) == "rows"
     requests = [("a", "WOVEN 4"), ("office", "CUT hotel a 1")]
-    replies =
-      simulate(only: [], () => tasks.map(requests, ((from, request)) => send(from, request)))
-
+    replies = send_at_once(requests)
     expect replies == ["OK 1 2", "OK"] or replies == ["ERR missing", "OK"]
     expect send("office", "STATUS hotel")
       == if replies[0] == "OK 1 2" { "OK 1 2 1 bath 0" } else { "OK 0 2 2 bath 0" }
@@ -623,9 +543,7 @@ test "when a loom reports a towel as two clerks close its order, all three agree
     for loom in ["b", "a"] { _ = open_loom(loom) }
     expect feed("a", 0) == "rows"
     requests = [("office", "CLOSE hotel"), ("a", "WOVEN 4"), ("clerk", "CLOSE hotel")]
-    replies =
-      simulate(only: [], () => tasks.map(requests, ((from, request)) => send(from, request)))
-
+    replies = send_at_once(requests)
     counted = "OK 1 2 1 bath 2 closed\nb 0 0 0 1\na 1 4 4 1"
     missed = "OK 0 2 1 bath 2 closed\nb 0 0 0 1\na 0 0 4 1"
     expect replies == [counted, "OK 1 2", counted] or replies == [missed, "ERR missing", missed]
@@ -633,13 +551,6 @@ test "when a loom reports a towel as two clerks close its order, all three agree
 }
 
 // ## Seconds
-
-// Sends each request in turn, and checks its reply.
-fn exchange(connection: Str, steps: [(Str, Str)]) {
-  for (request, reply) in steps {
-    expect (request, send(connection, request)) == (request, reply)
-  }
-}
 
 test "a towel that's rejected after its cloth is cut off stops counting, and is made up once" {
   with_server(() => {
@@ -681,17 +592,6 @@ test "a slip is for one finished towel of one order, and isn't used up by a refu
       ("REJECT hotel-2 s1 a 1 0", "ERR missing"),
     ])
   })
-}
-
-// Weaves this many more towels of ten rows, and returns the reply to the last report.
-fn weave(connection: Str, first_pick: Int, towels: Int) -> Text {
-  var reply = ""
-  for pick in first_pick..first_pick + 10 * towels by 10 {
-    expect feed(connection, pick).size == 10
-    reply = send(connection, "WOVEN {pick + 10}")
-  }
-
-  reply
 }
 
 test "a second that's backed into is unfinished, and doesn't count once it's woven again" {
@@ -808,30 +708,10 @@ test "a second can't be passed while every towel is started, but can once one is
   })
 }
 
-// Uploads a revision of "bath" whose ten rows are numbered from `first`, in hex.
-fn upload_numbered(revision: Int, first: Int) -> Text {
-  rows = List.filled_by(10, row => (first + row).zero_pad(2)).join("\n")
-  send("office", "UPLOAD bath {revision} 1 10\n{rows}")
-}
-
-// Returns the first line of the reply to a FEED, and its block's rows in hex.
-fn feed_numbered(connection: Str, pick: Int) -> (Text, Text) {
-  reply = write_bytes(connection, "FEED {pick} 100\n", 10s).bytes()
-  (line, block) = reply.cut('\n')
-  (line.utf8_lossy(), codec.hex(firmware.unpack(block else panic("no line")).threads()))
-}
-
-fn restart_and_open_office() {
-  kill()
-  start([])
-  close("office")
-  open_office("office")
-}
-
 test "an order's seconds are rejected, undone, passed, cut off and listed, through two crashes" {
   with_server(() => {
     open_office("office")
-    expect upload_numbered(1, 0) == "OK"
+    expect send("office", upload("bath", 1, numbered_rows(0))) == "OK"
     exchange("office", [("ORDER hotel bath 3", "OK"), ("SECONDS hotel", "OK 0")])
     _ = open_loom("a")
     expect weave("a", 0, 3) == "OK 3 3"
@@ -842,8 +722,8 @@ test "an order's seconds are rejected, undone, passed, cut off and listed, throu
       ("STATUS hotel", "OK 2 3 1 bath 1\na 2 30 30 1"),
     ])
 
-    expect upload_numbered(2, 10) == "OK"
-    expect feed_numbered("a", 30) == ("OK 28 10 3 0 2", "10111213141516171819")
+    expect send("office", upload("bath", 2, numbered_rows(10))) == "OK"
+    expect feed("a", 30, 100, line: "OK 28 10 3 0 2") == numbered_rows(10)
     exchange("office", [("PASS hotel s1", "ERR done"), ("REJECT hotel s2 a 1 3", "ERR missing")])
     expect send("a", "WOVEN 40") == "OK 3 3"
     exchange("office", [
@@ -860,14 +740,14 @@ test "an order's seconds are rejected, undone, passed, cut off and listed, throu
 
     // The loom backs up into the second, and then undoes it.
     expect send("a", "BACK 15") == "OK 1 3"
-    expect feed_numbered("a", 15) == ("OK 23 5 1 5 1", "0506070809")
+    expect feed("a", 15, 100, line: "OK 23 5 1 5 1") == numbered_rows(0)[5..]
     exchange("a", [("WOVEN 20", "OK 1 3"), ("BACK 10", "OK 1 3")])
     exchange("office", [
       ("STATUS hotel", "OK 1 3 2 bath 1\na 1 10 10 1"),
       ("PASS hotel s1", "ERR missing"),
     ])
 
-    expect feed_numbered("a", 10) == ("OK 28 10 1 0 2", "10111213141516171819")
+    expect feed("a", 10, 100, line: "OK 28 10 1 0 2") == numbered_rows(10)
     expect send("a", "WOVEN 20") == "OK 2 3"
     exchange("office", [
       ("REJECT hotel s1 a 1 1", "OK"),
@@ -950,11 +830,6 @@ test "when the store is full, only a new slip that would be accepted is told so"
   })
 }
 
-// Sends each request on its own connection at the same time, and returns the replies.
-fn send_at_once(requests: [(Str, Str)]) -> List<Text> {
-  simulate(only: [], () => tasks.map(requests, ((from, request)) => send(from, request)))
-}
-
 test "when two clerks reject a towel as its loom undoes it, it's made up once" {
   with_server(() => {
     place_order("0123456789", 1)
@@ -997,7 +872,7 @@ test "when a second is passed as a loom asks to make it up, only one of them suc
 test "an order's quantity goes up and down as its looms weave, through a crash, until it's closed" {
   with_server(() => {
     open_office("office")
-    expect upload_numbered(1, 0) == "OK"
+    expect send("office", upload("bath", 1, numbered_rows(0))) == "OK"
     expect send("office", "ORDER hotel bath 2") == "OK"
     _ = open_loom("a")
     expect weave("a", 0, 2) == "OK 2 2"
@@ -1008,7 +883,7 @@ test "an order's quantity goes up and down as its looms weave, through a crash, 
       ("STATUS hotel", "OK 2 5 3 bath 1\na 2 20 20 1"),
     ])
 
-    expect feed_numbered("a", 20) == ("OK 28 10 2 0 1", "00010203040506070809")
+    expect feed("a", 20, 100, line: "OK 28 10 2 0 1") == numbered_rows(0)
     expect send("a", "WOVEN 30") == "OK 3 5"
     exchange("office", [
       ("AMEND hotel 9", "OK"),
@@ -1017,7 +892,7 @@ test "an order's quantity goes up and down as its looms weave, through a crash, 
     ])
 
     _ = open_loom("b")
-    expect feed_numbered("b", 0) == ("OK 28 10 0 0 1", "00010203040506070809")
+    expect feed("b", 0, 100, line: "OK 28 10 0 0 1") == numbered_rows(0)
     exchange("b", [("WOVEN 10", "OK 4 4"), ("FEED 10 100", "ERR done")])
     exchange("office", [
       ("ORDER hotel bath 4", "OK"),
