@@ -98,6 +98,20 @@ test "each second needs a slip, which keeps its towel and can't change once its 
   })
 }
 
+test "a loom's old session is shut out of every request, even once its order is closed" {
+  var state = State {}
+  state.add_revision("bath", 1, pattern_of("abcd"))
+  for name in ["hotel", "spa"] { state.add_order(name, "bath", 2, has_room: true) }
+  older = state.begin_session("a", "hotel")
+  _ = state.feed(older, 0, 100)
+  _ = state.begin_session("a", each("hotel", "spa"))
+  if each(false, true) { _ = state.close_order("hotel") }
+
+  expect state.feed(older, 4, 100) fails Refusal.replaced
+  expect state.report(older, 4) fails Refusal.replaced
+  expect state.back_up(older, 2) fails Refusal.replaced
+}
+
 // ## A plain model of the mill, which keeps every pick of every cloth
 
 type Thread { letter: u8, is_first: Bool, is_last: Bool }

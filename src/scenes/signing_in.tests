@@ -1,5 +1,5 @@
 // Who gets in, and what becomes of a loom's older connections when it signs in again.
-import server/scenarios { close, write_bytes }
+import server/scenarios { close, set_disk_fault, write_bytes }
 import ./mill {
   feed, loom_token, office_token, open_loom, open_office, place_order, send, send_at_once, upload,
   was_replaced, weave, with_server,
@@ -52,7 +52,7 @@ test "a loom can't do the office's work" {
   })
 }
 
-test "a late report on a loom's old connection doesn't count" {
+test "a loom's old connection is closed before a late report can arrive on it" {
   with_server(() => {
     place_order("abcd", 1)
     _ = open_loom("a-old")
@@ -67,13 +67,30 @@ test "a late report on a loom's old connection doesn't count" {
   })
 }
 
-test "a loom's old connection is shut out of every request, even once its order is closed" {
+test "a loom's old connection stays closed to every request, even once its order is closed" {
   with_server(() => {
     place_order("abcd", 1)
     for connection in ["a-old", "a-new"] { _ = open_loom(connection) }
     if each(false, true) { expect send("office", "CLOSE hotel").starts_with("OK") }
     reply = write_bytes("a-old", each("FEED 0 99\n", "WOVEN 0\n", "BACK 0\n"), 1s)
     expect reply.bytes() == "ERR replaced\n" and reply.is_closed()
+  })
+}
+
+// The old connection isn't closed until the new sign-in is on disk. Until then, only the store
+// shuts it out.
+test "a request on a loom's old connection doesn't count while its new sign-in is being saved" {
+  with_server(() => {
+    place_order("abcd", 2)
+    _ = open_loom("a-old")
+    expect feed("a-old", 0) == "abcd"
+    set_disk_fault(:slow(2s))
+    expect write_bytes("a-new", "LOOM {loom_token("a")} hotel\n", 100ms).bytes().is_empty()
+
+    reply = write_bytes("a-old", each("FEED 4 99\n", "WOVEN 4\n", "BACK 2\n"), 10s)
+    expect reply.bytes() == "ERR replaced\n" and reply.is_closed()
+    expect write_bytes("a-new", "", 10s).bytes() == "OK 0 4 1\n"
+    expect send("office", "STATUS hotel") == "OK 0 2 1 bath 1\na 0 0 4 1"
   })
 }
 
