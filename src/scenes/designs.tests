@@ -1,7 +1,11 @@
 // Uploading designs and their revisions.
 import runtime
 import server/scenarios { close, power_loss, start, write_bytes }
-import ./mill { feed, open_loom, open_office, place_order, send, send_at_once, upload, with_server }
+import ../firmware
+import ./mill {
+  begin_spa, exchange, feed, loom_token, numbered_rows, open_loom, open_office, place_order, send,
+  send_at_once, upload, with_server,
+}
 
 with scenarios
 
@@ -83,5 +87,25 @@ test "when two designers upload the same revision at once, one is told" {
     for connection in ["ab", "cd"] { open_office(connection) }
     replies = send_at_once([("ab", upload("bath", 1, "ab")), ("cd", upload("bath", 1, "cd"))])
     expect replies.sorted() == ["ERR conflict", "OK"]
+  })
+}
+
+test "a discarded design's name starts again at revision 1, with any width" {
+  with_server(() => {
+    begin_spa()
+    final_count = "OK 1 5 3 bath 1 closed\na 1 14 20 1"
+    exchange("office", [
+      ("CLOSE spa", final_count),
+      ("DISCARD bath", "OK"),
+      (upload("bath", 2, numbered_rows(0)), "ERR gap"),
+      ("UPLOAD bath 1 2 1\nabcd", "OK"),
+      ("ORDER inn bath 1", "OK"),
+    ])
+
+    exchange("a-inn", [("LOOM {loom_token("a")} inn", "OK 0 0 2"), ("FEED 0 19", "ERR memory")])
+    (line, block) = write_bytes("a-inn", "FEED 0 20\n", 10s).bytes().cut('\n')
+    expect line == "OK 20 1 0 0 1"
+    expect firmware.unpack(block else panic("the line has no end")).threads() == [0xab, 0xcd]
+    expect send("office", "STATUS spa") == final_count
   })
 }

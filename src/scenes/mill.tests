@@ -114,6 +114,15 @@ pub fn weave(connection: Str, first_pick: Int, towels: Int) -> Text {
   reply
 }
 
+// The order "spa" is for five towels of ten rows. Loom a is fed two, and weaves 14 picks.
+pub fn begin_spa() {
+  open_office("office")
+  exchange("office", [(upload("bath", 1, numbered_rows(0)), "OK"), ("ORDER spa bath 5", "OK")])
+  expect send("a", "LOOM {loom_token("a")} spa") == "OK 0 0 1"
+  for pick in [0, 10] { expect feed("a", pick) == numbered_rows(0) }
+  expect send("a", "WOVEN 14") == "OK 1 5"
+}
+
 // Loom a weaves two towels of five, which are cut off, and 9 of the 10 rows of a third.
 pub fn weave_into_second_cloth() {
   place_order("0123456789", 5)

@@ -1,6 +1,8 @@
 // How a request's line is read, and what's done about one that's malformed.
 import server/scenarios { write_bytes }
-import ./mill { feed, open_loom, open_office, place_order, send, upload, with_server }
+import ./mill {
+  begin_spa, exchange, feed, open_loom, open_office, place_order, send, upload, with_server,
+}
 
 with scenarios
 
@@ -71,5 +73,34 @@ test "a loom's malformed request closes the connection, and changes nothing" {
     }
 
     expect send("office", "STATUS hotel") == "OK 0 1 0 bath 1\na 0 0 2 1"
+  })
+}
+
+test "a name, a revision or a width is malformed once it's past its limit" {
+  with_server(() => {
+    begin_spa()
+    cases: List<(Text, Text)> = [
+      ("ORDER {"x".repeat(64)} bath 1", "OK"),
+      ("ORDER {"x".repeat(65)} bath 1", "ERR bad"),
+      (upload("bath", 10_000, "a"), "ERR gap"),
+      (upload("bath", 10_001, "a"), "ERR bad"),
+      ("UPLOAD hand 1 4097 1", "ERR bad"),
+    ]
+
+    for index, (request, reply) in cases {
+      open_office("office-{index}")
+      exchange("office-{index}", [(request, reply)])
+    }
+  })
+}
+
+test "extra spaces, carriage returns and capitals in hex make no difference" {
+  with_server(() => {
+    begin_spa()
+    exchange("office", [
+      ("UPLOAD  hand 1 2 1\r\nABcd\r", "OK"),
+      ("UPLOAD hand 1 2 1\nabcd", "OK"),
+      ("DESIGN hand", "OK 1 2 1"),
+    ])
   })
 }

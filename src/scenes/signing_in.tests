@@ -1,8 +1,8 @@
 // Who gets in, and what becomes of a loom's older connections when it signs in again.
-import server/scenarios { close, set_disk_fault, write_bytes }
+import server/scenarios { close, kill, set_disk_fault, start, wait, write_bytes }
 import ./mill {
-  feed, loom_token, office_token, open_loom, open_office, place_order, send, send_at_once, upload,
-  was_replaced, weave, with_server,
+  begin_spa, feed, loom_token, numbered_rows, office_token, open_loom, open_office, place_order,
+  send, send_at_once, upload, was_replaced, weave, with_server,
 }
 
 with scenarios
@@ -162,5 +162,32 @@ test "when a loom signs in twice at once as it reports, just one of its connecti
 
     expect left == ["a-1"] or left == ["a-2"]
     expect send(left[0], "WOVEN 0") == "OK 0 1"
+  })
+}
+
+test "the office is disconnected after a minute of silence, but a loom isn't" {
+  with_server(() => {
+    begin_spa()
+    wait(55s)
+    early = write_bytes("office", "", 100ms)
+    expect early.bytes().is_empty() and not early.is_closed()
+    wait(10s)
+    late = write_bytes("office", "", 100ms)
+    expect late.bytes().is_empty() and late.is_closed()
+
+    open_office("later")
+    expect send("later", "STATUS spa") == "OK 1 5 3 bath 1\na 1 14 20 1"
+    expect send("a", "WOVEN 20") == "OK 2 5"
+  })
+}
+
+test "a loom that's given a new token keeps its place, and the old token stops working" {
+  with_server(() => {
+    begin_spa()
+    kill()
+    start(["LOOM_TOKENS=a:{loom_token("renewed")}"])
+    expect send("a-old", "LOOM {loom_token("a")} spa") == "ERR denied"
+    expect send("a-new", "LOOM {loom_token("renewed")} spa") == "OK 14 20 1"
+    expect feed("a-new", 14, 100, line: "OK 24 6 1 4 1") == numbered_rows(0)[4..]
   })
 }

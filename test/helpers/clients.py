@@ -10,9 +10,13 @@ import zlib
 from helpers.server import PORT, token
 
 
+def connect():
+    return socket.create_connection(("127.0.0.1", PORT), timeout=60)
+
+
 class Client:
     def __init__(self, greeting):
-        self.socket = socket.create_connection(("127.0.0.1", PORT), timeout=60)
+        self.socket = connect()
         self.socket.setsockopt(socket.IPPROTO_TCP, socket.TCP_NODELAY, 1)
         self.input = self.socket.makefile("rb")
         self.slowest = {}  # By kind of request, the longest wait for a reply, in seconds.
@@ -68,10 +72,11 @@ class Loom(Client):
     def __init__(self, name, order):
         super().__init__(f"LOOM {token(name)} {order}")
         self.bytes_received = 0
+        self.last_feed = None  # The line that began the reply to its last FEED.
 
     def feed(self, pick, free_memory):
         """Returns a block's rows, or none once the order has no more."""
-        reply = self.ask(f"FEED {pick} {free_memory}")
+        reply = self.last_feed = self.ask(f"FEED {pick} {free_memory}")
         if reply == "ERR done":
             return None
         assert reply.startswith("OK "), reply

@@ -14,9 +14,11 @@ def at_once(work, items):
 
 
 def place_order(order, quantity):
+    """Returns the office, whose connection closes unless the caller keeps it."""
     office = Office()
     assert office.upload("bath", BATH) == "OK"
     office.ok(f"ORDER {order} bath {quantity}")
+    return office
 
 
 def weave(loom, towels):
