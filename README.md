@@ -146,7 +146,7 @@ Some rules are proved for a store that began empty, and aren't checked of data t
 - That a design's revisions are numbered in order and have one width, and that a towel that's undone to its first row goes back to the order.
 - Just which seconds a back-up or a cut makes gone, and how many towels a cut records for later slips. Both are compared with a plain model.
 - That 100,000 slips don't slow a loom, that a full store refuses new slips but not repeats, `PASS` or `AMEND`, and that data from before there were slips still opens.
-- That designs, orders and slips leave room for compacting the log with 250 looms weaving, and that designs and orders leave room for 1,000 slips. What those take was found by measuring, on 64 MB and more, so a new version of Stet may need new figures in src/room.stet and src/pattern.stet.
+- That designs, orders and slips leave room for compacting the log with 250 looms weaving, and that designs and orders leave room for 1,000 slips. What those take was found by measuring, on 64 MB and more, so a new version of Stet may need new figures in src/budget.stet, src/room.stet and src/pattern.stet.
 - That a sign-in closes the loom's older connections and no others, whatever they were doing.
 - That what's confirmed survives crashes, power cuts and disk faults, and requests that arrive at the same time.
 - That requests stay quick with 10,000 orders and revisions, and that a store whose memory is full still feeds the looms, discards designs and compacts its log.

@@ -8,7 +8,7 @@ import system
 import tasks
 import server/listener
 import server/saved_state
-import ./room
+import ./ledger
 import ./sign_ins
 import ./state { database }
 import ./talk
@@ -26,7 +26,7 @@ fn main() {
   tokens = talk.Tokens.from_env()
   folder: Path = options.data?.path() else "data"
   with saved_state.Store = database.open_in(folder, saved_state.Options {}),
-      room.Room = room.Ledger.new(),
+      ledger.Uploads = ledger.Ledger.new(),
       sign_ins.SignIns = sign_ins.Register.new() {
     database.upkeep().run(() => listen(options.listen, tokens))
   }

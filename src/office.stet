@@ -5,8 +5,8 @@ import ./order { Tally }
 import ./protocol
 import ./refusal { Refusal }
 import ./room
-import ./shortage
 import ./state { change, change_if_room, database }
+import ./turns
 import ./units { Name }
 import ./upload
 
@@ -25,14 +25,12 @@ pub fn respond(edit connection: listener.Connection, line: [u8]) -> Text {
       "OK {design.revision} {design.width} {design.rows}\n"
     }
     :add_order(name, design, quantity) => {
-      has_room = not database.state().has_order(name) and room.has_room_for_an_order()
-      shortage.outlast(
-        _ => change_if_room(state => state.add_order(name, design, quantity, has_room))
-      )
+      has_room = not database.state().has_order(name) and room.wait_to_fit_order()
+      turns.run(_ => change_if_room(state => state.add_order(name, design, quantity, has_room)))
       "OK\n"
     }
     :amend(order, quantity) => {
-      shortage.outlast(_ => change(state => state.amend(order, quantity)))
+      turns.run(_ => change(state => state.amend(order, quantity)))
       "OK\n"
     }
     :show_order(name) => {
@@ -41,26 +39,26 @@ pub fn respond(edit connection: listener.Connection, line: [u8]) -> Text {
       describe(saved.tally(name), is_closed: false)
     }
     :cut(order, loom, cloth) => {
-      shortage.outlast(_ => change(state => state.cut(order, loom, cloth)))
+      turns.run(_ => change(state => state.cut(order, loom, cloth)))
       "OK\n"
     }
     :reject(order, slip, towel) => {
       // A repeat needs no room, so it doesn't wait for any.
-      has_room = database.state().slips.get(order, slip) is none and room.has_room_for_a_slip()
-      shortage.outlast(_ => change_if_room(state => state.reject(order, slip, towel, has_room)))
+      has_room = database.state().slips.get(order, slip) is none and room.wait_to_fit_slip()
+      turns.run(_ => change_if_room(state => state.reject(order, slip, towel, has_room)))
       "OK\n"
     }
     :pass(order, slip) => {
-      shortage.outlast(_ => change(state => state.pass(order, slip)))
+      turns.run(_ => change(state => state.pass(order, slip)))
       "OK\n"
     }
     :list_seconds(order) => list_seconds(edit connection, order)
     :close_order(name) => {
-      describe(shortage.outlast(_ => change(state => state.close_order(name))), is_closed: true)
+      describe(turns.run(_ => change(state => state.close_order(name))), is_closed: true)
     }
     :discard_design(name) => {
-      shortage.outlast(is_repeat => change(state => {
-        is_done = is_repeat and state.design(name) is none
+      turns.run(is_retry => change(state => {
+        is_done = is_retry and state.design(name) is none
         if not is_done { state.discard_design(name) }
       }))
 

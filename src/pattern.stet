@@ -3,6 +3,11 @@ import server/store
 import ./repeats { Run }
 import ./units { RowCount, Width }
 
+// Saving a pattern was measured to take this much memory for each run: the first while the runs are
+// being written, and the second afterwards, while the threads are.
+const peak_bytes_per_run = 64
+const written_bytes_per_run = 12
+
 // A copy shares the lists. The store copies a row to show it to the rules, even as it's removed,
 // and a full store has no room for a second set of threads.
 pub type Pattern {
@@ -17,7 +22,7 @@ pub Pattern is Equal
 pub Pattern is store.Row {
   // Fields are saved in the order of their names' hashes, and this name comes last. If anything
   // followed the threads, the store's buffer would double to hold it, and compacting the log would
-  // take a copy more than room.stet leaves for it.
+  // take a copy more than budget.stet leaves for it.
   threads as "tail_bytes"
 
   version = 2
@@ -44,7 +49,9 @@ pub fn Pattern.new(width: Width, rows: RowCount, threads: Frozen<List<u8>>) -> P
 // The memory that the store was measured to take as it saves this, or compacts the log past it. The
 // runs are written first, and their copies are freed before those of the threads are made.
 pub fn Pattern.bytes_to_save(self) -> Int {
-  max(64 * @runs.size, 12 * @runs.size + bytes_to_save_threads(@threads.size))
+  writing_runs = peak_bytes_per_run * @runs.size
+  writing_threads = written_bytes_per_run * @runs.size + bytes_to_save_threads(@threads.size)
+  max(writing_runs, writing_threads)
 }
 
 pub fn bytes_to_save_threads(size: Size) -> Int { 3 * size + size / 4 }

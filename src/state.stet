@@ -394,7 +394,7 @@ pub fn State.close_order(edit self, name: Name) -> Tally {
 pub fn State.promised_slips_left(self) -> Int { @slips_promised - @slips.entered.size() }
 
 fn State.promise_slips(edit self) {
-  @slips_promised = @slips.entered.size() + units.promised_slips
+  @slips_promised = @slips.entered.size() + units.slips_per_promise
 }
 
 // Makes a finished towel a second. Entering the same slip again changes nothing. `has_room` is

@@ -7,13 +7,13 @@ import tasks
 import server/auth_throttle
 import server/config
 import server/listener
+import ./budget
 import ./loom
 import ./office
 import ./protocol
 import ./refusal { Refusal }
-import ./room
-import ./shortage
 import ./sign_ins { SignIn }
+import ./turns
 import ./units { Name }
 
 const max_line_size = 512
@@ -26,7 +26,8 @@ const last_write_timeout = 100ms  // For a connection that has been replaced.
 pub const options: listener.Options = listener.Options {
   read_timeout: 60s,
   shutdown_timeout: 4s,
-  memory_per_connection: room.memory_per_place / 2,  // The listener shares out half of the memory.
+  // The listener shares out half of the memory.
+  memory_per_connection: budget.memory_per_place / 2,
 }
 
 pub type Tokens { office: config.Tokens, looms: config.Tokens }
@@ -127,7 +128,7 @@ fn respond(edit connection: listener.Connection, edit caller: Caller, tokens: To
   match caller {
     :stranger => sign_in(edit connection, edit caller, tokens, line).into_bytes()
     :office => office.respond(edit connection, line).into_bytes()
-    :loom(signed_in) => shortage.outlast(_ => loom.respond(signed_in.session, line))
+    :loom(signed_in) => turns.run(_ => loom.respond(signed_in.session, line))
   }
 }
 
@@ -151,7 +152,7 @@ fn sign_in(
     }
     :loom(token, order) => {
       name = Name.of(owner_of(connection, token, tokens.looms)) else panic("checked at startup")
-      (session, reply) = shortage.outlast(_ => loom.sign_in(name, order))
+      (session, reply) = turns.run(_ => loom.sign_in(name, order))
       caller = :loom(SignIn(session))
       connection.idle_timeout = loom_idle_timeout
       reply

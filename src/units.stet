@@ -7,7 +7,7 @@ pub const max_pattern_size = 32 << 20
 pub const max_quantity = 1_000_000
 pub const max_slips = 100_000  // For each order.
 pub const max_towels = max_quantity + max_slips  // Each slip may have one more towel woven.
-pub const promised_slips = 1_000  // Each new design or order leaves room for this many.
+pub const slips_per_promise = 1_000  // Each new design or order leaves room for this many.
 
 pub type Name = Text where is_name(it)
 pub type Width = Int where 1 <= it <= max_width  // The bytes in one row.

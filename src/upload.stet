@@ -6,8 +6,8 @@ import ./pattern { Pattern }
 import ./protocol { Upload }
 import ./refusal { Refusal }
 import ./room { Share }
-import ./shortage
 import ./state { change_if_room, database }
+import ./turns
 import ./units
 
 const first_capacity = 2 * units.max_width
@@ -90,8 +90,8 @@ fn read_row(edit connection: listener.Connection, upload: Upload) -> List<u8> {
 
 fn save(upload: Upload, pattern: Pattern, share: Share) {
   began = Clock.monotonic()
-  shortage.outlast(is_repeat => {
-    is_too_late = is_repeat and Clock.monotonic() - began > max_wait_for_memory
+  turns.run(is_retry => {
+    is_too_late = is_retry and Clock.monotonic() - began > max_wait_for_memory
     refusal = share.refusal()
     change_if_room(state => {
       // Only a change can tell whether a try that was stopped took effect.
