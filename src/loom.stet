@@ -1,21 +1,27 @@
 // Carries out a loom's requests.
-import ./protocol
+import ./protocol { LoomRequest }
 import ./state { change, Progress, Session }
+import ./turns
 import ./units { Name }
 
 // Returns the loom's new session, and the reply that tells it where it was.
 pub fn sign_in(loom: Name, order: Name) -> (Session, Text) {
-  change(state => {
+  turns.run(_ => change(state => {
     session = state.begin_session(loom, order)
     joined = state.order(order)
     cloth = joined.cloth(loom)
     (session, "OK {cloth.woven} {cloth.fed} {state.design_of(joined).width}\n")
-  })
+  }))
 }
 
 // Returns the reply.
 pub fn respond(session: Session, line: [u8]) -> List<u8> {
-  match protocol.loom_request(line) {
+  turns.run(_ => carry_out(session, protocol.loom_request(line)))
+}
+
+// The reply is built in the request's turn too, since there may be no memory to copy a block.
+fn carry_out(session: Session, request: LoomRequest) -> List<u8> {
+  match request {
     :feed(pick, free_memory) => {
       (place, block) = change(state => state.feed(session, pick, free_memory))
       position = "{place.index} {place.row} {place.towel.revision}"

@@ -5,7 +5,7 @@ import ./slips { TowelId }
 import ./units { ClothNumber, Name, Pick, Quantity, Revision, RowCount, TowelIndex, Width }
 
 // The first line of a connection.
-pub type Greeting = office(token: Text) | loom(token: Text, order: Name)
+pub type Greeting = office(token: Text) | loom(token: Text, order_name: Name)
 
 pub data Upload { design: Name, revision: Revision, width: Width, rows: RowCount }
 
@@ -13,16 +13,20 @@ pub fn Upload.size(self) -> Size { @rows * @width }
 
 pub type OfficeRequest =
   | upload(Upload)
-  | show_design(design: Name)
-  | add_order(order: Name, design: Name, quantity: Quantity)
-  | amend(order: Name, quantity: Quantity)
-  | show_order(order: Name)
-  | cut(order: Name, loom: Name, cloth: ClothNumber)
-  | reject(order: Name, slip: Name, towel: TowelId)
-  | pass(order: Name, slip: Name)
-  | list_seconds(order: Name)
-  | close_order(order: Name)
-  | discard_design(design: Name)
+  | show_design(design_name: Name)
+  | show_order(order_name: Name)
+  | list_seconds(order_name: Name)
+  | change(OfficeChange)
+
+// A request that changes the store, and is all on one line.
+pub type OfficeChange =
+  | add_order(order_name: Name, design_name: Name, quantity: Quantity)
+  | amend(order_name: Name, quantity: Quantity)
+  | cut(order_name: Name, loom: Name, cloth: ClothNumber)
+  | reject(order_name: Name, slip_name: Name, towel: TowelId)
+  | pass(order_name: Name, slip_name: Name)
+  | close_order(order_name: Name)
+  | discard_design(design_name: Name)
 
 pub type LoomRequest = feed(pick: Pick, free_memory: Size) | woven(Pick) | back_up(Pick)
 
@@ -35,17 +39,24 @@ pub fn greeting(line: [u8]) -> Greeting {
 }
 
 pub fn office_request(line: [u8]) -> OfficeRequest {
-  match words(line)[..] {
+  request = words(line)
+  match request[..] {
     ["UPLOAD", design, revision, width, rows] => :upload(upload(design, revision, width, rows))
     ["DESIGN", design] => :show_design(name(design))
+    ["STATUS", order] => :show_order(name(order))
+    ["SECONDS", order] => :list_seconds(name(order))
+    else => :change(office_change(request))
+  }
+}
+
+fn office_change(request: [Str]) -> OfficeChange {
+  match request {
     ["ORDER", order, design, towels] => :add_order(name(order), name(design), quantity(towels))
     ["AMEND", order, towels] => :amend(name(order), quantity(towels))
-    ["STATUS", order] => :show_order(name(order))
     ["CUT", order, loom, cloth] => :cut(name(order), name(loom), cloth_number(cloth))
     ["REJECT", order, slip, loom, cloth, index] =>
       :reject(name(order), name(slip), towel(loom, cloth, index))
     ["PASS", order, slip] => :pass(name(order), name(slip))
-    ["SECONDS", order] => :list_seconds(name(order))
     ["CLOSE", order] => :close_order(name(order))
     ["DISCARD", design] => :discard_design(name(design))
     else => fail Refusal.bad

@@ -13,7 +13,6 @@ import ./office
 import ./protocol
 import ./refusal { Refusal }
 import ./sign_ins { SignIn }
-import ./turns
 import ./units { Name }
 
 const max_line_size = 512
@@ -128,7 +127,7 @@ fn respond(edit connection: listener.Connection, edit caller: Caller, tokens: To
   match caller {
     :stranger => sign_in(edit connection, edit caller, tokens, line).into_bytes()
     :office => office.respond(edit connection, line).into_bytes()
-    :loom(signed_in) => turns.run(_ => loom.respond(signed_in.session, line))
+    :loom(signed_in) => loom.respond(signed_in.session, line)
   }
 }
 
@@ -152,7 +151,7 @@ fn sign_in(
     }
     :loom(token, order) => {
       name = Name.of(owner_of(connection, token, tokens.looms)) else panic("checked at startup")
-      (session, reply) = turns.run(_ => loom.sign_in(name, order))
+      (session, reply) = loom.sign_in(name, order)
       caller = :loom(SignIn(session))
       connection.idle_timeout = loom_idle_timeout
       reply
