@@ -12,6 +12,7 @@ import ./ledger
 import ./sign_ins
 import ./state { database }
 import ./talk
+import ./tokens { Tokens }
 
 data Options is cli.Cli {
   listen: net.Address,  // where the looms and the office connect
@@ -23,7 +24,7 @@ data Options is cli.Cli {
 fn main() {
   system.private_file_modes()  // so that this machine's other users can't read the designs
   options = cli.read<Options>("loom-feed")
-  tokens = talk.Tokens.from_env()
+  tokens = Tokens.from_env()
   folder: Path = options.data?.path() else "data"
   with saved_state.Store = database.open_in(folder, saved_state.Options {}),
       ledger.Uploads = ledger.Ledger.new(),
@@ -32,7 +33,7 @@ fn main() {
   }
 }
 
-fn listen(address: net.Address, tokens: talk.Tokens) {
+fn listen(address: net.Address, tokens: Tokens) {
   has_listened = listener.serve(
     address.host,
     address.port,

@@ -1,11 +1,7 @@
 // Handles one connection. A request that changes something gets its reply once that's on disk.
 import error
-import json
 import net
-import settings
 import tasks
-import server/auth_throttle
-import server/config
 import server/listener
 import ./budget
 import ./loom
@@ -13,10 +9,9 @@ import ./office
 import ./protocol
 import ./refusal { Refusal }
 import ./sign_ins { SignIn }
-import ./units { Name }
+import ./tokens { Tokens }
 
 const max_line_size = 512
-const max_token_size = 399  // This leaves room on a loom's first line for an order's name.
 
 // A loom says nothing while it weaves, and one small block can hold a long stretch.
 const loom_idle_timeout = 1h
@@ -27,52 +22,6 @@ pub const options: listener.Options = listener.Options {
   shutdown_timeout: 4s,
   // The listener shares out half of the memory.
   memory_per_connection: budget.memory_per_place / 2,
-}
-
-pub type Tokens { office: config.Tokens, looms: config.Tokens }
-
-pub fn Tokens.from_env() -> Tokens {
-  office = read_tokens("OFFICE_TOKENS")
-  looms = read_tokens("LOOM_TOKENS")
-  if looms.overlaps(office) {
-    fail config.exit_error(2, "a loom can't have an office token")
-  }
-
-  if looms.names().any(name => Name.of(name) is none) {
-    fail config.exit_error(2, "a loom's name must be 1 to 64 of a-z, 0-9 and -")
-  }
-
-  Tokens { office, looms }
-}
-
-// A token is sent as one word of a line. The library only keeps each one's hash, so this looks at
-// them first, and leaves it to report a setting that's malformed.
-fn read_tokens(setting: Literal) -> config.Tokens {
-  if settings.secret(setting) is some(list) {
-    for (token, owner) in tokens_and_owners(list.expose()) {
-      if token.size > max_token_size or token.chars.any(c => c.is_space()) {
-        fail config.invalid(
-          setting,
-          "the token of {owner} has white space in it, or is over {max_token_size} bytes",
-        )
-      }
-    }
-  }
-
-  config.tokens_from_env(setting)
-}
-
-// The library takes either name:token pairs, or a JSON object from each token to its name.
-fn tokens_and_owners(list: Str) -> List<(Text, Text)> {
-  if list.trim_start().starts_with("\{") {
-    owners = json.try_decode<Map<Text, Text>>(list) else return []
-    return owners.map((token, owner) => (token, owner))
-  }
-
-  list.split(',').filter_map(pair => {
-    (owner, token) = pair.cut(':')
-    (Text(try token), Text(owner))
-  })
 }
 
 type Caller = stranger | office | loom(SignIn)
@@ -145,25 +94,17 @@ fn sign_in(
 ) -> Text {
   match protocol.greeting(line) {
     :office(token) => {
-      _ = owner_of(connection, token, tokens.office)
+      tokens.check_office(connection.socket, token)
       caller = :office
       "OK\n"
     }
     :loom(token, order) => {
-      name = Name.of(owner_of(connection, token, tokens.looms)) else panic("checked at startup")
+      name = tokens.loom_with(connection.socket, token)
       (session, reply) = loom.sign_in(name, order)
       caller = :loom(SignIn(session))
       connection.idle_timeout = loom_idle_timeout
       reply
     }
-  }
-}
-
-fn owner_of(connection: listener.Connection, token: Str, tokens: config.Tokens) -> Text {
-  match auth_throttle.verify_token_text(connection.socket, token, tokens) {
-    :valid(owner) => owner
-    :invalid => fail Refusal.denied
-    :try_later => fail Refusal.busy
   }
 }
 
