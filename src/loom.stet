@@ -5,12 +5,12 @@ import ./turns
 import ./units { Name }
 
 // Returns the loom's new session, and the reply that tells it where it was.
-pub fn sign_in(loom: Name, order: Name) -> (Session, Text) {
+pub fn begin_session(loom: Name, order_name: Name) -> (Session, Text) {
   turns.run(_ => change(state => {
-    session = state.begin_session(loom, order)
-    joined = state.order(order)
-    cloth = joined.cloth(loom)
-    (session, "OK {cloth.woven} {cloth.fed} {state.design_of(joined).width}\n")
+    session = state.begin_session(loom, order_name)
+    order = state.order(order_name)
+    cloth = order.cloth(loom)
+    (session, "OK {cloth.woven} {cloth.fed} {state.design_of(order).width}\n")
   }))
 }
 

@@ -9,7 +9,7 @@ import tasks
 import server/listener
 import server/saved_state
 import ./ledger
-import ./sign_ins
+import ./loom_connection
 import ./state { database }
 import ./talk
 import ./tokens { Tokens }
@@ -28,7 +28,7 @@ fn main() {
   folder: Path = options.data?.path() else "data"
   with saved_state.Store = database.open_in(folder, saved_state.Options {}),
       ledger.Uploads = ledger.Ledger.new(),
-      sign_ins.SignIns = sign_ins.Register.new() {
+      loom_connection.Watches = loom_connection.Register.new() {
     database.upkeep().run(() => listen(options.listen, tokens))
   }
 }

@@ -4,6 +4,8 @@ import ./refusal { Refusal }
 import ./slips { TowelId }
 import ./units { ClothNumber, Name, Pick, Quantity, Revision, RowCount, TowelIndex, Width }
 
+pub const max_line_size = 512  // Only the rows of an upload may be longer.
+
 // The first line of a connection.
 pub type Greeting = office(token: Text) | loom(token: Text, order_name: Name)
 

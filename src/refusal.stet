@@ -15,3 +15,5 @@ pub type Refusal =
   | early     // The loom has to finish a towel before it starts another.
   | done      // The order has too few towels that haven't been started.
   | replaced  // The loom has signed in again on another connection.
+
+pub fn Refusal.reply(self) -> Text { "ERR {@name}\n" }
