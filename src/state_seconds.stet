@@ -1,0 +1,117 @@
+// Rejecting and passing towels, and what has become of each slip.
+part of state
+
+// How many more slips the last new design or order left room for. It's negative once that's passed.
+pub fn State.promised_slips_left(self) -> Int { @slips_promised - @slips.entered.size() }
+
+fn State.promise_slips(edit self) {
+  @slips_promised = @slips.entered.size() + units.slips_per_promise
+}
+
+// Makes a finished towel a second. Entering the same slip again changes nothing. `has_room` is
+// whether there's memory for a new one.
+pub fn State.reject(edit self, order: Name, slip: Name, towel: TowelId, has_room: Bool) {
+  // **Rejecting.** A new slip makes a finished towel a second, and adds one to make it up.
+  spec was = (old @slips).entered.row((order, slip))
+  spec is_open = (old @orders).row(order) is not none
+  claim if was is none {
+    succeeds == (is_open and has_room and (old self).may_reject(order, towel))
+  }
+
+  claim if succeeds and was is none {
+    @slips.entered.row((order, slip)) == Slip { towel }
+      and @state_of(order, slip) == :second
+      and @has_added_seconds(old self, order, 1)
+  }
+
+  claim @keeps_count_of_seconds(old self) and @keeps_quantities(old self)
+
+  // **Repeating a slip.** It changes nothing, whatever has become of the slip or its towel.
+  claim if was is some(used) { succeeds == (is_open and used.towel == towel) }
+  claim if was is not none or fails { identical(self, old self) }
+
+  var found = @order(order)
+  if @slips.get(order, slip) is some(used) {
+    if used.towel != towel { fail Refusal.conflict }
+    return
+  }
+
+  if @slip_on(order, towel) is not none { fail Refusal.conflict }
+  if not @is_finished(order, towel) { fail Refusal.missing }
+  if not has_room { fail Refusal.full }
+  @slips.enter(order, slip, towel)
+  found.add_second()
+  @orders.put(order, found)
+  proof same_towels_have_same_seconds(old self, self)
+}
+
+// Makes a second an ordinary towel again. Passing the same slip again changes nothing.
+pub fn State.pass(edit self, order: Name, slip: Name) {
+  // **Passing.** It takes back the towel that was to make up the second, and a repeat changes
+  // nothing.
+  spec was = (old self).state_of(order, slip)
+  claim succeeds
+    == ((old @orders).row(order) is some(open)
+      and (was == :passed or (was == :second and open.unstarted > 0)))
+  claim if succeeds { @state_of(order, slip) == :passed }
+  claim @keeps_count_of_seconds(old self) and @keeps_quantities(old self)
+  claim if succeeds and was == :second {
+    @has_added_seconds(old self, order, -1)
+  } else {
+    identical(self, old self)
+  }
+
+  var found = @order(order)
+  entered = @slips.get(order, slip) else fail Refusal.missing
+  match @slip_state(order, slip, entered) {
+    :passed => {}
+    :gone => fail Refusal.missing
+    :second => {
+      found.pass_second()
+      @slips.pass(order, slip, entered)
+      @orders.put(order, found)
+      proof same_towels_have_same_seconds(old self, self)
+    }
+  }
+}
+
+// Fails unless there's such an order, open or closed.
+pub fn State.slip_count(self, order: Name) -> Int {
+  if not @has_order(order) { fail Refusal.missing }
+  @slips.count(order)
+}
+
+pub fn State.slip_state(self, order: Name, name: Name, slip: Slip) -> SlipState {
+  claim if @slips.entered.row((order, name)) == slip { result == @state_of(order, name) }
+
+  if slip.is_passed { return :passed }
+  if @slip_on(order, slip.towel) == name { :second } else { :gone }
+}
+
+// The name of this towel's slip, if it's a second.
+fn State.slip_on(self, order: Name, towel: TowelId) -> Name? {
+  if towel.index < @measure_cloth(order, towel, cloth => cloth.plan.towels) {
+    @slips.pinned_at(order, towel)
+  } else {
+    none
+  }
+}
+
+fn State.is_finished(self, order: Name, towel: TowelId) -> Bool {
+  towel.index < @measure_cloth(order, towel, cloth => cloth.finished())
+}
+
+// The length that this towel's cloth ended with, or else its `measure` if it's on a loom, or 0.
+fn State.measure_cloth(
+  self,
+  order: Name,
+  towel: TowelId,
+  measure: fn(Cloth) -> TowelCount,
+) -> TowelCount {
+  if @ended_cloths.get((order, towel.loom, towel.cloth)) is some(towels) { return towels }
+  @orders.read(order, found => if found.cloth_with(towel) is some(cloth) {
+    measure(cloth)
+  } else {
+    0
+  }) else 0
+}
