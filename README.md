@@ -49,17 +49,17 @@ A loom is disconnected after an hour of silence, and the office after a minute. 
 | `DESIGN design` | `OK revision width rows` | Describes the latest revision. |
 | `ORDER order design quantity` | `OK` | Places an order, or gets `ERR full` if there's no room. A repeat needs none, and is compared with the order's quantity as it is now. |
 | `AMEND order quantity` | `OK` | Makes that an open order's quantity, and moves `unstarted` by the difference. It gets `ERR done` if that would take `unstarted` below 0. The looms carry on without signing in again. |
-| `STATUS order` | `OK finished quantity unstarted design n` | Then come n lines of `loom finished woven fed cloth`. |
+| `STATUS order` | `OK counted quantity unstarted design n` | Then come n lines of `loom counted woven fed cloth`. |
 | `CUT order loom cloth` | `OK` | Says that this cloth was cut off the loom. Its finished towels can't be undone now, its unfinished ones go back to the order, and the loom starts again from pick 0. A cloth that's already cut gets `OK` too, and nothing changes. One that hasn't begun gets `ERR missing`. |
 | `REJECT order slip loom cloth towel` | `OK` | Makes a finished towel a *second*, whether its cloth is on the loom or cut off, and adds one to `unstarted` to make it up. `slip` names the inspector's slip, and `towel` counts from 0 as in `FEED`'s reply. The same slip for the same towel gets `OK` again, and nothing changes. A used slip for another towel gets `ERR conflict`, and so does a new slip for a second. Otherwise, a towel that isn't finished gets `ERR missing`. |
 | `PASS order slip` | `OK` | Makes that second an ordinary towel again, and takes one from `unstarted`, or gets `ERR done` if that's 0. A slip that's already passed gets `OK`, and one that's unknown or gone gets `ERR missing`. |
 | `SECONDS order` | `OK n` | Then come n lines of `slip loom cloth towel state`, in byte order of slip, even for a closed order. The state is `second`, `passed` or `gone`. |
-| `CLOSE order` | `OK finished quantity unstarted design n closed` | Ends an order, complete or not. The n lines follow as for `STATUS`. Every later `CLOSE` or `STATUS` gets the same reply, and any `ORDER` with its name gets `ERR conflict`. |
+| `CLOSE order` | `OK counted quantity unstarted design n closed` | Ends an order, complete or not. The n lines follow as for `STATUS`. Every later `CLOSE` or `STATUS` gets the same reply, and any `ORDER` with its name gets `ERR conflict`. |
 | `DISCARD design` | `OK` | Removes a design that no open order is for. |
 
 A loom's cloths on an order are numbered from 1. The next begins when the loom signs in after a cut.
 
-Every `finished` leaves out the seconds. A second is *gone* once it's undone to its first row or cut off unfinished, and isn't made up again.
+Every `counted` leaves out the seconds. A second is *gone* once it's undone to its first row or cut off unfinished, and isn't made up again.
 
 A *pick* is one pass across the cloth. A loom counts its picks on an order from 0, and the count runs on from one towel to the next. It counts down as it undoes weaving.
 
@@ -67,8 +67,8 @@ A *pick* is one pass across the cloth. A loom counts its picks on an order from 
 |-|-|-|
 | `LOOM token order` | `OK woven fed width` | Signs in. `woven` is its last report, and it has been sent the picks before `fed`. It must drop any later ones that it holds. Its older connections, on any order, are closed at once, and one that's waiting for a request is first sent `ERR replaced`. A refused sign-in closes none. |
 | `FEED pick free` | `OK size rows towel row revision` | Then come `size` bytes of a block that begins at `pick`, which can be anywhere from `woven` to `fed`. `free` is its free memory in bytes. `towel` and `row` count from 0. |
-| `WOVEN picks` | `OK finished quantity` | Reports its progress, and gets the order's. |
-| `BACK picks` | `OK finished quantity` | Says that it has backed up until only this many picks are woven, and has dropped its blocks. |
+| `WOVEN picks` | `OK counted quantity` | Reports its progress, and gets the order's. |
+| `BACK picks` | `OK counted quantity` | Says that it has backed up until only this many picks are woven, and has dropped its blocks. |
 
 A loom can have two unfinished towels: the one it's weaving and the next. For a third, `FEED` gets `ERR early`. It gets `ERR done` when the order has no towel left to start. That isn't final, since a back-up, a `CUT`, a `REJECT` or an `AMEND` may give the order another, and a loom finds out only by asking again. If a block's checksum is wrong, ask for it again.
 
@@ -119,7 +119,7 @@ Names are 1 to 64 of `a-z`, `0-9` and `-`. A revision can have 65,535 rows, of u
 - A cut of a cloth that's already cut changes nothing. It's accepted as long as the order is open.
 - A `REJECT` with a slip that's used changes nothing, and nor does a `PASS` of one that's passed. A true repeat is accepted as long as the order is open, whether or not there's room.
 - An `ORDER` that repeats an open order's design and quantity is accepted whether or not there's room. One with a new name is accepted exactly when its design is stored and the server has found room for it. Finding that room is only tested.
-- `CLOSE` is accepted for any order that's open or closed, returns what's saved, and leaves the other orders alone. A repeat changes nothing. Of the numbers that it saves, only `finished` is proved to be the order's.
+- `CLOSE` is accepted for any order that's open or closed, returns what's saved, and leaves the other orders alone. A repeat changes nothing. Of the numbers that it saves, only `counted` is proved to be the order's.
 
 **Every change to the saved data,** including any that's added later
 - A revision never changes, and is kept while it's on order.

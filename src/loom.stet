@@ -33,5 +33,5 @@ fn carry_out(session: Session, request: LoomRequest) -> List<u8> {
 }
 
 fn describe(progress: Progress) -> List<u8> {
-  "OK {progress.finished} {progress.quantity}\n".into_bytes()
+  "OK {progress.counted} {progress.quantity}\n".into_bytes()
 }

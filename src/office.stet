@@ -89,11 +89,11 @@ fn list_seconds(edit connection: listener.Connection, order_name: Name) -> Text 
 }
 
 fn describe(tally: Tally, is_closed: Bool) -> Text {
-  counts = "{tally.finished} {tally.quantity} {tally.unstarted}"
+  counts = "{tally.counted} {tally.quantity} {tally.unstarted}"
   var reply = "OK {counts} {tally.design} {tally.looms.size}"
   reply.add(if is_closed { " closed\n" } else { "\n" })
   for loom in tally.looms {
-    reply.add("{loom.name} {loom.finished} {loom.woven} {loom.fed} {loom.cloth}\n")
+    reply.add("{loom.name} {loom.counted} {loom.woven} {loom.fed} {loom.cloth}\n")
   }
 
   reply

@@ -1,4 +1,5 @@
-// An order for towels, and the looms that share it.
+// An order for towels, and the looms that share it. A towel is *finished* once its last row is
+// woven, even if it's a second. It's *counted* if it's finished and isn't a second.
 import server/store
 import ./cloth { Cloth }
 import ./plan { Place, Towel }
@@ -33,16 +34,16 @@ pub spec fn Order.towels_started(self) -> Int {
 }
 
 // **Finished towels.** They're those cut off, and one for each last row in a loom's cloth.
-pub spec fn Order.towels_woven(self) -> Int {
+pub spec fn Order.towels_finished(self) -> Int {
   @cut_off + @cloths.values().sum(cloth => cloth.plan.last_rows_before(cloth.woven))
 }
 
 // **The order's count.** It's the finished towels, less the seconds that are among them.
 pub spec fn Order.towels_counted(self, name: Name, slips: Slips) -> Int {
-  if @seconds == 0 { return @towels_woven() }
+  if @seconds == 0 { return @towels_finished() }
   unfinished_seconds =
     @cloths.entry_list().count(entry => @is_weaving_second(name, slips, entry.key, entry.value))
-  @towels_woven() - @seconds + unfinished_seconds
+  @towels_finished() - @seconds + unfinished_seconds
 }
 
 pub spec fn Order.is_weaving_second(
@@ -80,14 +81,13 @@ pub spec fn Order.has_same_other_cloths(self, before: Order, loom: Name) -> Bool
   }
 }
 
-// This includes seconds, so it isn't what the looms and the office are told.
 pub fn Order.finished(self) -> Int {
-  claim result == @towels_woven() and result <= @quantity + @seconds
+  claim result == @towels_finished() and result <= @quantity + @seconds
 
   @cut_off + @cloths.values().sum(cloth => cloth.finished())
 }
 
-// The finished towels that aren't seconds. `name` is this order's.
+// The count that the looms and the office are told.
 pub fn Order.counted(self, name: Name, slips: Slips) -> Int {
   claim result == @towels_counted(name, slips) and result <= @quantity
 
@@ -109,20 +109,24 @@ pub fn Order.counted(self, name: Name, slips: Slips) -> Int {
 pub data Tally {
   design: Name,
   quantity: Quantity,
-  finished: TowelCount,
+  counted: TowelCount,
   unstarted: TowelCount,
   looms: List<LoomTally>,
 }
 
-pub data LoomTally { name: Name, finished: TowelCount, woven: Pick, fed: Pick, cloth: ClothNumber }
+// Earlier builds saved `counted` under another name.
+pub Tally is store.Row { counted as "finished" }
+
+pub data LoomTally { name: Name, counted: TowelCount, woven: Pick, fed: Pick, cloth: ClothNumber }
+pub LoomTally is store.Row { counted as "finished" }
 
 pub fn Order.tally(self, name: Name, slips: Slips) -> Tally {
   claim result.design == @design and result.quantity == @quantity
-  claim result.finished == @towels_counted(name, slips) and result.unstarted == @unstarted
+  claim result.counted == @towels_counted(name, slips) and result.unstarted == @unstarted
 
   looms = @cloths.map((loom, cloth) => LoomTally {
     name: loom,
-    finished: cloth.finished() - slips.count_pins(name, @towel_on(loom, 0), cloth.finished()),
+    counted: cloth.finished() - slips.count_pins(name, @towel_on(loom, 0), cloth.finished()),
     woven: cloth.woven,
     fed: cloth.fed,
     cloth: @cloth_number(loom),
@@ -131,7 +135,7 @@ pub fn Order.tally(self, name: Name, slips: Slips) -> Tally {
   Tally {
     design: @design,
     quantity: @quantity,
-    finished: @counted(name, slips),
+    counted: @counted(name, slips),
     unstarted: @unstarted,
     looms,
   }
@@ -176,7 +180,7 @@ pub fn Order.has_same_towels(self, before: Order) -> Bool {
 // A loom that has joined before keeps its place.
 pub fn Order.join(edit self, loom: Name) {
   claim @cloths.get(loom) == ((old @cloths).get(loom) else Cloth())
-  claim @differs_only_for(old self, loom) and @towels_woven() == old @towels_woven()
+  claim @differs_only_for(old self, loom) and @towels_finished() == old @towels_finished()
 
   if not @cloths.has(loom) { @cloths[loom] = Cloth() }
 }
@@ -189,7 +193,7 @@ pub fn Order.begin_block(edit self, loom: Name, pick: Pick, latest: Towel) -> Pl
     @cloths.get(loom) is some(after) and after.plan.is_at(pick, result)
   }
 
-  claim @differs_only_for(old self, loom) and @towels_woven() == old @towels_woven()
+  claim @differs_only_for(old self, loom) and @towels_finished() == old @towels_finished()
 
   var cloth = copy @cloth(loom)
   towels_before = cloth.plan.towels
@@ -201,7 +205,7 @@ pub fn Order.begin_block(edit self, loom: Name, pick: Pick, latest: Towel) -> Pl
 
 pub fn Order.end_block(edit self, loom: Name, end: Pick) {
   claim succeeds == (old @cloths).has(loom)
-  claim @differs_only_for(old self, loom) and @towels_woven() == old @towels_woven()
+  claim @differs_only_for(old self, loom) and @towels_finished() == old @towels_finished()
 
   edit cloth = @cloths.get(loom) else fail Refusal.missing
   cloth.end_block(end)
@@ -220,7 +224,7 @@ pub fn Order.report(edit self, loom: Name, woven: Pick) {
 
   // **Reporting.** The count gains the towels whose last rows the loom has passed, and no others.
   claim if succeeds {
-    @towels_woven() == old @towels_woven() + was.plan.last_rows_between(was.woven, woven)
+    @towels_finished() == old @towels_finished() + was.plan.last_rows_between(was.woven, woven)
   }
 
   edit cloth = @cloths.get(loom) else fail Refusal.missing
@@ -238,11 +242,11 @@ pub fn Order.back_up(edit self, loom: Name, pick: Pick) {
 
   // **Undoing.** The count loses the towels whose last rows were undone, and keeps the others.
   claim if succeeds {
-    @towels_woven() == old @towels_woven() - was.plan.last_rows_between(pick, was.woven)
+    @towels_finished() == old @towels_finished() - was.plan.last_rows_between(pick, was.woven)
   }
 
   // Undoing work never earns the mill a towel.
-  claim if pick <= was.woven { @towels_woven() <= old @towels_woven() }
+  claim if pick <= was.woven { @towels_finished() <= old @towels_finished() }
 
   edit cloth = @cloths.get(loom) else fail Refusal.missing
   towels_before = cloth.plan.towels

@@ -201,7 +201,7 @@ pub proof fn count_leaves_out_seconds(state: State, name: Name, order: Order) {
 
   spec pins = state.slips.pins.entries()
   claim order.towels_counted(name, state.slips)
-    == order.towels_woven() - pins.count(
+    == order.towels_finished() - pins.count(
       pin => pin.0.0 == name and state.is_on_cloth(pin.0) and not is_ahead(order, pin.0)
     )
 

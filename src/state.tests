@@ -261,10 +261,10 @@ fn check_amend(edit state: State, edit mill: Mill) {
 
 fn check_counts_and_slips(state: State, mill: Mill) {
   tally = state.tally("hotel")
-  expect tally.finished == mill.ordinary(mill.finished()) and tally.unstarted == mill.unstarted()
+  expect tally.counted == mill.ordinary(mill.finished()) and tally.unstarted == mill.unstarted()
   expect tally.quantity == mill.quantity
   for loom in mill.looms {
-    told = tally.looms.first_where(line => line.name == loom.name)?.finished else 0
+    told = tally.looms.first_where(line => line.name == loom.name)?.counted else 0
     expect told == mill.ordinary(loom.first_towels(loom.finished()))
   }
 

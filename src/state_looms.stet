@@ -31,7 +31,7 @@ fn State.order_for(self, session: Session) -> Order {
 }
 
 // What a loom is told about its order.
-pub data Progress { finished: Int, quantity: Quantity }
+pub data Progress { counted: Int, quantity: Quantity }
 
 pub fn State.report(edit self, session: Session, woven: Pick) -> Progress {
   spec was = (old self).cloth_of(session)
@@ -79,7 +79,7 @@ pub fn State.back_up(edit self, session: Session, pick: Pick) -> Progress {
 }
 
 fn State.save_progress(edit self, session: Session, take order: Order) -> Progress {
-  progress = Progress { finished: order.counted(session.order, @slips), quantity: order.quantity }
+  progress = Progress { counted: order.counted(session.order, @slips), quantity: order.quantity }
   @orders.put(session.order, order)
   progress
 }

@@ -133,14 +133,14 @@ spec fn State.differs_only_for(self, before: State, session: Session) -> Bool {
 spec fn State.keeps_count_and_other_cloths(self, before: State, order: Name, loom: Name) -> Bool {
   was = before.orders.row(order) else return false
   now = @orders.row(order) else return false
-  now.towels_woven() == was.towels_woven()
+  now.towels_finished() == was.towels_finished()
     and now.has_same_other_cloths(was, loom)
     and @orders.differs_only_at(before.orders, order)
 }
 
 spec fn State.is_progress_of(self, session: Session, told: Progress) -> Bool {
   order = @orders.row(session.order) else return false
-  told.finished == order.towels_counted(session.order, @slips) and told.quantity == order.quantity
+  told.counted == order.towels_counted(session.order, @slips) and told.quantity == order.quantity
 }
 
 // The cloth of this session's loom, or an empty one if it has none.

@@ -72,7 +72,7 @@ fn orders_close_once(before: State, after: State) -> Bool {
   after.orders.all_changes(before.orders, (order_name, was, now) => match (was, now) {
     (none, some(_)) => not after.closed_orders.has(order_name)
     (some(order), none) =>
-      after.closed_orders.get(order_name)?.finished == order.counted(order_name, before.slips)
+      after.closed_orders.get(order_name)?.counted == order.counted(order_name, before.slips)
     else => true
   })
 }

@@ -20,6 +20,7 @@ def check_old_data():
     with running_server():
         office = Office()
         assert ask_for_list("SECONDS spa") == ask_for_list("SECONDS inn") == ("0", [])
+        assert ask_for_list("STATUS inn") == ("0 2 2 bath 0 closed", [])
         assert office.ask("AMEND inn 5") == "ERR missing"
         assert office.ask("AMEND spa 1") == "ERR done"
         for quantity in [2, 1_000_000, 5]:
