@@ -39,23 +39,23 @@ pub spec fn Order.towels_finished(self) -> Int {
 }
 
 // **The order's count.** It's the finished towels, less the seconds that are among them.
-pub spec fn Order.towels_counted(self, name: Name, slips: Slips) -> Int {
+pub spec fn Order.towels_counted(self, order_name: Name, slips: Slips) -> Int {
   if @seconds == 0 { return @towels_finished() }
-  unfinished_seconds =
-    @cloths.entry_list().count(entry => @is_weaving_second(name, slips, entry.key, entry.value))
+  unfinished_seconds = @cloths.entry_list()
+    .count(entry => @is_weaving_second(order_name, slips, entry.key, entry.value))
   @towels_finished() - @seconds + unfinished_seconds
 }
 
 pub spec fn Order.is_weaving_second(
   self,
-  name: Name,
+  order_name: Name,
   slips: Slips,
   loom: Name,
   cloth: Cloth,
 ) -> Bool {
   next = cloth.plan.last_rows_before(cloth.woven)
   next < cloth.plan.towels and any key: TowelKey {
-    key.0 == name
+    key.0 == order_name
       and key.1 == loom
       and key.2 == @cloths_cut(loom) + 1
       and key.3 == next
@@ -88,20 +88,20 @@ pub fn Order.finished(self) -> Int {
 }
 
 // The count that the looms and the office are told.
-pub fn Order.counted(self, name: Name, slips: Slips) -> Int {
-  claim result == @towels_counted(name, slips) and result <= @quantity
+pub fn Order.counted(self, order_name: Name, slips: Slips) -> Int {
+  claim result == @towels_counted(order_name, slips) and result <= @quantity
 
   if @seconds == 0 { return @finished() }
 
   // A second is only unfinished if its loom has backed into it, which drops the towels after it.
   unfinished_seconds = @cloths.count((loom, cloth) => {
     next = cloth.finished()
-    next < cloth.plan.towels and slips.pinned_at(name, @towel_on(loom, next)) is not none
+    next < cloth.plan.towels and slips.pinned_at(order_name, @towel_on(loom, next)) is not none
   })
 
   // Without this step, the proof takes a minute to find.
-  prove unfinished_seconds
-    == @cloths.entry_list().count(entry => @is_weaving_second(name, slips, entry.key, entry.value))
+  prove unfinished_seconds == @cloths.entry_list()
+    .count(entry => @is_weaving_second(order_name, slips, entry.key, entry.value))
   @finished() - (@seconds - unfinished_seconds)
 }
 
@@ -120,13 +120,13 @@ pub Tally is store.Row { counted as "finished" }
 pub data LoomTally { name: Name, counted: TowelCount, woven: Pick, fed: Pick, cloth: ClothNumber }
 pub LoomTally is store.Row { counted as "finished" }
 
-pub fn Order.tally(self, name: Name, slips: Slips) -> Tally {
+pub fn Order.tally(self, order_name: Name, slips: Slips) -> Tally {
   claim result.design == @design and result.quantity == @quantity
-  claim result.counted == @towels_counted(name, slips) and result.unstarted == @unstarted
+  claim result.counted == @towels_counted(order_name, slips) and result.unstarted == @unstarted
 
   looms = @cloths.map((loom, cloth) => LoomTally {
     name: loom,
-    counted: cloth.finished() - slips.count_pins(name, @towel_on(loom, 0), cloth.finished()),
+    counted: cloth.finished() - slips.count_pins(order_name, @towel_on(loom, 0), cloth.finished()),
     woven: cloth.woven,
     fed: cloth.fed,
     cloth: @cloth_number(loom),
@@ -135,7 +135,7 @@ pub fn Order.tally(self, name: Name, slips: Slips) -> Tally {
   Tally {
     design: @design,
     quantity: @quantity,
-    counted: @counted(name, slips),
+    counted: @counted(order_name, slips),
     unstarted: @unstarted,
     looms,
   }

@@ -9,7 +9,9 @@ pub data TowelId { loom: Name, cloth: ClothNumber, index: TowelIndex }
 
 pub type TowelKey = (Name, Name, ClothNumber, TowelIndex)
 
-fn key_of(order: Name, towel: TowelId) -> TowelKey { (order, towel.loom, towel.cloth, towel.index) }
+fn key_of(order_name: Name, towel: TowelId) -> TowelKey {
+  (order_name, towel.loom, towel.cloth, towel.index)
+}
 
 pub data Slip { towel: TowelId, is_passed: Bool = false }
 
@@ -28,24 +30,26 @@ pub Slips is store.Tables
 
 pub fn Slips.new() -> Slips { Slips {} }
 
-pub fn Slips.get(self, order: Name, name: Name) -> Slip? { @entered.get((order, name)) }
+pub fn Slips.get(self, order_name: Name, slip_name: Name) -> Slip? {
+  @entered.get((order_name, slip_name))
+}
 
-pub fn Slips.count(self, order: Name) -> Int { @entered.count_under(order) }
+pub fn Slips.count(self, order_name: Name) -> Int { @entered.count_under(order_name) }
 
-pub fn Slips.pinned_at(self, order: Name, towel: TowelId) -> Name? {
-  @pins.get(key_of(order, towel))
+pub fn Slips.pinned_at(self, order_name: Name, towel: TowelId) -> Name? {
+  @pins.get(key_of(order_name, towel))
 }
 
 // Counts the pins on one cloth, from the towel `first` up to the index `end`, without visiting
 // them.
-pub fn Slips.count_pins(self, order: Name, first: TowelId, end: TowelCount) -> Int {
+pub fn Slips.count_pins(self, order_name: Name, first: TowelId, end: TowelCount) -> Int {
   after_last = TowelId { ..first, index: end }
-  @pins.all().from(key_of(order, first)).before(key_of(order, after_last)).count()
+  @pins.all().from(key_of(order_name, first)).before(key_of(order_name, after_last)).count()
 }
 
-pub spec fn Slips.pins_between(self, order: Name, first: TowelId, end: Int) -> Int {
+pub spec fn Slips.pins_between(self, order_name: Name, first: TowelId, end: Int) -> Int {
   @pins.entries().count(
-    pin => pin.0.0 == order
+    pin => pin.0.0 == order_name
       and pin.0.1 == first.loom
       and pin.0.2 == first.cloth
       and first.index <= pin.0.3 < end
@@ -55,24 +59,24 @@ pub spec fn Slips.pins_between(self, order: Name, first: TowelId, end: Int) -> I
 // The prover doesn't know how the store orders keys of more than two parts. So this is only tested,
 // and the proofs that need it say so.
 pub spec fn Slips.counts_pins_correctly(self) -> Bool {
-  every order: Name, first: TowelId, end: TowelCount {
-    @count_pins(order, first, end) == @pins_between(order, first, end)
+  every order_name: Name, first: TowelId, end: TowelCount {
+    @count_pins(order_name, first, end) == @pins_between(order_name, first, end)
   }
 }
 
 // The slip has to be new, and its towel mustn't be a second yet.
-pub fn Slips.enter(edit self, order: Name, name: Name, towel: TowelId) {
-  if @count(order) >= units.max_slips { fail Refusal.full }
-  @entered.insert((order, name), Slip { towel })
-  @pins.insert(key_of(order, towel), name)
+pub fn Slips.enter(edit self, order_name: Name, slip_name: Name, towel: TowelId) {
+  if @count(order_name) >= units.max_slips { fail Refusal.full }
+  @entered.insert((order_name, slip_name), Slip { towel })
+  @pins.insert(key_of(order_name, towel), slip_name)
 }
 
 // The slip has to be on a second.
-pub fn Slips.pass(edit self, order: Name, name: Name, slip: Slip) {
-  @entered.put((order, name), Slip { ..slip, is_passed: true })
-  @unpin(order, slip.towel)
+pub fn Slips.pass(edit self, order_name: Name, slip_name: Name, slip: Slip) {
+  @entered.put((order_name, slip_name), Slip { ..slip, is_passed: true })
+  @unpin(order_name, slip.towel)
 }
 
-pub fn Slips.unpin(edit self, order: Name, towel: TowelId) {
-  if @pins.has(key_of(order, towel)) { @pins.remove(key_of(order, towel)) }
+pub fn Slips.unpin(edit self, order_name: Name, towel: TowelId) {
+  if @pins.has(key_of(order_name, towel)) { @pins.remove(key_of(order_name, towel)) }
 }

@@ -45,7 +45,7 @@ PatternIndexes is store.Indexes<(Name, Revision), Pattern> {
 data OrderIndexes { design: store.Index<Name> }
 
 OrderIndexes is store.Indexes<Name, Order> {
-  fn add_keys(edit self, _name: Name, order: Order) { @design.add(order.design) }
+  fn add_keys(edit self, _order_name: Name, order: Order) { @design.add(order.design) }
 }
 
 pub const database = saved_state.Database<State>.new()

@@ -3,22 +3,24 @@ part of state
 
 // One sign-in by a loom. Only its latest counts, so a report that's held up on an old connection
 // can't arrive after the loom has backed up on a new one.
-pub data Session { loom: Name, order: Name, number: Int }
+pub data Session { loom: Name, order_name: Name, number: Int }
 
-pub fn State.begin_session(edit self, loom: Name, order: Name) -> Session {
+pub Session is store.Row { order_name as "order" }
+
+pub fn State.begin_session(edit self, loom: Name, order_name: Name) -> Session {
   // **Signing in.** A loom comes back to its cloth as it left it, and shuts out its last session.
-  claim succeeds == ((old @orders).row(order) is not none)
+  claim succeeds == ((old @orders).row(order_name) is not none)
   claim if succeeds {
-    result.loom == loom and result.order == order and @is_working(result)
+    result.loom == loom and result.order_name == order_name and @is_working(result)
   }
 
   claim if succeeds { @cloth_of(result) == (old self).cloth_of(result) }
   claim if succeeds and (old @sessions).row(loom) is some(last) { result.number > last.number }
-  claim if succeeds { @keeps_count_and_other_cloths(old self, order, loom) }
+  claim if succeeds { @keeps_count_and_other_cloths(old self, order_name, loom) }
   claim @keeps_count_of_seconds(old self) and @keeps_quantities(old self)
 
-  if not @orders.update(order, found => found.join(loom)) { fail Refusal.missing }
-  session = Session { loom, order, number: (@sessions.get(loom)?.number else 0) + 1 }
+  if not @orders.update(order_name, order => order.join(loom)) { fail Refusal.missing }
+  session = Session { loom, order_name, number: (@sessions.get(loom)?.number else 0) + 1 }
   @sessions.put(loom, session)
   proof same_towels_have_same_seconds(old self, self)
   session
@@ -27,7 +29,7 @@ pub fn State.begin_session(edit self, loom: Name, order: Name) -> Session {
 // Each of a loom's requests begins here, and ends by putting the order back.
 fn State.order_for(self, session: Session) -> Order {
   if @sessions.get(session.loom) != session { fail Refusal.replaced }
-  @order(session.order)
+  @order(session.order_name)
 }
 
 // What a loom is told about its order.
@@ -72,15 +74,19 @@ pub fn State.back_up(edit self, session: Session, pick: Pick) -> Progress {
   towels_before = order.cloth(session.loom).plan.towels
   order.back_up(session.loom, pick)
   first_undone = order.towel_on(session.loom, order.cloth(session.loom).plan.towels)
-  order.remove_seconds(@slips.count_pins(session.order, first_undone, towels_before))
+  order.remove_seconds(@slips.count_pins(session.order_name, first_undone, towels_before))
   progress = @save_progress(session, order)
-  proof shorter_cloth_loses_seconds(old self, self, session.order, first_undone, towels_before)
+  proof shorter_cloth_loses_seconds(old self, self, session.order_name, first_undone, towels_before)
   progress
 }
 
 fn State.save_progress(edit self, session: Session, take order: Order) -> Progress {
-  progress = Progress { counted: order.counted(session.order, @slips), quantity: order.quantity }
-  @orders.put(session.order, order)
+  progress = Progress {
+    counted: order.counted(session.order_name, @slips),
+    quantity: order.quantity,
+  }
+
+  @orders.put(session.order_name, order)
   progress
 }
 
@@ -130,10 +136,10 @@ pub fn State.feed(edit self, session: Session, pick: Pick, free_memory: Size) ->
 
   // A new towel is an ordinary one, even if it's in the place of a second that was undone.
   if order.cloth(session.loom).plan.towels > next_towel.index {
-    @slips.unpin(session.order, next_towel)
+    @slips.unpin(session.order_name, next_towel)
   }
 
-  @orders.put(session.order, order)
+  @orders.put(session.order_name, order)
   proof feeding_keeps_slips(old self, self, session, next_towel)
   (place, built)
 }

@@ -10,18 +10,18 @@ fn State.promise_slips(edit self) {
 
 // Makes a finished towel a second. Entering the same slip again changes nothing. `has_room` is
 // whether there's memory for a new one.
-pub fn State.reject(edit self, order: Name, slip: Name, towel: TowelId, has_room: Bool) {
+pub fn State.reject(edit self, order_name: Name, slip_name: Name, towel: TowelId, has_room: Bool) {
   // **Rejecting.** A new slip makes a finished towel a second, and adds one to make it up.
-  spec was = (old @slips).entered.row((order, slip))
-  spec is_open = (old @orders).row(order) is not none
+  spec was = (old @slips).entered.row((order_name, slip_name))
+  spec is_open = (old @orders).row(order_name) is not none
   claim if was is none {
-    succeeds == (is_open and has_room and (old self).may_reject(order, towel))
+    succeeds == (is_open and has_room and (old self).may_reject(order_name, towel))
   }
 
   claim if succeeds and was is none {
-    @slips.entered.row((order, slip)) == Slip { towel }
-      and @state_of(order, slip) == :second
-      and @has_added_seconds(old self, order, 1)
+    @slips.entered.row((order_name, slip_name)) == Slip { towel }
+      and @state_of(order_name, slip_name) == :second
+      and @has_added_seconds(old self, order_name, 1)
   }
 
   claim @keeps_count_of_seconds(old self) and @keeps_quantities(old self)
@@ -30,86 +30,88 @@ pub fn State.reject(edit self, order: Name, slip: Name, towel: TowelId, has_room
   claim if was is some(used) { succeeds == (is_open and used.towel == towel) }
   claim if was is not none or fails { identical(self, old self) }
 
-  var found = @order(order)
-  if @slips.get(order, slip) is some(used) {
+  var order = @order(order_name)
+  if @slips.get(order_name, slip_name) is some(used) {
     if used.towel != towel { fail Refusal.conflict }
     return
   }
 
-  if @slip_on(order, towel) is not none { fail Refusal.conflict }
-  if not @is_finished(order, towel) { fail Refusal.missing }
+  if @slip_on(order_name, towel) is not none { fail Refusal.conflict }
+  if not @is_finished(order_name, towel) { fail Refusal.missing }
   if not has_room { fail Refusal.full }
-  @slips.enter(order, slip, towel)
-  found.add_second()
-  @orders.put(order, found)
+  @slips.enter(order_name, slip_name, towel)
+  order.add_second()
+  @orders.put(order_name, order)
   proof same_towels_have_same_seconds(old self, self)
 }
 
 // Makes a second an ordinary towel again. Passing the same slip again changes nothing.
-pub fn State.pass(edit self, order: Name, slip: Name) {
+pub fn State.pass(edit self, order_name: Name, slip_name: Name) {
   // **Passing.** It takes back the towel that was to make up the second, and a repeat changes
   // nothing.
-  spec was = (old self).state_of(order, slip)
+  spec was = (old self).state_of(order_name, slip_name)
   claim succeeds
-    == ((old @orders).row(order) is some(open)
+    == ((old @orders).row(order_name) is some(open)
       and (was == :passed or (was == :second and open.unstarted > 0)))
-  claim if succeeds { @state_of(order, slip) == :passed }
+  claim if succeeds { @state_of(order_name, slip_name) == :passed }
   claim @keeps_count_of_seconds(old self) and @keeps_quantities(old self)
   claim if succeeds and was == :second {
-    @has_added_seconds(old self, order, -1)
+    @has_added_seconds(old self, order_name, -1)
   } else {
     identical(self, old self)
   }
 
-  var found = @order(order)
-  entered = @slips.get(order, slip) else fail Refusal.missing
-  match @slip_state(order, slip, entered) {
+  var order = @order(order_name)
+  slip = @slips.get(order_name, slip_name) else fail Refusal.missing
+  match @slip_state(order_name, slip_name, slip) {
     :passed => {}
     :gone => fail Refusal.missing
     :second => {
-      found.pass_second()
-      @slips.pass(order, slip, entered)
-      @orders.put(order, found)
+      order.pass_second()
+      @slips.pass(order_name, slip_name, slip)
+      @orders.put(order_name, order)
       proof same_towels_have_same_seconds(old self, self)
     }
   }
 }
 
 // Fails unless there's such an order, open or closed.
-pub fn State.slip_count(self, order: Name) -> Int {
-  if not @has_order(order) { fail Refusal.missing }
-  @slips.count(order)
+pub fn State.slip_count(self, order_name: Name) -> Int {
+  if not @has_order(order_name) { fail Refusal.missing }
+  @slips.count(order_name)
 }
 
-pub fn State.slip_state(self, order: Name, name: Name, slip: Slip) -> SlipState {
-  claim if @slips.entered.row((order, name)) == slip { result == @state_of(order, name) }
+pub fn State.slip_state(self, order_name: Name, slip_name: Name, slip: Slip) -> SlipState {
+  claim if @slips.entered.row((order_name, slip_name)) == slip {
+    result == @state_of(order_name, slip_name)
+  }
 
   if slip.is_passed { return :passed }
-  if @slip_on(order, slip.towel) == name { :second } else { :gone }
+  if @slip_on(order_name, slip.towel) == slip_name { :second } else { :gone }
 }
 
 // The name of this towel's slip, if it's a second.
-fn State.slip_on(self, order: Name, towel: TowelId) -> Name? {
-  if towel.index < @measure_cloth(order, towel, cloth => cloth.plan.towels) {
-    @slips.pinned_at(order, towel)
+fn State.slip_on(self, order_name: Name, towel: TowelId) -> Name? {
+  if towel.index < @measure_cloth(order_name, towel, cloth => cloth.plan.towels) {
+    @slips.pinned_at(order_name, towel)
   } else {
     none
   }
 }
 
-fn State.is_finished(self, order: Name, towel: TowelId) -> Bool {
-  towel.index < @measure_cloth(order, towel, cloth => cloth.finished())
+fn State.is_finished(self, order_name: Name, towel: TowelId) -> Bool {
+  towel.index < @measure_cloth(order_name, towel, cloth => cloth.finished())
 }
 
 // The length that this towel's cloth ended with, or else its `measure` if it's on a loom, or 0.
 fn State.measure_cloth(
   self,
-  order: Name,
+  order_name: Name,
   towel: TowelId,
   measure: fn(Cloth) -> TowelCount,
 ) -> TowelCount {
-  if @ended_cloths.get((order, towel.loom, towel.cloth)) is some(towels) { return towels }
-  @orders.read(order, found => if found.cloth_with(towel) is some(cloth) {
+  if @ended_cloths.get((order_name, towel.loom, towel.cloth)) is some(towels) { return towels }
+  @orders.read(order_name, order => if order.cloth_with(towel) is some(cloth) {
     measure(cloth)
   } else {
     0
