@@ -3,7 +3,7 @@ part of state
 
 // The number of towels, finished or not, that this towel's cloth has now.
 spec fn State.cloth_length(self, order_name: Name, loom: Name, cloth: ClothNumber) -> Int {
-  if @ended_cloths.row((order_name, loom, cloth)) is some(towels) { return towels }
+  if @final_lengths.row((order_name, loom, cloth)) is some(towels) { return towels }
   order = @orders.row(order_name) else return 0
   if cloth == order.cloths_cut(loom) + 1 { order.cloths.get(loom)?.plan.towels else 0 } else { 0 }
 }
@@ -26,7 +26,7 @@ spec fn State.may_reject(self, order_name: Name, towel: TowelId) -> Bool {
   order = @orders.row(order_name) else return false
   cloth = order.cloths.get(towel.loom) else Cloth()
   is_on_loom = towel.cloth == order.cloths_cut(towel.loom) + 1
-  finished = @ended_cloths.row((order_name, towel.loom, towel.cloth))
+  finished = @final_lengths.row((order_name, towel.loom, towel.cloth))
     else if is_on_loom { cloth.plan.last_rows_before(cloth.woven) } else { 0 }
   towel.index < finished
     and not @is_second(order_name, towel)
@@ -63,7 +63,7 @@ spec fn State.keeps_final_slips(self, before: State) -> Bool {
 // **Ended cloths.** A cloth's length is only fixed once it's cut off, or its order is closed.
 spec fn State.ends_cloths_in_turn(self) -> Bool {
   every order_name: Name, loom: Name, cloth: ClothNumber {
-    if @ended_cloths.row((order_name, loom, cloth)) is not none {
+    if @final_lengths.row((order_name, loom, cloth)) is not none {
       @has_cut(order_name, loom, cloth) or @is_closed(order_name)
     }
   }
@@ -113,8 +113,8 @@ spec fn State.has_same_lengths(self, before: State) -> Bool {
 // Whether any cloth that has ended since `before` is one of this order's, and has kept its length.
 spec fn State.has_ended_cloths_of(self, before: State, closed_name: Name) -> Bool {
   every order_name: Name, loom: Name, cloth: ClothNumber {
-    now = @ended_cloths.row((order_name, loom, cloth))
-    now == before.ended_cloths.row((order_name, loom, cloth))
+    now = @final_lengths.row((order_name, loom, cloth))
+    now == before.final_lengths.row((order_name, loom, cloth))
       or (order_name == closed_name
         and now is some(towels)
         and towels == before.cloth_length(order_name, loom, cloth))

@@ -23,16 +23,16 @@ pub type State {
   closed_orders: store.Table<Name, Tally> = store.Table(),
   sessions: store.Table<Name, Session> = store.Table(),  // Each loom's latest.
 
-  // By order, loom and number: the finished towels on each cloth that was cut off, and all those on
-  // each that was on a loom when its order was closed.
-  ended_cloths: store.Table<(Name, Name, ClothNumber), TowelCount> = store.Table(),
+  // By order, loom and number: the towels that a cloth was left with when it ended. A cut drops the
+  // unfinished ones first, and closing an order drops none. A cloth with no towels has no row.
+  final_lengths: store.Table<(Name, Name, ClothNumber), TowelCount> = store.Table(),
   pub readonly slips: Slips = Slips(),
 
   // Room has been left for this many slips in all, counting those that are entered.
   slips_promised: Int = 0,
 }
 
-pub State is store.Tables
+pub State is store.Tables { final_lengths as "ended_cloths" }
 
 data PatternIndexes { bytes_to_save: store.Index<Int> }
 

@@ -118,7 +118,7 @@ fn State.end_cloth(
   cloth: ClothNumber,
   towels: TowelCount,
 ) {
-  if towels > 0 { @ended_cloths.insert((order_name, loom, cloth), towels) }
+  if towels > 0 { @final_lengths.insert((order_name, loom, cloth), towels) }
 }
 
 // Takes the order off the looms, whether or not it's complete, and returns its final count.
@@ -143,7 +143,7 @@ pub fn State.close_order(edit self, order_name: Name) -> Tally {
     invariant every done, ended in order.cloths {
       _rest.has(done)
         or ended.plan.towels == 0
-        or @ended_cloths.row((order_name, done, order.cloth_number(done))) is not none
+        or @final_lengths.row((order_name, done, order.cloth_number(done))) is not none
     }
 
     @end_cloth(order_name, loom, order.cloth_number(loom), cloth.plan.towels)

@@ -37,7 +37,7 @@ pub fn State.reject(edit self, order_name: Name, slip_name: Name, towel: TowelId
   }
 
   if @slip_on(order_name, towel) is not none { fail Refusal.conflict }
-  if not @is_finished(order_name, towel) { fail Refusal.missing }
+  if not @is_finished(order_name, order, towel) { fail Refusal.missing }
   if not has_room { fail Refusal.full }
   @slips.enter(order_name, slip_name, towel)
   order.add_second()
@@ -92,28 +92,24 @@ pub fn State.slip_state(self, order_name: Name, slip_name: Name, slip: Slip) -> 
 
 // The name of this towel's slip, if it's a second.
 fn State.slip_on(self, order_name: Name, towel: TowelId) -> Name? {
-  if towel.index < @measure_cloth(order_name, towel, cloth => cloth.plan.towels) {
-    @slips.pinned_at(order_name, towel)
-  } else {
-    none
-  }
+  if @cloth_has(order_name, towel) { @slips.pinned_at(order_name, towel) } else { none }
 }
 
-fn State.is_finished(self, order_name: Name, towel: TowelId) -> Bool {
-  towel.index < @measure_cloth(order_name, towel, cloth => cloth.finished())
+// Whether the towel is on its cloth, finished or not. The order may be closed.
+fn State.cloth_has(self, order_name: Name, towel: TowelId) -> Bool {
+  if @final_length(order_name, towel) is some(towels) { return towel.index < towels }
+  @orders.read(order_name, order => {
+    order.cloth_with(towel) is some(cloth) and towel.index < cloth.plan.towels
+  }) else false
 }
 
-// The length that this towel's cloth ended with, or else its `measure` if it's on a loom, or 0.
-fn State.measure_cloth(
-  self,
-  order_name: Name,
-  towel: TowelId,
-  measure: fn(Cloth) -> TowelCount,
-) -> TowelCount {
-  if @ended_cloths.get((order_name, towel.loom, towel.cloth)) is some(towels) { return towels }
-  @orders.read(order_name, order => if order.cloth_with(towel) is some(cloth) {
-    measure(cloth)
-  } else {
-    0
-  }) else 0
+// The order is open, so a cloth that has ended was cut off, which left it only finished towels.
+fn State.is_finished(self, order_name: Name, order: Order, towel: TowelId) -> Bool {
+  if @final_length(order_name, towel) is some(towels) { return towel.index < towels }
+  order.cloth_with(towel) is some(cloth) and towel.index < cloth.finished()
+}
+
+// The number of towels that this towel's cloth ended with, if that was recorded.
+fn State.final_length(self, order_name: Name, towel: TowelId) -> TowelCount? {
+  @final_lengths.get((order_name, towel.loom, towel.cloth))
 }
