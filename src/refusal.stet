@@ -1,4 +1,4 @@
-// Why a request was refused. The client gets "ERR" and the case's name.
+// Why a request was refused. The client gets "ERR" and the case's name. README.md lists them too.
 pub type Refusal =
   | bad       // The line is malformed, or a number in it is out of range.
   | denied    // The token is wrong.
